@@ -64,14 +64,13 @@ fn decode_ibm64(word: u64) -> Decoded {
 }
 
 // Stores a value as the format's own machines did: IEEE rounds to nearest, and IBM toward zero.
-// Returns none if the value isn't finite, would overflow, or would underflow to zero.
+// Returns none if the value would overflow or underflow to zero. IBM has no infinity or NaN.
 pub fn NumberFormat.encode(self, value: F64) -> u64? {
-  if not value.is_finite() { return none }
-
   match self {
     :ieee32 => {
       single = F32(value)
-      if not single.is_finite() or (single == 0.0 and value != 0.0) { return none }
+      if value.is_finite() and not single.is_finite() { return none }
+      if value != 0.0 and single == 0.0 { return none }
       u64(single.bits())
     }
     :ieee64 => value.bits()
@@ -81,6 +80,8 @@ pub fn NumberFormat.encode(self, value: F64) -> u64? {
 }
 
 fn encode_ibm64(value: F64) -> u64? {
+  if not value.is_finite() { return none }
+
   sign = (value.bits() >> 63) << 63
   if value == 0.0 { return sign }
 

@@ -56,6 +56,8 @@ test "a number that every format holds reads back" (format: NumberFormat, eighth
 }
 
 test "a number beyond a format's range isn't stored" {
-  expect NumberFormat.ieee32.encode(each(1e39, 1e-60, F64.nan())) is none
-  expect NumberFormat.ibm32.encode(each(1e76, 1e-80, F64.infinity())) is none
+  expect NumberFormat.ieee32.encode(each(1e39, 1e-60)) is none
+  expect NumberFormat.ibm32.encode(each(1e76, 1e-80, F64.infinity(), F64.nan())) is none
 }
+
+expect NumberFormat.ieee32.encode(F64.nan()) == 0x7fc0_0000

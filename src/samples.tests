@@ -1,0 +1,27 @@
+import ./helpers { grid_of, layout_of, ranges_of }
+
+fn sample_of(layout: Str, grid: Str, ranges: Str) -> Sample {
+  Sample { layout: layout_of(layout), grid: grid_of(grid), ranges: ranges_of(ranges), steps: 1 }
+}
+
+expect Sample { ..sample_of("big-4-ibm32", "1", "t=0..2"), has_labels: false }.generate()
+  == [0, 0, 0, 4, 0x41, 0x10, 0, 0, 0, 0, 0, 4]
+
+test "a title comes first, and then each step has a label and its fields" (layout: Layout) {
+  file = Sample { ..sample_of("{layout}", "5x2", "t=180..330 u=-90..90"), steps: 2 }.generate()
+  field = 10 * layout.format.width
+  expect layout.framing.scan(file).map(record => Int(record.size()))
+    == [19, 15, field, field, 15, field, field]
+}
+
+test "a sample that its layout can't hold is refused" {
+  expect sample_of("big-2-ieee32", "128x128", "t=0..1").generate() fails :record_too_long
+  expect sample_of("big-4-ieee32", "4", each("t=1e50..1e51", "t=0.1..0.1"))
+    .generate() fails :range_not_storable(_)
+
+  missing = MissingCode { value: F64.nan() }
+  expect Sample {
+    ..sample_of("big-4-ibm32", "9", "t=0..1"),
+    missing,
+  }.generate() fails :code_not_storable
+}
