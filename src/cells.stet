@@ -77,12 +77,10 @@ fn CellReader.cell(self, word: u64) -> Cell {
   if number.is_exact { :exact(number.value) } else { :rounded(number.value) }
 }
 
-// Calls `visit` with the index and the contents of each cell in a record's bytes.
-pub fn CellReader.each_cell<E>(self, bytes: [u8], visit: fn(Size, Cell) fails E) {
-  require bytes.size % @format.width == 0
+pub fn CellReader.count(self, bytes: [u8]) -> Size { bytes.size / @format.width }
 
-  width = @format.width
-  for index in 0..bytes.size / width {
-    visit(index, @cell(@order.load(bytes, index * width, width)))
-  }
+pub fn CellReader.cell_at(self, bytes: [u8], index: Size) -> Cell {
+  require index < @count(bytes)
+
+  @cell(@order.load(bytes, index * @format.width, @format.width))
 }

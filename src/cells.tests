@@ -41,8 +41,9 @@ test "a NaN is missing only if that's declared" {
 }
 
 test "cells are read in order" {
-  var cells = List<(Size, Cell)>()
   reader = CellReader(:little, :ibm32, [MissingCode { value: 2.0 }])
-  reader.each_cell([0, 0, 0x10, 0x41, 0, 0, 0x20, 0x41], (index, cell) => cells.push((index, cell)))
-  expect cells == [(0, :exact(1.0)), (1, :missing)]
+  bytes: List<u8> = [0, 0, 0x10, 0x41, 0, 0, 0x20, 0x41]
+  expect reader.count(bytes) == 2
+  expect reader.cell_at(bytes, 0) == :exact(1.0)
+  expect reader.cell_at(bytes, 1) == :missing
 }

@@ -1,4 +1,7 @@
-// What the user knows about a file's contents: candidate grids and plausible ranges.
+// What the user knows about a file's contents.
+import ./cells { MissingCode }
+
+pub data Hints { grids: List<Grid>, ranges: List<Range>, missing: List<MissingCode> = [] }
 
 // The sizes along x, y and z. The first varies fastest in the file, as in a Fortran array.
 pub type Grid { pub readonly sizes: List<Size>, pub readonly cells: Size }
@@ -33,10 +36,19 @@ pub Interval is Shown {
 }
 
 pub fn Interval.has(self, value: F64) -> Bool { @low <= value <= @high }
-pub fn Interval.covers(self, other: Interval) -> Bool { @has(other.low) and @has(other.high) }
+pub fn Interval.covers(self, other: Interval) -> Bool { @low <= other.low and other.high <= @high }
+
+pub fn Interval.joined(self, other: Interval) -> Interval {
+  Interval { low: min(@low, other.low), high: max(@high, other.high) }
+}
 
 // The values that are plausible for one quantity.
 pub data Range { name: Text, interval: Interval }
+
+// An extent is none if all of the values are missing, and then no range is ruled out.
+pub fn Range.holds(self, extent: Interval?) -> Bool {
+  if extent is some(values) { @interval.covers(values) } else { true }
+}
 
 const name_characters = ascii_set_where(c => c is 'a'..='z' | 'A'..='Z' | '0'..='9' | '_')
 

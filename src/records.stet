@@ -18,6 +18,7 @@ pub fn Framing.name(self) -> Text { "{@order.name}-{@marker_width}" }
 pub data Record { start: Size, end: Size } where start <= end
 
 pub fn Record.size(self) -> Size { @end - @start }
+pub fn Record.bytes_in(self, source: [u8]) -> [u8] { source[@start..@end] }
 
 spec fn marker_at(framing: Framing, source: [u8], at: Int) -> u64? {
   if not (0 <= at <= source.size - framing.marker_width) { return none }

@@ -1,0 +1,115 @@
+// Tests each layout against a file's markers, and against the user's grids and ranges.
+import ./cells { CellReader }
+import ./hints { Hints, Interval, Range }
+import ./layouts { Layout }
+import ./records { Record }
+
+// What a record holds, when it's read as the numbers on a grid.
+pub data Field {
+  extent: Interval? = none,  // This is none if every value is missing.
+  missing: Size = 0,
+  rounded: Size = 0,
+}
+
+// A record has no field if its size isn't that of any candidate grid.
+pub data Finding { record: Record, field: Field? }
+
+pub type Verdict =
+  | no_records
+  | no_grid
+  | implausible(index: Size, finding: Finding)  // This is the first field that no range holds.
+  | fits(List<Finding>)
+
+pub data Trial { layout: Layout, verdict: Verdict }
+
+pub fn reader_for(layout: Layout, hints: Hints) -> CellReader {
+  CellReader(layout.framing.order, layout.format, hints.missing)
+}
+
+spec fn is_within(reader: CellReader, bytes: [u8], count: Int, interval: Interval) -> Bool {
+  every index in 0..min(count, reader.count(bytes)) {
+    if reader.cell_at(bytes, index).value() is some(value) { interval.has(value) }
+  }
+}
+
+// An undeclared NaN spreads to the extent, and then no range holds it.
+fn measure(reader: CellReader, bytes: [u8]) -> Field {
+  claim every range: Range {
+    range.holds(result.extent) == is_within(reader, bytes, reader.count(bytes), range.interval)
+  }
+
+  var field = Field {}
+  for index in 0..reader.count(bytes) {
+    invariant every range: Range {
+      range.holds(field.extent) == is_within(reader, bytes, index, range.interval)
+    }
+
+    cell = reader.cell_at(bytes, index)
+    if cell is :rounded(_) { field.rounded += 1 }
+    if cell.value() is some(value) {
+      point = Interval { low: value, high: value }
+      field.extent = field.extent?.joined(point) else point
+    } else {
+      field.missing += 1
+    }
+  }
+
+  field
+}
+
+fn has_grid(record: Record, layout: Layout, hints: Hints) -> Bool {
+  hints.grids.any(grid => grid.cells * layout.format.width == record.size())
+}
+
+spec fn is_plausible(reader: CellReader, bytes: [u8], ranges: [Range]) -> Bool {
+  any range in ranges {
+    is_within(reader, bytes, reader.count(bytes), range.interval)
+  }
+}
+
+pub fn judge(source: [u8], layout: Layout, hints: Hints) -> Verdict {
+  claim if result is :fits(findings) {
+    findings.map(finding => finding.record) == layout.framing.scan(source)
+  }
+
+  claim if result is :fits(findings) {
+    every finding in findings {
+      (finding.field is not none) == has_grid(finding.record, layout, hints)
+    }
+  }
+
+  claim if result is :fits(findings) {
+    every finding in findings {
+      finding.field is none
+        or is_plausible(reader_for(layout, hints), finding.record.bytes_in(source), hints.ranges)
+    }
+  }
+
+  claim if result is :implausible(_, finding) {
+    has_grid(finding.record, layout, hints)
+      and not is_plausible(reader_for(layout, hints), finding.record.bytes_in(source), hints.ranges)
+  }
+
+  records = layout.framing.scan(source)
+  if records.is_empty() { return :no_records }
+  if not records.any(record => has_grid(record, layout, hints)) { return :no_grid }
+
+  reader = reader_for(layout, hints)
+  var findings = List<Finding>()
+  for index, record in records {
+    if not has_grid(record, layout, hints) {
+      findings.push(Finding { record, field: none })
+      continue
+    }
+
+    field = measure(reader, record.bytes_in(source))
+    finding = Finding { record, field }
+    if not hints.ranges.any(range => range.holds(field.extent)) {
+      return :implausible(index, finding)
+    }
+
+    findings.push(finding)
+  }
+
+  :fits(findings)
+}
