@@ -14,6 +14,8 @@ pub data Field {
 // A record has no field if its size isn't that of any candidate grid.
 pub data Finding { record: Record, field: Field? }
 
+pub fn Finding.extent(self) -> Interval? { (try @field).extent }
+
 pub type Verdict =
   | no_records
   | no_grid

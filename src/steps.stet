@@ -1,0 +1,158 @@
+// Finds the group of records that repeats for each time step.
+import ./hints { Interval, Range }
+import ./trials { Finding }
+
+// After `header` records that come once, each time step has `period` records.
+pub data Pattern { header: Size, period: Size } where period >= 1
+
+pub Pattern is Shown {
+  fn text(self) -> Text { "{@header}+{@period}" }
+}
+
+pub Pattern is FromText {
+  misfit = "has to be the records before the first step and in each step, such as 1+4"
+
+  fn read(text: Str) -> Pattern? {
+    (before, some(after)) = text.cut('+') else return none
+    header = try Size.of(try before.parse_digits(10))
+    period = try Size.of(try after.parse_digits(10))
+    if period == 0 { none } else { Pattern { header, period } }
+  }
+}
+
+// A pattern, and how many whole time steps follow it.
+pub data Grouping { pattern: Pattern, steps: Size }
+
+// Returns the index of the first record that's left over after the last whole step.
+pub fn Grouping.end(self) -> Size { @pattern.header + @steps * @pattern.period }
+
+// What two fields need, besides their size, to count as one quantity at different times.
+type Likeness = share_a_range | same_ranges
+
+// What's been seen at one position in the group.
+type Slot { size: Size, extent: Interval? }
+
+fn Slot.new(finding: Finding) -> Slot {
+  Slot { size: finding.record.size(), extent: finding.extent() }
+}
+
+// Returns false, and changes nothing, if the record is unlike those that are already in the slot.
+fn Slot.admit(edit self, finding: Finding, ranges: [Range], likeness: Likeness) -> Bool {
+  if finding.record.size() != @size { return false }
+
+  values = finding.extent() else return true
+  seen = @extent else values
+  joined = seen.joined(values)
+  is_alike = match likeness {
+    :share_a_range => ranges.any(range => range.holds(joined))
+    :same_ranges => ranges.all(range => range.holds(seen) == range.holds(values))
+  }
+
+  if is_alike { @extent = joined }
+  is_alike
+}
+
+// Follows a pattern as far as it goes. Returns none if there's no whole step with a field in it.
+pub fn Pattern.follow(self, findings: [Finding], ranges: [Range]) -> Grouping? {
+  claim if result is some(grouping) {
+    grouping.pattern == self and grouping.steps >= 1 and grouping.end() <= findings.size
+  }
+
+  claim if result is some(grouping) {
+    every i in @header..grouping.end() {
+      findings[i].record.size() == findings[@header + (i - @header) % @period].record.size()
+    }
+  }
+
+  var end = @header + @period
+  if end > findings.size { return none }
+
+  first_step = findings[@header..end]
+  if first_step.all(finding => finding.field is none) { return none }
+
+  var slots = first_step.map(finding => Slot(finding))
+  while end < findings.size
+      and slots[(end - @header) % @period].admit(findings[end], ranges, :share_a_range) {
+    end += 1
+  }
+
+  Grouping { pattern: self, steps: (end - @header) / @period }
+}
+
+// A stretch of records, each of which is like those a whole number of periods away.
+type Run { start: Int, end: Int, period: Int }
+
+fn Run.size(self) -> Int { @end - @start }
+fn Run.repeated_records(self) -> Int { @size() - @period }
+
+type Search { findings: [Finding], ranges: [Range], likeness: Likeness }
+
+// Grows a run in both directions from the step that begins at `anchor`.
+fn Search.run_from(self, anchor: Int, period: Int) -> Run {
+  // Most periods fail at once, so a slot is only made when it's needed.
+  var slots = Map<Int, Slot>(), start = anchor, end = anchor + period
+  while end < @findings.size and @admit(edit slots, anchor, period, end) { end += 1 }
+  while start > 0 and @admit(edit slots, anchor, period, start - 1) { start -= 1 }
+  Run { start, end, period }
+}
+
+fn Search.admit(self, edit slots: Map<Int, Slot>, anchor: Int, period: Int, index: Int) -> Bool {
+  first = anchor + (index - anchor).floor_mod(period)
+  slots.get_or_insert(first, Slot(@findings[first])).admit(@findings[index], @ranges, @likeness)
+}
+
+fn Search.are_alike(self, index: Int, other: Int) -> Bool {
+  var slot = Slot(@findings[index])
+  @findings.get(other) is some(finding) and slot.admit(finding, @ranges, @likeness)
+}
+
+// Every multiple of a run's period repeats too. Walking the run again for each would take quadratic
+// time, and is only worthwhile if that gets past one of the two records that stopped it.
+fn Search.is_confined(self, period: Int, run: Run) -> Bool {
+  period % run.period == 0
+    and period <= run.repeated_records()
+    and not @are_alike(run.end - period, run.end)
+    and not @are_alike(run.start - 1 + period, run.start - 1)
+}
+
+// Returns the pattern in which the most records repeat an earlier one. It needs at least two steps,
+// and more than half of the fields, so its run has to pass through the middle field.
+fn Search.best_pattern(self) -> Pattern? {
+  var fields = List<Int>()
+  for index, finding in @findings {
+    if finding.field is not none { fields.push(index) }
+  }
+
+  anchor = try fields.get((fields.size - 1) / 2)
+  var best: Pattern? = none, most_repeated = 0
+  var longest = Run { start: anchor, end: anchor, period: 1 }
+  for period in 1..=min(@findings.size / 2, @findings.size - anchor) {
+    if @findings.size - period <= most_repeated { break }
+    if @is_confined(period, longest) { continue }
+
+    run = @run_from(anchor, period)
+    if run.repeated_records() > longest.repeated_records() { longest = run }
+    if run.size() < 2 * period or run.repeated_records() <= most_repeated { continue }
+
+    covered = fields.partition_point(i => i < run.end) - fields.partition_point(i => i < run.start)
+    if 2 * covered > fields.size {
+      best = Pattern { header: run.start, period }
+      most_repeated = run.repeated_records()
+    }
+  }
+
+  best
+}
+
+// Where ranges overlap, fields that differ in which ranges hold them may be one quantity or two. If
+// that changes the group, both groupings are returned. A file where nothing repeats is one step.
+pub fn find_groupings(findings: [Finding], ranges: [Range]) -> List<Grouping> {
+  var patterns =
+    Likeness.all.filter_map(likeness => Search { findings, ranges, likeness }.best_pattern())
+  patterns.dedup()
+  if patterns.is_empty() and not findings.is_empty() {
+    patterns.push(Pattern { header: 0, period: findings.size })
+  }
+
+  patterns.filter_map(pattern => pattern.follow(findings, ranges))
+}

@@ -1,0 +1,90 @@
+import ./helpers { ranges_of }
+import ./records { Record }
+import ./trials { Field }
+
+const weather = ranges_of("temperature=180..330 pressure=5e4..11e4 wind=-90..90 cloud=0..1")
+
+fn field_near(value: F64) -> Field { Field { extent: Interval { low: value, high: value } } }
+
+// A small letter is a field: temperature, pressure, wind, cloud, or one that's all missing.
+table field_for(letter: u8) -> Field? {
+  't'  => field_near(288.0)
+  'p'  => field_near(1e5)
+  'w'  => field_near(-20.0)
+  'c'  => field_near(0.5)
+  'm'  => Field { missing: 1 }
+  else => none
+}
+
+// Each capital is a label with a size of its own.
+fn findings_of(letters: Str) -> List<Finding> {
+  letters.replace(" ", "").bytes.map(letter => {
+    field = field_for(letter)
+    Finding { record: Record { start: 0, end: if field is none { letter } else { 400 } }, field }
+  })
+}
+
+fn groupings_of(letters: Str) -> Text {
+  find_groupings(findings_of(letters), weather)
+    .map(grouping => "{grouping.pattern} x{grouping.steps}")
+    .join(", ")
+}
+
+test "steps are found by sizes or by ranges" {
+  expect groupings_of("H Ltp Ltp Ltp") == "1+3 x3"
+  expect groupings_of("tp tp tp") == "0+2 x3"
+  expect groupings_of("LtLp LtLp") == "0+4 x2"
+  expect groupings_of("t t t") == "0+1 x3"
+}
+
+test "the levels inside a step aren't taken for steps" {
+  expect groupings_of("Lttttttttt Lttttttttt") == "0+10 x2"
+  expect groupings_of("ttttttp ttttttp") == "0+7 x2"
+}
+
+test "records may come before and after the steps" {
+  expect groupings_of("Hp Lt Lt Lt E") == "2+2 x3"
+  expect groupings_of("H Ltp Ltp Lt") == "1+3 x2"
+  expect groupings_of("HHHHHHHHHH tp tp") == "10+2 x2"
+}
+
+test "a field that's all missing takes any place" { expect groupings_of("tm tp mp tp") == "0+2 x4" }
+
+test "a file where nothing repeats is one step" {
+  expect groupings_of("HLtpww") == "0+6 x1"
+  expect groupings_of("t") == "0+1 x1"
+}
+
+test "overlapping ranges can leave two groupings" {
+  expect groupings_of("wc wc wc") == "0+1 x6, 0+2 x3"
+  expect groupings_of("w c c c") == "0+1 x4, 1+1 x3"
+  expect groupings_of("Lwc Lwc Lwc") == "0+3 x3"
+}
+
+test "a given pattern is followed as far as it goes" {
+  findings = findings_of("H ww ww wt")
+  expect Pattern { header: 1, period: 2 }.follow(findings, weather)?.steps == 2
+  expect Pattern { header: 0, period: each(1, 8) }.follow(findings, weather) is none
+}
+
+expect Pattern.read("1+4") == Pattern { header: 1, period: 4 }
+expect Pattern.read(each("4", "1+0", "-1+2", "1+99999999999999999999")) is none
+
+type Quantity = t | p | w
+
+test "any group with a label is found" (first: Quantity, rest: List<Quantity>, more: u8) {
+  group = "L{first.name}" + rest.map(quantity => quantity.name).join("")
+  steps = 2 + Int(more) % 8
+  expect groupings_of("H{group.repeat(steps)}") == "1+{group.size} x{steps}"
+}
+
+type Letter = t | p | w | c | m | x | y
+
+test "any records with a field have a grouping" (before: List<Letter>, after: List<Letter>) {
+  letters = (before + [Letter.t] + after).map(letter => letter.name).join("")
+  expect groupings_of(letters) != ""
+}
+
+test "a long file with a stray record doesn't take quadratic time" {
+  expect groupings_of("t".repeat(120_000) + "X" + "t".repeat(100_000)) == "0+1 x120000"
+}
