@@ -1,8 +1,13 @@
 // The combinations of byte order, marker width and number format that a file may have.
+import ./hints { Grid }
 import ./numbers { NumberFormat }
-import ./records { Framing, framings }
+import ./records { Framing, Record, framings }
 
 pub data Layout { framing: Framing, format: NumberFormat }
+
+pub fn Layout.fills(self, grid: Grid, record: Record) -> Bool {
+  record.size() == grid.cells * @format.width
+}
 
 pub const all_layouts: List<Layout> =
   framings.flat_map(framing => NumberFormat.all.map(format => Layout { framing, format }))

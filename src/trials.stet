@@ -1,7 +1,7 @@
 // Tests each layout against a file's markers, and against the user's grids and ranges.
 import ./cells { CellReader }
 import ./hints { Hints, Interval, Range }
-import ./layouts { Layout }
+import ./layouts { Layout, all_layouts }
 import ./records { Record }
 
 // What a record holds, when it's read as the numbers on a grid.
@@ -60,7 +60,7 @@ fn measure(reader: CellReader, bytes: [u8]) -> Field {
 }
 
 fn has_grid(record: Record, layout: Layout, hints: Hints) -> Bool {
-  hints.grids.any(grid => grid.cells * layout.format.width == record.size())
+  hints.grids.any(grid => layout.fills(grid, record))
 }
 
 spec fn is_plausible(reader: CellReader, bytes: [u8], ranges: [Range]) -> Bool {
@@ -69,7 +69,7 @@ spec fn is_plausible(reader: CellReader, bytes: [u8], ranges: [Range]) -> Bool {
   }
 }
 
-pub fn judge(source: [u8], layout: Layout, hints: Hints) -> Verdict {
+fn judge(source: [u8], layout: Layout, hints: Hints) -> Verdict {
   claim if result is :fits(findings) {
     findings.map(finding => finding.record) == layout.framing.scan(source)
   }
@@ -114,4 +114,8 @@ pub fn judge(source: [u8], layout: Layout, hints: Hints) -> Verdict {
   }
 
   :fits(findings)
+}
+
+pub fn try_layouts(source: [u8], hints: Hints) -> List<Trial> {
+  all_layouts.map(layout => Trial { layout, verdict: judge(source, layout, hints) })
 }

@@ -1,0 +1,90 @@
+// Lists every way to read a file, and decides whether one of them may be converted.
+import ./hints { Grid, Hints }
+import ./layouts { Layout }
+import ./records { Record }
+import ./steps { Grouping, Pattern, find_groupings }
+import ./trials { Finding, Trial }
+
+pub data Interpretation {
+  layout: Layout,
+  grids: List<Grid>,  // There's one for each size of field in the file.
+  grouping: Grouping,
+  findings: [Finding],
+}
+
+pub fn Interpretation.grid_of(self, record: Record) -> Grid? {
+  @grids.first_where(grid => @layout.fills(grid, record))
+}
+
+fn Interpretation.name_parts(self) -> List<Text> {
+  [@layout.text()] + @grids.map(grid => grid.text()) + [@grouping.pattern.text()]
+}
+
+pub fn Interpretation.name(self) -> Text { @name_parts().join("/") }
+
+// A choice is any of the parts of a name, with slashes between them.
+fn Interpretation.matches(self, choice: Str?) -> Bool {
+  wanted = choice else return true
+  parts = @name_parts()
+  wanted.split('/').all(part => parts.has(part))
+}
+
+// A file can't tell grids apart if they have equally many cells, so each combination is an option.
+fn grid_options(layout: Layout, findings: [Finding], candidates: [Grid]) -> List<List<Grid>> {
+  var rivals_by_cells = Map<Size, List<Grid>>()
+  for grid in candidates {
+    if findings.any(finding => layout.fills(grid, finding.record)) {
+      rivals_by_cells.get_or_insert(grid.cells, []).push_unique(grid)
+    }
+  }
+
+  var options: List<List<Grid>> = [[]]
+  for _, rivals in rivals_by_cells {
+    options = options.flat_map(grids => rivals.map(grid => grids + [grid]))
+  }
+
+  options
+}
+
+// If the user gave a pattern, it takes the place of the search for one.
+pub fn interpret(trials: [Trial], hints: Hints, given: Pattern?) -> List<Interpretation> {
+  var found = List<Interpretation>()
+  for trial in trials {
+    :fits(findings) = trial.verdict else continue
+    groupings: List<Grouping> = if given is some(pattern) {
+      [pattern.follow(findings, hints.ranges) else continue]
+    } else {
+      find_groupings(findings, hints.ranges)
+    }
+
+    for grids in grid_options(trial.layout, findings, hints.grids) {
+      for grouping in groupings {
+        found.push(Interpretation { layout: trial.layout, grids, grouping, findings })
+      }
+    }
+  }
+
+  found
+}
+
+pub type Decision = nothing_fits | choice_does_not_fit | needs_choice | settled(index: Size)
+
+pub fn decide(fitting: [Interpretation], choice: Str?) -> Decision {
+  decide_among(fitting.map(interpretation => interpretation.matches(choice)))
+}
+
+// Takes a flag for each interpretation that fits, which is false if the user's choice rules it out.
+fn decide_among(is_left: [Bool]) -> Decision {
+  claim (result is :settled(_)) == (is_left.count(flag => flag) == 1)
+  claim (result is :needs_choice) == (is_left.count(flag => flag) > 1)
+
+  // The program never passes over an interpretation that the user hasn't ruled out.
+  claim if result is :settled(index) {
+    index < is_left.size and every i in 0..is_left.size { is_left[i] == (i == index) }
+  }
+
+  if is_left.is_empty() { return :nothing_fits }
+
+  index = is_left.find(true) else return :choice_does_not_fit
+  if is_left[index + 1..].has(true) { :needs_choice } else { :settled(index) }
+}

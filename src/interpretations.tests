@@ -1,0 +1,62 @@
+import ./helpers { field_of, grid_of, hints_of, layout_of }
+import ./samples { Sample }
+import ./trials { try_layouts }
+
+const ibm = layout_of("big-4-ibm32")
+
+fn names_for(source: [u8], hints: Hints, given: Pattern? = none) -> List<Text> {
+  trials = try_layouts(source, hints)
+  interpret(trials, hints, given).map(interpretation => interpretation.name())
+}
+
+test "a sample in any layout is identified" (layout: Layout, has_labels: Bool) {
+  hints = hints_of("4x4 8x4 8x8", "t=180..330 p=5e4..11e4")
+  sample = Sample { layout, grid: grid_of("8x4"), ranges: hints.ranges, steps: 3, has_labels }
+  pattern = if has_labels { "1+3" } else { "0+2" }
+  var expected: List<Text> = ["{layout}/8x4/{pattern}"]
+
+  // Two short IBM numbers read as a long one that's close to one of them, on a grid half the size.
+  if layout.format is :ibm32 { expected.push("{layout.framing.name()}-ibm64/4x4/{pattern}") }
+  expect names_for(sample.generate(), hints) == expected
+}
+
+test "every format and grid that fits is listed once" {
+  expect names_for(field_of(ibm, [288.0; 6]), hints_of("3x2 2x3 3x2 5", "t=100..400")) == [
+    "big-4-ieee32/3x2/0+1",
+    "big-4-ieee32/2x3/0+1",
+    "big-4-ibm32/3x2/0+1",
+    "big-4-ibm32/2x3/0+1",
+  ]
+}
+
+test "a marker that reads the same both ways leaves the byte order open" {
+  source = field_of(ibm, List.filled(0x0404 / 4 * 256, 0.0))
+  expect names_for(source, hints_of("257x256", "ice=0..1")).map(name => Text(name.cut('/').0))
+    == ["big-4-ieee32", "big-4-ibm32", "little-4-ieee32", "little-4-ibm32"]
+}
+
+test "a file may use several grids" {
+  step = field_of(ibm, [288.0; 6]) + field_of(ibm, [288.0; 30])
+  expect names_for(step + step, hints_of("3x2 3x2x5", "t=180..330"))
+    == ["big-4-ibm32/3x2/3x2x5/0+2"]
+}
+
+test "a given pattern replaces the search" {
+  field = field_of(ibm, [288.0])
+  hints = hints_of("1", "t=180..330")
+  expect names_for(field + field, hints, Pattern { header: 0, period: 2 }) == ["big-4-ibm32/1/0+2"]
+  expect names_for(field + field, hints, Pattern { header: 0, period: 3 }) == []
+}
+
+test "a choice has to leave exactly one" {
+  hints = hints_of("3x2 2x3", "t=100..400")
+  trials = try_layouts(field_of(ibm, [288.0; 6]), hints)
+  fitting = interpret(trials, hints, none)
+  expect decide(fitting, none) == :needs_choice
+  expect decide(fitting, "big-4-ibm32") == :needs_choice
+  expect decide(fitting, each("big-4-ibm32/3x2", "big-4-ibm32/3x2/0+1")) == :settled(2)
+  expect decide(fitting, each("", "big", "big-4-ibm64/3x2")) == :choice_does_not_fit
+  expect decide(fitting[..1], none) == :settled(0)
+  expect decide(fitting[..1], "big-4-ibm32") == :choice_does_not_fit
+  expect decide([], none) == :nothing_fits
+}
