@@ -11,6 +11,12 @@ pub data Field {
   rounded: Size = 0,
 }
 
+pub fn Field.include(edit self, other: Field) {
+  if other.extent is some(values) { @extent = @extent?.joined(values) else values }
+  @missing += other.missing
+  @rounded += other.rounded
+}
+
 // A record has no field if its size isn't that of any candidate grid.
 pub data Finding { record: Record, field: Field? }
 
