@@ -2,13 +2,26 @@
 import cli
 import io
 import ./cells { MissingCode }
-import ./hints { Grid, Range }
+import ./hints { Grid, Hints, Range }
+import ./interpretations { Decision, decide, interpret }
 import ./layouts { Layout }
+import ./report
 import ./samples { Sample }
+import ./steps { Pattern }
+import ./surveys { Survey }
 
 // Works out the layout of an unlabeled climate model file, and rewrites it as NetCDF.
 type Command =
   | sample(file: cli.File, SampleOptions)  // make up a new file in a known layout
+  | identify(file: cli.File, Inquiry)      // print the evidence for each interpretation
+
+data Inquiry {
+  grids: List<Grid>,           // a candidate, such as 96x48 or 96x48x19
+  ranges: List<Range>,         // plausible values, such as temperature=180..330
+  missing: List<MissingCode>,  // a number that means "no value", such as -999
+  group: Pattern?,             // the records before the first step and in each step, such as 1+4
+  choose: Text?,               // the interpretation to use, when several fit
+} where grids.size > 0, "--grid is needed", ranges.size > 0, "--range is needed"
 
 data SampleOptions {
   layout: Layout,         // byte order, marker width and number format, such as big-4-ibm32
@@ -23,6 +36,14 @@ type StepCount = Int where it >= 1
 
 Command is cli.Cli
 
+Inquiry is cli.Cli {
+  grids as "--grid GRID"
+  ranges as "--range RANGE"
+  missing as "--missing CODE"
+  group as "--group PATTERN"
+  choose as "--choose NAME"
+}
+
 SampleOptions is cli.Cli {
   layout as "--layout LAYOUT"
   grid as "--grid GRID"
@@ -30,9 +51,28 @@ SampleOptions is cli.Cli {
   missing as "--missing CODE"
 }
 
-table Outcome | exit_code: u8 {
-  done        | 0
-  failed      | 2
+table Outcome  | exit_code: u8 {
+  done         | 0
+  no_fit       | 1
+  failed       | 2
+  needs_choice | 3
+}
+
+table outcome_of(decision: Decision) -> Outcome {
+  :nothing_fits or :choice_does_not_fit => :no_fit
+  :needs_choice                         => :needs_choice
+  :settled(_)                           => :done
+}
+
+fn Inquiry.hints(self) -> Hints { Hints { grids: @grids, ranges: @ranges, missing: @missing } }
+
+fn identify(file: cli.File, inquiry: Inquiry) -> Outcome {
+  source = io.read(file.path())
+  survey = Survey(file.text(), source, inquiry.hints())
+  fitting = interpret(survey.trials, survey.hints, inquiry.group)
+  decision = decide(fitting, inquiry.choose)
+  io.write_stdout(report.summary(survey, fitting, decision))
+  outcome_of(decision)
 }
 
 fn write_sample(file: Path, options: SampleOptions) -> Outcome {
@@ -53,6 +93,7 @@ fn write_sample(file: Path, options: SampleOptions) -> Outcome {
 fn run(command: Command) -> Outcome {
   match command {
     :sample(file, options) => write_sample(file.path(), options)
+    :identify(file, inquiry) => identify(file, inquiry)
   }
 }
 

@@ -1,0 +1,164 @@
+// Words the evidence for and against each interpretation.
+import printf
+import unicode
+import ./interpretations { Decision, Interpretation }
+import ./layouts { Layout }
+import ./ledger { Role }
+import ./records { Record, framings }
+import ./series { Series, list_series }
+import ./surveys { Survey }
+import ./trials { Trial, reader_for }
+
+pub fn summary(survey: Survey, fitting: [Interpretation], decision: Decision) -> Text {
+  sections = [inputs(survey), marker_evidence(survey.source), value_evidence(survey, fitting)]
+    + fitting.map(interpretation => description(survey, interpretation))
+    + [conclusion(survey, fitting, decision)]
+  sections.join("\n")
+}
+
+fn indented_table(rows: [List<Text>]) -> Text {
+  unicode.format_table(rows, []).lines().map(line => "  {line}\n").join("")
+}
+
+fn listed<T: Shown>(items: [T]) -> Text {
+  if items.is_empty() { "none" } else { items.map(item => "{item}").join(", ") }
+}
+
+fn inputs(survey: Survey) -> Text {
+  "Source {printf.replace_control_chars(survey.file_name)}\n" + indented_table([
+    ["bytes", "{survey.source.size}"],
+    ["SHA-256", survey.sha256],
+    ["candidate grids", listed(survey.hints.grids)],
+    ["plausible ranges", listed(survey.hints.ranges)],
+    ["missing codes", listed(survey.hints.missing)],
+  ])
+}
+
+fn marker_evidence(source: [u8]) -> Text {
+  var rows: List<List<Text>> = [["order and width", "records", "bytes framed"]]
+  for framing in framings {
+    records = framing.scan(source)
+    rows.push([framing.name(), "{records.size}", "{framing.end_of(records)}"])
+  }
+
+  "Markers\n" + indented_table(rows)
+}
+
+fn value_evidence(survey: Survey, fitting: [Interpretation]) -> Text {
+  var rows = List<List<Text>>()
+  for trial in survey.trials {
+    if verdict_text(survey, trial, fitting) is some(text) { rows.push([trial.layout.text(), text]) }
+  }
+
+  "Number formats\n"
+    + if rows.is_empty() { "  there are no records to read\n" } else { indented_table(rows) }
+}
+
+// Returns none for a layout that the markers have already ruled out.
+fn verdict_text(survey: Survey, trial: Trial, fitting: [Interpretation]) -> Text? {
+  match trial.verdict {
+    :no_records => none
+    :no_grid => "rejected: no record is the size of a grid"
+    :implausible(index, finding) => {
+      extent = finding.extent() else panic("a field with no values is plausible")
+      "rejected: no range holds record {index + 1}, with values {extent}"
+    }
+    :fits(_) if not fitting.any(interpretation => interpretation.layout == trial.layout) =>
+      "rejected: --group gives no whole step that has a field"
+    :fits(findings) => {
+      first =
+        findings.first_where(finding => finding.field is not none) else panic("a fit has a field")
+      "fits, and begins {first_values(survey, trial.layout, first.record)}"
+    }
+  }
+}
+
+const values_shown = 3
+
+fn first_values(survey: Survey, layout: Layout, record: Record) -> Text {
+  reader = reader_for(layout, survey.hints)
+  bytes = record.bytes_in(survey.source)
+  listed(List.filled_by(min(values_shown, reader.count(bytes)), index => {
+    if reader.cell_at(bytes, index).value() is some(value) { "{value}" } else { "missing" }
+  }))
+}
+
+fn description(survey: Survey, interpretation: Interpretation) -> Text {
+  layout = interpretation.layout
+  pattern = interpretation.grouping.pattern
+  ledger = survey.ledger(interpretation)
+  var facts: List<List<Text>> = [
+    ["byte order", "{layout.framing.order.name}-endian"],
+    ["markers", "{layout.framing.marker_width} bytes"],
+    ["numbers", layout.format.description],
+    ["header records", "{pattern.header}"],
+    ["records in a step", "{pattern.period}"],
+    ["steps", "{interpretation.grouping.steps}"],
+    [
+      "bytes",
+      Role.all.map(role => "{ledger.total(role)} {role.name}").join(" + ") + " = {ledger.size}",
+    ],
+  ]
+  for warning in survey.warnings(interpretation) { facts.push(["warning", warning]) }
+
+  var rows: List<List<Text>> = [
+    ["variable", "occurs", "shape", "missing", "inexact", "ranges", "contents"],
+  ]
+  for series in list_series(interpretation, survey.hints.ranges) {
+    rows.push(series_row(survey.source, series))
+  }
+
+  "Interpretation {interpretation.name()}\n{indented_table(facts)}\n{indented_table(rows)}"
+}
+
+fn series_row(source: [u8], series: Series) -> List<Text> {
+  occurs: Text = if series.is_in_steps { "each step" } else { "once" }
+  grid = series.grid else {
+    bytes = series.records[0].bytes_in(source)
+    return [
+      series.name(),
+      occurs,
+      bytes.size.with_noun("byte", "bytes"),
+      "-",
+      "-",
+      "-",
+      preview(bytes),
+    ]
+  }
+
+  values = series.values
+  [
+    series.name(),
+    occurs,
+    grid.text(),
+    "{values.missing}",
+    "{values.rounded}",
+    listed(series.ranges.map(range => range.name)),
+    values.extent?.text() else "all missing",
+  ]
+}
+
+const bytes_previewed = 40
+
+// An unexplained record is often a label that a person can read.
+fn preview(bytes: [u8]) -> Text {
+  var text = ""
+  for byte in bytes.first_items(bytes_previewed) {
+    text.push(if byte is ' '..='~' { byte } else { '.' })
+  }
+
+  "\"{text}\""
+}
+
+fn conclusion(survey: Survey, fitting: [Interpretation], decision: Decision) -> Text {
+  options = fitting.map(interpretation => "  --choose {interpretation.name()}\n").join("")
+  match decision {
+    :nothing_fits => "No interpretation fits, so all {survey.source.size} bytes are unexplained.\n"
+    :choice_does_not_fit => "The choice isn't among the interpretations that fit:\n{options}"
+    :needs_choice =>
+      "{fitting.size} interpretations fit, so conversion waits for a choice of one:\n{options}"
+    :settled(index) if fitting.size == 1 => "Only {fitting[index].name()} fits.\n"
+    :settled(index) =>
+      "{fitting.size} interpretations fit, and the user chose {fitting[index].name()}.\n"
+  }
+}

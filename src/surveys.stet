@@ -1,0 +1,51 @@
+// A source file, together with the evidence about it.
+import codec
+import sha256
+import ./hints { Hints }
+import ./interpretations { Interpretation }
+import ./ledger { Ledger, account }
+import ./trials { Trial, try_layouts }
+
+pub data Survey { file_name: Str, source: [u8], sha256: Text, hints: Hints, trials: List<Trial> }
+
+pub fn Survey.new(file_name: Str, source: [u8], hints: Hints) -> Survey {
+  Survey {
+    file_name,
+    source,
+    sha256: codec.hex(sha256.sha256(source)),
+    hints,
+    trials: try_layouts(source, hints),
+  }
+}
+
+pub fn Survey.ledger(self, interpretation: Interpretation) -> Ledger {
+  account(@source.size, interpretation.layout.framing, interpretation.findings)
+}
+
+// Returns the bytes that follow the last record.
+pub fn Survey.tail(self, interpretation: Interpretation) -> [u8] {
+  last = interpretation.findings.last() else panic("an interpretation has at least one field")
+  @source[interpretation.layout.framing.end_of([last.record])..]
+}
+
+// Lists what a user should know before they rely on a conversion.
+pub fn Survey.warnings(self, interpretation: Interpretation) -> List<Text> {
+  left_over = interpretation.findings.size - interpretation.grouping.end()
+  unframed = @tail(interpretation).size
+  rounded = interpretation.findings.filter_map(finding => finding.field?.rounded).sum()
+
+  var warnings = List<Text>()
+  if left_over > 0 {
+    warnings.push("{left_over.with_noun("record", "records")} after the last whole step")
+  }
+
+  if unframed > 0 {
+    warnings.push("{unframed.with_noun("byte", "bytes")} after the last whole record")
+  }
+
+  if rounded > 0 {
+    warnings.push("{rounded.with_noun("value", "values")} that can't be converted exactly")
+  }
+
+  warnings
+}
