@@ -14,6 +14,8 @@ pub data Series {
   ranges: List<Range>,  // These are the ones that hold all of its values.
 }
 
+pub fn Series.record_size(self) -> Size { @records[0].size() }
+
 // A series is only named for a range if no other holds it. The number keeps names apart.
 pub fn Series.name(self) -> Text {
   if @grid is none { return "unexplained_{@first_number}" }
