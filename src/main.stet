@@ -1,9 +1,12 @@
 // The command line, and all of the program's reading and writing.
 import cli
+import error
 import io
+import ./appendices
 import ./cells { MissingCode }
+import ./conversion
 import ./hints { Grid, Hints, Range }
-import ./interpretations { Decision, decide, interpret }
+import ./interpretations { Interpretation, decide, interpret }
 import ./layouts { Layout }
 import ./report
 import ./samples { Sample }
@@ -12,8 +15,9 @@ import ./surveys { Survey }
 
 // Works out the layout of an unlabeled climate model file, and rewrites it as NetCDF.
 type Command =
-  | sample(file: cli.File, SampleOptions)  // make up a new file in a known layout
-  | identify(file: cli.File, Inquiry)      // print the evidence for each interpretation
+  | sample(file: cli.File, SampleOptions)      // make up a new file in a known layout
+  | identify(file: cli.File, Inquiry)          // print the evidence for each interpretation
+  | convert(file: cli.File, Inquiry, Outputs)  // write a NetCDF file and a report
 
 data Inquiry {
   grids: List<Grid>,           // a candidate, such as 96x48 or 96x48x19
@@ -22,6 +26,11 @@ data Inquiry {
   group: Pattern?,             // the records before the first step and in each step, such as 1+4
   choose: Text?,               // the interpretation to use, when several fit
 } where grids.size > 0, "--grid is needed", ranges.size > 0, "--range is needed"
+
+data Outputs {
+  out: cli.File,     // the NetCDF file to write
+  report: cli.File,  // the report to write
+}
 
 data SampleOptions {
   layout: Layout,         // byte order, marker width and number format, such as big-4-ibm32
@@ -44,6 +53,8 @@ Inquiry is cli.Cli {
   choose as "--choose NAME"
 }
 
+Outputs is cli.Cli { out as "--out FILE", report as "--report FILE" }
+
 SampleOptions is cli.Cli {
   layout as "--layout LAYOUT"
   grid as "--grid GRID"
@@ -51,28 +62,68 @@ SampleOptions is cli.Cli {
   missing as "--missing CODE"
 }
 
-table Outcome  | exit_code: u8 {
-  done         | 0
-  no_fit       | 1
-  failed       | 2
-  needs_choice | 3
-}
-
-table outcome_of(decision: Decision) -> Outcome {
-  :nothing_fits or :choice_does_not_fit => :no_fit
-  :needs_choice                         => :needs_choice
-  :settled(_)                           => :done
+table Outcome             | exit_code: u8 {
+  done                    | 0
+  no_fit                  | 1
+  failed                  | 2
+  needs_choice            | 3
+  converted_with_warnings | 4
 }
 
 fn Inquiry.hints(self) -> Hints { Hints { grids: @grids, ranges: @ranges, missing: @missing } }
 
-fn identify(file: cli.File, inquiry: Inquiry) -> Outcome {
+// Prints the evidence, and goes on to convert the file if there are outputs.
+fn examine(file: cli.File, inquiry: Inquiry, outputs: Outputs?) -> Outcome {
+  // Nothing is written until one interpretation has been settled on.
+  claim before io.save_with { decide returned :settled(_) }
+  claim if outputs is none { io.save_with never called }
+  claim never uses files except [files.read, io.save_with]
+
   source = io.read(file.path())
   survey = Survey(file.text(), source, inquiry.hints())
   fitting = interpret(survey.trials, survey.hints, inquiry.group)
   decision = decide(fitting, inquiry.choose)
-  io.write_stdout(report.summary(survey, fitting, decision))
-  outcome_of(decision)
+  summary = report.summary(survey, fitting, decision)
+  io.write_stdout(summary)
+  match (decision, outputs) {
+    (:nothing_fits | :choice_does_not_fit, _) => :no_fit
+    (:needs_choice, _) => :needs_choice
+    (:settled(_), none) => :done
+    (:settled(index), some(files)) => convert(file.path(), survey, fitting[index], summary, files)
+  }
+}
+
+fn require_different(first: Path, second: Path) {
+  if io.is_same_file(first, second) {
+    fail error.other("the source, --out and --report have to be three different files")
+  }
+}
+
+fn convert(
+  source: Path,
+  survey: Survey,
+  chosen: Interpretation,
+  summary: Str,
+  outputs: Outputs,
+) -> Outcome {
+  require_different(source, outputs.out.path())
+  require_different(source, outputs.report.path())
+  require_different(outputs.out.path(), outputs.report.path())
+
+  // The report comes first, so that a rounded value is never saved without being reported.
+  io.save_with(outputs.report.path(), add => {
+    add(summary)
+    appendices.write_ledger(survey, chosen, add)
+    appendices.write_inexact_values(survey, chosen, add)
+  })
+
+  // Two names for a new file can only be recognized now that it exists.
+  require_different(outputs.out.path(), outputs.report.path())
+  io.save_with(outputs.out.path(), add => conversion.write_netcdf(survey, chosen, add))
+
+  warnings = survey.warnings(chosen)
+  for warning in warnings { io.print_error("oldmodel: warning: {warning}") }
+  if warnings.is_empty() { :done } else { :converted_with_warnings }
 }
 
 fn write_sample(file: Path, options: SampleOptions) -> Outcome {
@@ -93,7 +144,8 @@ fn write_sample(file: Path, options: SampleOptions) -> Outcome {
 fn run(command: Command) -> Outcome {
   match command {
     :sample(file, options) => write_sample(file.path(), options)
-    :identify(file, inquiry) => identify(file, inquiry)
+    :identify(file, inquiry) => examine(file, inquiry, none)
+    :convert(file, inquiry, outputs) => examine(file, inquiry, outputs)
   }
 }
 
