@@ -101,41 +101,56 @@ fn Search.admit(self, edit slots: Map<Int, Slot>, anchor: Int, period: Int, inde
   slots.get_or_insert(first, Slot(@findings[first])).admit(@findings[index], @ranges, @likeness)
 }
 
-fn Search.are_alike(self, index: Int, other: Int) -> Bool {
-  var slot = Slot(@findings[index])
-  @findings.get(other) is some(finding) and slot.admit(finding, @ranges, @likeness)
+// Returns a stretch that contains the one from `run_from`, by looking only at the obstacles.
+fn Search.outer_bound(self, anchor: Int, period: Int, obstacles: [Int]) -> Run {
+  var bound = Run { start: 0, end: @findings.size, period }
+  for obstacle in obstacles {
+    for earlier in [obstacle - period, obstacle] {
+      later = earlier + period
+      if earlier < 0 or later >= @findings.size { continue }
+
+      var slot = Slot(@findings[earlier])
+      if slot.admit(@findings[later], @ranges, @likeness) { continue }
+      if earlier < anchor {
+        bound.start = max(bound.start, earlier + 1)
+      } else {
+        bound.end = min(bound.end, later)
+      }
+    }
+  }
+
+  bound
 }
 
-// Every multiple of a run's period repeats too. Walking the run again for each would take quadratic
-// time, and is only worthwhile if that gets past one of the two records that stopped it.
-fn Search.is_confined(self, period: Int, run: Run) -> Bool {
-  period % run.period == 0
-    and period <= run.repeated_records()
-    and not @are_alike(run.end - period, run.end)
-    and not @are_alike(run.start - 1 + period, run.start - 1)
+// To count as the time steps, a run needs at least two of them, and more than half of the fields.
+fn Run.qualifies(self, fields: [Int]) -> Bool {
+  covered = fields.partition_point(i => i < @end) - fields.partition_point(i => i < @start)
+  @size() >= 2 * @period and 2 * covered > fields.size
 }
 
-// Returns the pattern in which the most records repeat an earlier one. It needs at least two steps,
-// and more than half of the fields, so its run has to pass through the middle field.
+const obstacles_tried = 32
+
+// Returns the pattern in which the most records repeat an earlier one.
 fn Search.best_pattern(self) -> Pattern? {
   var fields = List<Int>()
   for index, finding in @findings {
     if finding.field is not none { fields.push(index) }
   }
 
+  // A run that qualifies has to pass through the middle field.
   anchor = try fields.get((fields.size - 1) / 2)
-  var best: Pattern? = none, most_repeated = 0
-  var longest = Run { start: anchor, end: anchor, period: 1 }
+  var best: Pattern? = none, most_repeated = 0, obstacles = List<Int>()
   for period in 1..=min(@findings.size / 2, @findings.size - anchor) {
     if @findings.size - period <= most_repeated { break }
-    if @is_confined(period, longest) { continue }
+
+    // One stray record stops the runs of many periods, and walking up to it for each would take
+    // quadratic time. So the records that stopped the latest runs are tried first.
+    bound = @outer_bound(anchor, period, obstacles.last_items(obstacles_tried))
+    if bound.repeated_records() <= most_repeated or not bound.qualifies(fields) { continue }
 
     run = @run_from(anchor, period)
-    if run.repeated_records() > longest.repeated_records() { longest = run }
-    if run.size() < 2 * period or run.repeated_records() <= most_repeated { continue }
-
-    covered = fields.partition_point(i => i < run.end) - fields.partition_point(i => i < run.start)
-    if 2 * covered > fields.size {
+    obstacles.extend([run.start - 1, run.start - 1 + period, run.end - period, run.end])
+    if run.repeated_records() > most_repeated and run.qualifies(fields) {
       best = Pattern { header: run.start, period }
       most_repeated = run.repeated_records()
     }

@@ -87,4 +87,17 @@ test "any records with a field have a grouping" (before: List<Letter>, after: Li
 
 test "a long file with a stray record doesn't take quadratic time" {
   expect groupings_of("t".repeat(120_000) + "X" + "t".repeat(100_000)) == "0+1 x120000"
+  expect groupings_of("Ltp".repeat(30_000) + "Lt" + "Ltp".repeat(29_000)) == "0+3 x30000"
+  expect groupings_of("t".repeat(50_000) + "p" + "t".repeat(50_000)) == "0+100001 x1"
+}
+
+test "the bound never cuts a run short" (letters: List<Letter>, likeness: Likeness, position: u8) {
+  findings = findings_of("t" + letters.map(letter => letter.name).join(""))
+  search = Search { findings, ranges: weather, likeness }
+  anchor = Int(position) % findings.size
+  for period in 1..=findings.size - anchor {
+    run = search.run_from(anchor, period)
+    bound = search.outer_bound(anchor, period, List.filled_by(findings.size, index => Int(index)))
+    expect bound.start <= run.start and run.end <= bound.end
+  }
 }
