@@ -86,6 +86,7 @@ fn first_values(survey: Survey, layout: Layout, record: Record) -> Text {
 fn description(survey: Survey, interpretation: Interpretation) -> Text {
   layout = interpretation.layout
   pattern = interpretation.grouping.pattern
+  steps = interpretation.grouping.steps
   ledger = survey.ledger(interpretation)
   var facts: List<List<Text>> = [
     ["byte order", "{layout.framing.order.name}-endian"],
@@ -93,7 +94,7 @@ fn description(survey: Survey, interpretation: Interpretation) -> Text {
     ["numbers", layout.format.description],
     ["header records", "{pattern.header}"],
     ["records in a step", "{pattern.period}"],
-    ["steps", "{interpretation.grouping.steps}"],
+    ["steps", if steps == 1 { "1, so no repetition confirms the group" } else { "{steps}" }],
     [
       "bytes",
       Role.all.map(role => "{ledger.total(role)} {role.name}").join(" + ") + " = {ledger.size}",

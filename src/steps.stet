@@ -130,8 +130,8 @@ fn Run.qualifies(self, fields: [Int]) -> Bool {
 
 const obstacles_tried = 32
 
-// Returns the pattern in which the most records repeat an earlier one.
-fn Search.best_pattern(self) -> Pattern? {
+// Returns the run in which the most records repeat an earlier one.
+fn Search.best_run(self) -> Run? {
   var fields = List<Int>()
   for index, finding in @findings {
     if finding.field is not none { fields.push(index) }
@@ -139,7 +139,7 @@ fn Search.best_pattern(self) -> Pattern? {
 
   // A run that qualifies has to pass through the middle field.
   anchor = try fields.get((fields.size - 1) / 2)
-  var best: Pattern? = none, most_repeated = 0, obstacles = List<Int>()
+  var best: Run? = none, most_repeated = 0, obstacles = List<Int>()
   for period in 1..=min(@findings.size / 2, @findings.size - anchor) {
     if @findings.size - period <= most_repeated { break }
 
@@ -151,7 +151,7 @@ fn Search.best_pattern(self) -> Pattern? {
     run = @run_from(anchor, period)
     obstacles.extend([run.start - 1, run.start - 1 + period, run.end - period, run.end])
     if run.repeated_records() > most_repeated and run.qualifies(fields) {
-      best = Pattern { header: run.start, period }
+      best = run
       most_repeated = run.repeated_records()
     }
   }
@@ -159,12 +159,27 @@ fn Search.best_pattern(self) -> Pattern? {
   best
 }
 
+// A run that isn't a whole number of steps may end with part of one, or begin with a header that
+// looks like the end of one. Both are possible, unless a label marks where its first step starts.
+fn Run.patterns(self, findings: [Finding]) -> List<Pattern> {
+  spare = @size() % @period
+  var patterns: List<Pattern> = [Pattern { header: @start, period: @period }]
+  if spare > 0 and findings[@start].field is not none {
+    patterns.push(Pattern { header: @start + spare, period: @period })
+  }
+
+  patterns
+}
+
 // Where ranges overlap, fields that differ in which ranges hold them may be one quantity or two. If
 // that changes the group, both groupings are returned. A file where nothing repeats is one step.
 pub fn find_groupings(findings: [Finding], ranges: [Range]) -> List<Grouping> {
-  var patterns =
-    Likeness.all.filter_map(likeness => Search { findings, ranges, likeness }.best_pattern())
-  patterns.dedup()
+  var patterns = List<Pattern>()
+  for likeness in Likeness.all {
+    run = Search { findings, ranges, likeness }.best_run() else continue
+    for pattern in run.patterns(findings) { patterns.push_unique(pattern) }
+  }
+
   if patterns.is_empty() and not findings.is_empty() {
     patterns.push(Pattern { header: 0, period: findings.size })
   }

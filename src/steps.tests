@@ -48,6 +48,11 @@ test "records may come before and after the steps" {
   expect groupings_of("HHHHHHHHHH tp tp") == "10+2 x2"
 }
 
+test "a spare field may be a header or part of a step" {
+  expect groupings_of("Hp Ltp Ltp Ltp") == "1+3 x3, 2+3 x3"
+  expect groupings_of("tp tp t") == "0+2 x2, 1+2 x2"
+}
+
 test "a field that's all missing takes any place" { expect groupings_of("tm tp mp tp") == "0+2 x4" }
 
 test "a file where nothing repeats is one step" {
