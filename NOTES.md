@@ -4,6 +4,8 @@
 
 - SPEC.md doesn't name the self-describing format. We write NetCDF (classic, with 64-bit offsets), since climate tools read it.
 - Can a file's markers and numbers have different byte orders, or can one file mix number formats? We assume not.
+- "Generates samples" could mean sample files or sample values. We do both: `sample` makes files, and the evidence shows the first values under each layout that fits.
+- Should a few implausible values be tolerated? We reject a layout for even one, and `--choose` can't override that. The user can widen a range or declare a code.
 
 ## Rules that must always hold
 
@@ -13,3 +15,18 @@
 4. A value that I declared missing stays missing, and no real value becomes missing.
 5. Every other value is converted exactly, or else it's in the report.
 6. My source file is never changed, and I never get half of a converted file.
+
+## Other rules
+
+- Records are read from the first byte until two markers disagree. All that follows is unexplained, even if it has good records. So are empty records at the end, which are usually padding.
+- A record is a field if its size is exactly a grid's. A layout needs at least one field to fit, and a file may use several grids.
+- Grids with equally many cells are separate interpretations.
+- The repeating group is the one in which the most records repeat an earlier one, by size and range. It needs two whole steps and more than half of the fields. If there's none, the file is one step.
+- Rival groups are separate interpretations. They arise when ranges overlap, or when a spare field could be either a header or part of a step. Multiples of a group aren't listed.
+- Each record before or after the whole steps becomes a variable of its own. An empty record has none.
+- A variable's name is its range's and the number of its first record, as in `temperature_3`. It's `field_3` if several ranges hold it.
+- Records are numbered from 1. Byte offsets, steps and cells are numbered from 0.
+- A code that a format can't hold exactly matches the nearest IEEE number, or the IBM number on either side. A 64-bit format also matches its 32-bit form. All codes become the same fill value.
+- An inexact value is rounded to the nearest double, and the range is tested on that double.
+- `sample` never replaces a file. `convert` replaces its outputs, the report first, so a failure between the two can leave a new report beside an older NetCDF file.
+- NetCDF can't hold a field of 4 GiB for one step, or 2 GiB of unexplained bytes in one piece, so those are refused.
