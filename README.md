@@ -55,7 +55,7 @@ The source is held in memory. Converting 1 GB of large fields took about 7 secon
 
 ## What's only tested
 
-- Decoding numbers, telling which are inexact, the role that each byte is given, the report's text and the NetCDF encoding. A script checks these in all 24 layouts against exact fractions and a separate NetCDF reader. That reader is our own: the files haven't been opened with the NetCDF library.
+- Reading a marker or a cell from its bytes, decoding numbers, telling which are inexact, the role that each byte is given, the report's text and the NetCDF encoding. A script checks these in all 24 layouts against exact fractions and a separate NetCDF reader. That reader is our own: the files haven't been opened with the NetCDF library.
 - Which stored numbers match a missing-value code.
 - That no record or interpretation is overlooked, which names a choice matches, and which group is found.
 - That the source is never replaced, and that a crash or a failing disk leaves the converted file whole or absent.

@@ -70,6 +70,9 @@ pub fn interpret(trials: [Trial], hints: Hints, given: Pattern?) -> List<Interpr
 pub type Decision = nothing_fits | choice_does_not_fit | needs_choice | settled(index: Size)
 
 pub fn decide(fitting: [Interpretation], choice: Str?) -> Decision {
+  claim (result is :settled(_)) == (fitting.count(one => one.matches(choice)) == 1)
+  claim if result is :settled(index) { index < fitting.size and fitting[index].matches(choice) }
+
   decide_among(fitting.map(interpretation => interpretation.matches(choice)))
 }
 
