@@ -3,6 +3,7 @@ import server/scenarios {
   CommandResult, check_all_or_nothing, check_concurrent, read_file, read_file_bytes, run_command,
   write_file,
 }
+import ./helpers { field_of, layout_of }
 
 fn with_tool(scene: fn()) { scenarios.run(main, autostart: false, scene) }
 
@@ -122,6 +123,105 @@ test "a file that's cut short is converted with warnings" with scenarios {
       "oldmodel: warning: 10 bytes after the last whole record",
     ]
     expect read_file("a.txt")?.contains("  176 10 unexplained\n") == true
+  })
+}
+
+const ibm = layout_of("big-4-ibm32")
+
+fn label(text: Str) -> List<u8> {
+  var record = List<u8>()
+  ibm.framing.put_record(edit record, text)
+  record
+}
+
+fn temperature(month: Int) -> List<u8> {
+  field_of(ibm, [256.0 + 16.0 * F64(month), 272.0 + 16.0 * F64(month)])
+}
+
+fn cloud(month: Int) -> List<u8> { field_of(ibm, [0.125 * F64(month), 0.25]) }
+
+fn labeled_month(month: Int) -> List<u8> {
+  label("TEMP {month}") + temperature(month) + label("CLOUD{month}") + cloud(month)
+}
+
+const labeled_mask = label("MASK 0") + field_of(ibm, [0.0, 1.0])
+const two_labeled_months = labeled_month(1) + labeled_month(2)
+const monthly_hints = "--grid 2x1 --range t=180..330 --range fraction=0..1"
+
+fn with_source(source: [u8], scene: fn()) {
+  with_tool(() => {
+    write_file("a.dat", source)
+    scene()
+  })
+}
+
+fn waits_for(first: Str, second: Str) -> Text {
+  "2 interpretations fit, so conversion waits for a choice of one:\n"
+    + "  --choose big-4-ibm32/2x1/{first}\n  --choose big-4-ibm32/2x1/{second}\n"
+}
+
+test "spare labeled fields wait for a choice, which converts as --group does" with scenarios {
+  (source, group, exit_code) = each(
+    (labeled_mask + two_labeled_months, "2+4", 0),
+    (two_labeled_months + label("TEMP 3") + temperature(3), "0+4", 4),
+  )
+  with_source(source, () => {
+    waiting = run_command("{convert_sample} {monthly_hints}")
+    expect waiting.exit_code == 3
+    expect waiting.stdout.ends_with(waits_for("0+4", "2+4"))
+    expect read_file_bytes("a.nc") is none and read_file_bytes("a.txt") is none
+
+    chosen = run_command("{convert_sample} {monthly_hints} --choose {group}")
+    expect chosen.exit_code == exit_code
+    expect chosen.stdout.ends_with("the user chose big-4-ibm32/2x1/{group}.\n")
+    expect chosen.stderr.contains("warning") == (exit_code == 4)
+
+    given = "convert a.dat --out b.nc --report b.txt {monthly_hints} --group {group}"
+    expect run_command(given).exit_code == exit_code
+    expect read_file_bytes("a.nc") == read_file_bytes("b.nc")
+  })
+}
+
+test "a labeled mask can be kept apart from the months" with scenarios {
+  with_source(labeled_mask + two_labeled_months, () => {
+    expect run_command("{convert_sample} {monthly_hints} --choose 2+4").stdout.contains("""
+        steps              2
+        bytes              80 marker + 40 data + 30 unexplained = 150
+
+        variable       occurs     shape    missing  inexact  ranges    contents
+        unexplained_1  once       6 bytes  -        -        -         "MASK 0"
+        fraction_2     once       2x1      0        0        fraction  0..1
+        unexplained_3  each step  6 bytes  -        -        -         "TEMP 1"
+        t_4            each step  2x1      0        0        t         272..304
+        unexplained_5  each step  6 bytes  -        -        -         "CLOUD1"
+        fraction_6     each step  2x1      0        0        fraction  0.125..0.25
+      """)
+  })
+}
+
+test "a label for each month doesn't settle where a labeled mask belongs" with scenarios {
+  months = label("MONTH 001") + labeled_month(1) + label("MONTH 002") + labeled_month(2)
+  with_source(label("RUN 7 TITLE") + labeled_mask + months, () => {
+    run = run_command("identify a.dat {monthly_hints}")
+    expect run.exit_code == 3
+    expect run.stdout.ends_with(waits_for("1+5", "3+5"))
+  })
+}
+
+test "whole steps, or a cut-short one with a single label, need no choice" with scenarios {
+  cut_short = label("MONTH 001")
+    + temperature(1)
+    + cloud(1)
+    + label("MONTH 002")
+    + temperature(2)
+    + cloud(2)
+    + label("MONTH 003")
+    + temperature(3)
+  (source, group) = each((two_labeled_months, "0+4"), (cut_short, "0+3"))
+  with_source(source, () => {
+    run = run_command("identify a.dat {monthly_hints}")
+    expect run.exit_code == 0
+    expect run.stdout.ends_with("Only big-4-ibm32/2x1/{group} fits.\n")
   })
 }
 
