@@ -83,6 +83,61 @@ test "any group with a label is found" (first: Quantity, rest: List<Quantity>, m
   expect groupings_of("H{group.repeat(steps)}") == "1+{group.size} x{steps}"
 }
 
+type Part = label | other_label | temperature | wind
+
+table letter_for(part: Part) -> Str {
+  :label       => "L"
+  :other_label => "M"
+  :temperature => "t"
+  :wind        => "w"
+}
+
+// A made-up file, whose true grouping is known.
+type History { before: Parts, after: Parts, steps: Int where 2 <= it <= 4, has_title: Bool }
+
+type Parts = List<Part> where it.size <= 4
+
+// Pressure comes just once, so a step is never a repetition of a shorter one.
+fn History.step(self) -> Text {
+  [@before, @after].map(parts => parts.map(part => letter_for(part)).join("")).join("p")
+}
+
+fn History.title(self) -> Str {
+  if @has_title { "H" } else { "" }
+}
+
+fn History.groupings(self, opening: Str, cut_short: Str) -> Text {
+  groupings_of("{@title()} {opening} {@step().repeat(@steps)} {cut_short}")
+}
+
+fn History.reading(self, opening: Str) -> Text {
+  "{@title().size + opening.size}+{@step().size} x{@steps}"
+}
+
+fn begins_with_label(letters: Str) -> Bool { letters[0] is 'A'..='Z' }
+
+test "opening records that look like the end of a step are offered as a header" (history: History) {
+  step = history.step()
+  for cut in 1..step.size {
+    opening = step[cut..]
+
+    // This is the one header that the rule gives up on, so that it needs --group.
+    is_lost = begins_with_label(opening) and not begins_with_label(step)
+    expect history.groupings(opening, "")
+      == history.reading("") + if is_lost { "" } else { ", {history.reading(opening)}" }
+  }
+}
+
+test "a step that's cut short is offered as one, and listed first" (history: History) {
+  step = history.step()
+  expect history.groupings("", "") == history.reading("")
+  for cut in 1..step.size {
+    is_alone = begins_with_label(step) and not begins_with_label(step[cut..])
+    expect history.groupings("", step[..cut])
+      == history.reading("") + if is_alone { "" } else { ", {history.reading(step[..cut])}" }
+  }
+}
+
 type Letter = t | p | w | c | m | x | y
 
 test "any records with a field have a grouping" (before: List<Letter>, after: List<Letter>) {
