@@ -2,10 +2,7 @@
 
 ## Open questions
 
-- SPEC.md doesn't name the self-describing format. We write NetCDF (classic, with 64-bit offsets), since climate tools read it.
-- Can a file's markers and numbers have different byte orders, or can one file mix number formats? We assume not.
-- "Generates samples" could mean sample files or sample values. We do both: `sample` makes files, and the evidence shows the first values under each layout that fits.
-- Should a few implausible values be tolerated? We reject a layout for even one, and `--choose` can't override that. The user can widen a range or declare a code.
+None.
 
 ## Rules that must always hold
 
@@ -15,14 +12,20 @@
 4. A value that I declared missing stays missing, and no real value becomes missing.
 5. Every other value is converted exactly, or else it's in the report.
 6. My source file is never changed, and I never get half of a converted file.
+7. When spare records could be either a header or a cut-short step, by the rule below, I see both readings, and nothing is converted until I choose.
 
 ## Other rules
 
+- A file has one byte order, for its markers and its numbers, and one number format.
+- One implausible value rejects a layout, and `--choose` can't override that. The user can widen a range or declare a code.
+- "Samples" are both the files that `sample` makes and the first values that the evidence shows under each layout that fits.
+- The NetCDF file is in the classic format, with 64-bit offsets.
 - Records are read from the first byte until two markers disagree. All that follows is unexplained, even if it has good records. So are empty records at the end, which are usually padding.
 - A record is a field if its size is exactly a grid's. A layout needs at least one field to fit, and a file may use several grids.
 - Grids with equally many cells are separate interpretations.
 - The repeating group is the one in which the most records repeat an earlier one, by size and range. It needs two whole steps and more than half of the fields. If there's none, the file is one step.
-- Rival groups are separate interpretations. They arise when ranges overlap, or when a spare field could be either a header or part of a step. Multiples of a group aren't listed.
+- When the repeating records aren't a whole number of steps, the spare ones may be a last step that was cut short, or more header. Both readings are listed, the shorter header first. The second is left out only when its steps would begin with a field and the first's begin with a record that isn't one.
+- Rival groups are separate interpretations. They arise from spare records, or when ranges overlap. Multiples of a group aren't listed.
 - Each record before or after the whole steps becomes a variable of its own. An empty record has none.
 - A variable's name is its range's and the number of its first record, as in `temperature_3`. It's `field_3` if several ranges hold it.
 - Records are numbered from 1. Byte offsets, steps and cells are numbered from 0.

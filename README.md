@@ -24,6 +24,10 @@ Build it with `stet release -o out/oldmodel`, and put out/ on your PATH.
 
 An interpretation's name has its layout, its grids and its group. The group `1+3` means one header record, and then three records for each time step.
 
+When the repeating records aren't a whole number of steps, the spare ones may be a last step that was cut short, or more header, such as a land mask. Both readings are listed, the shorter header first, and you choose. The second is left out only when its steps would begin with a field and the first's begin with a record that isn't one, such as a label.
+
+Opening fields that look like a whole step, or like part of one in a file that's also cut short, can be grouped wrongly. So can a labeled opening field before steps that begin with no label. `--group` is the remedy.
+
 | Option | Meaning |
 |-|-|
 | `--grid 96x48x19` | A candidate grid, with one to three sizes. The first varies fastest. Can be repeated. |
@@ -57,7 +61,7 @@ The source is held in memory. Converting 1 GB of large fields took about 7 secon
 
 - Reading a marker or a cell from its bytes, decoding numbers, telling which are inexact, the role that each byte is given, the report's text and the NetCDF encoding. A script checks these in all 24 layouts against exact fractions and a separate NetCDF reader. That reader is our own: the files haven't been opened with the NetCDF library.
 - Which stored numbers match a missing-value code.
-- That no record or interpretation is overlooked, which names a choice matches, and which group is found.
+- That no record or interpretation is overlooked, which names a choice matches, which group is found, and that both readings of spare records are listed.
 - That the source is never replaced, and that a crash or a failing disk leaves the converted file whole or absent.
 
 That each variable's data has the size that the NetCDF header declares is checked on every run.

@@ -160,11 +160,13 @@ fn Search.best_run(self) -> Run? {
 }
 
 // A run that isn't a whole number of steps may end with part of one, or begin with a header that
-// looks like the end of one. Both are possible, unless a label marks where its first step starts.
+// looks like the end of one. Both are possible, unless only the first has steps that begin with a
+// label. The shorter header comes first.
 fn Run.patterns(self, findings: [Finding]) -> List<Pattern> {
   spare = @size() % @period
   var patterns: List<Pattern> = [Pattern { header: @start, period: @period }]
-  if spare > 0 and findings[@start].field is not none {
+  label_marks_start = findings[@start].field is none and findings[@start + spare].field is not none
+  if spare > 0 and not label_marks_start {
     patterns.push(Pattern { header: @start + spare, period: @period })
   }
 
