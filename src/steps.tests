@@ -66,6 +66,11 @@ test "overlapping ranges can leave two groupings" {
   expect groupings_of("Lwc Lwc Lwc") == "0+3 x3"
 }
 
+test "the shorter header comes first where ranges overlap too" {
+  expect groupings_of("wtp ctp ct") == "0+3 x2, 1+3 x2, 2+3 x2"
+  expect groupings_of("Lc LpLtLw LpLtLw Lp") == "0+6 x2, 2+6 x2, 4+6 x2"
+}
+
 test "a given pattern is followed as far as it goes" {
   findings = findings_of("H ww ww wt")
   expect Pattern { header: 1, period: 2 }.follow(findings, weather)?.steps == 2
