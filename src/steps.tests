@@ -150,6 +150,25 @@ test "any records with a field have a grouping" (before: List<Letter>, after: Li
   expect groupings_of(letters) != ""
 }
 
+// Returns every file of this many records that can be spelled with the alphabet.
+fn all_files(alphabet: Str, size: Int) -> List<Text> {
+  if size == 0 { return [""] }
+  all_files(alphabet, size - 1)
+    .flat_map(rest => alphabet.bytes.map(letter => "{Char(letter)}{rest}"))
+}
+
+test "no reading of a run is lost or moved when the lists are joined" {
+  for letters in all_files("twc", 8) {
+    findings = findings_of(letters)
+    listed = find_groupings(findings, weather).map(grouping => grouping.pattern)
+    for likeness in Likeness.all {
+      run = Search { findings, ranges: weather, likeness }.best_run() else continue
+      readings = run.patterns(findings).sorted_by(pattern => pattern.header)
+      expect (letters, listed.filter(pattern => readings.has(pattern))) == (letters, readings)
+    }
+  }
+}
+
 test "a long file with a stray record doesn't take quadratic time" {
   expect groupings_of("t".repeat(120_000) + "X" + "t".repeat(100_000)) == "0+1 x120000"
   expect groupings_of("Ltp".repeat(30_000) + "Lt" + "Ltp".repeat(29_000)) == "0+3 x30000"
