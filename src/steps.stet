@@ -179,7 +179,12 @@ pub fn find_groupings(findings: [Finding], ranges: [Range]) -> List<Grouping> {
   var patterns = List<Pattern>()
   for likeness in Likeness.all {
     run = Search { findings, ranges, likeness }.best_run() else continue
-    for pattern in run.patterns(findings) { patterns.push_unique(pattern) }
+    readings = run.patterns(findings)
+
+    // The longer header may be listed already, and the shorter one still goes before it.
+    for pattern in readings.filter(reading => not patterns.has(reading)) {
+      patterns.insert(patterns.find(readings[readings.size - 1]) else patterns.size, pattern)
+    }
   }
 
   if patterns.is_empty() and not findings.is_empty() {
