@@ -53,6 +53,11 @@ test "a spare field may be a header or part of a step" {
   expect groupings_of("tp tp t") == "0+2 x2, 1+2 x2"
 }
 
+test "spare records are noticed when the steps end just after the middle field" {
+  expect groupings_of("Lc LtLc LtLc X LtLc") == "0+4 x2, 2+4 x2"
+  expect groupings_of("c tc tc X tc tc") == "0+2 x2, 1+2 x2"
+}
+
 test "a field that's all missing takes any place" { expect groupings_of("tm tp mp tp") == "0+2 x4" }
 
 test "a file where nothing repeats is one step" {
