@@ -148,6 +148,19 @@ test "a step that's cut short is offered as one, and listed first" (history: His
   }
 }
 
+test "fewer fields after the steps than in them never hide a choice" (history: History) {
+  step = history.step()
+  for cut in 1..step.size {
+    if begins_with_label(step) and not begins_with_label(step[cut..]) { continue }
+
+    fields = (step.repeat(history.steps) + step[..cut]).bytes.count(letter => letter is 'a'..='z')
+    for closing in 0..fields {
+      expect history.groupings("", step[..cut] + "X" + "t".repeat(closing))
+        == "{history.reading("")}, {history.reading(step[..cut])}"
+    }
+  }
+}
+
 type Letter = t | p | w | c | m | x | y
 
 test "any records with a field have a grouping" (before: List<Letter>, after: List<Letter>) {
