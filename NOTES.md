@@ -2,7 +2,7 @@
 
 ## Open questions
 
-None.
+- Should repeating records that end less than a step after the file's middle field always count as the group? Two steps of a label and two fields, with one more field after them, are converted as a single step. Today such records count only if they have two readings, which rule 7 needs. We'd count them all, but that changes how some files convert, and the owner asked that nothing else change.
 
 ## Rules that must always hold
 
@@ -23,7 +23,7 @@ None.
 - Records are read from the first byte until two markers disagree. All that follows is unexplained, even if it has good records. So are empty records at the end, which are usually padding.
 - A record is a field if its size is exactly a grid's. A layout needs at least one field to fit, and a file may use several grids.
 - Grids with equally many cells are separate interpretations.
-- The repeating group is the one in which the most records repeat an earlier one, by size and range. It needs two whole steps and more than half of the fields. If there's none, the file is one step.
+- The repeating group is the one in which the most records repeat an earlier one, by size and range. It needs two whole steps and more than half of the fields. Unless it has two readings, it also needs a step's worth of records from the file's middle field on. If there's none, the file is one step.
 - When the repeating records aren't a whole number of steps, the spare ones may be a last step that was cut short, or more header. Both readings are listed, the shorter header first. The second is left out only when its steps would begin with a field and the first's begin with a record that isn't one.
 - Rival groups are separate interpretations. They arise from spare records, or when ranges overlap. Multiples of a group aren't listed.
 - Each record before or after the whole steps becomes a variable of its own. An empty record has none.

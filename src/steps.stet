@@ -138,9 +138,24 @@ fn Search.best_run(self) -> Run? {
   }
 
   // A run that qualifies has to pass through the middle field.
-  anchor = try fields.get((fields.size - 1) / 2)
-  var best: Run? = none, most_repeated = 0, obstacles = List<Int>()
-  for period in 1..=min(@findings.size / 2, @findings.size - anchor) {
+  middle = try fields.get((fields.size - 1) / 2)
+  best = @best_run_from(_ => middle, fields, 0)
+
+  // That misses a run that ends less than a step after the middle field, in which fewer than
+  // `middle` records repeat. Such a run only counts if it leaves a choice (see NOTES.md).
+  to_beat = best?.repeated_records() else 0
+  if to_beat >= middle { return best }
+
+  early = @best_run_from(period => middle + 1 - period, fields, to_beat) else return best
+  if early.patterns(@findings).size > 1 { early } else { best }
+}
+
+// Grows a run for each period, and returns the best in which more than `to_beat` records repeat.
+fn Search.best_run_from(self, anchor_for: fn(Int) -> Int, fields: [Int], to_beat: Int) -> Run? {
+  var best: Run? = none, most_repeated = to_beat, obstacles = List<Int>()
+  for period in 1..=@findings.size / 2 {
+    anchor = anchor_for(period)
+    if anchor < 0 or anchor + period > @findings.size { break }
     if @findings.size - period <= most_repeated { break }
 
     // One stray record stops the runs of many periods, and walking up to it for each would take

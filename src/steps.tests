@@ -58,6 +58,11 @@ test "spare records are noticed when the steps end just after the middle field" 
   expect groupings_of("c tc tc X tc tc") == "0+2 x2, 1+2 x2"
 }
 
+// NOTES.md asks the owner whether this should be 0+3.
+test "such steps don't count if they leave no choice" {
+  expect groupings_of("Ltp Ltp w") == "0+7 x1"
+}
+
 test "a field that's all missing takes any place" { expect groupings_of("tm tp mp tp") == "0+2 x4" }
 
 test "a file where nothing repeats is one step" {
@@ -191,6 +196,8 @@ test "a long file with a stray record doesn't take quadratic time" {
   expect groupings_of("t".repeat(120_000) + "X" + "t".repeat(100_000)) == "0+1 x120000"
   expect groupings_of("Ltp".repeat(30_000) + "Lt" + "Ltp".repeat(29_000)) == "0+3 x30000"
   expect groupings_of("t".repeat(50_000) + "p" + "t".repeat(50_000)) == "0+100001 x1"
+  expect groupings_of("c" + "tc".repeat(25_000) + "X" + "tc".repeat(25_000))
+    == "0+2 x25000, 1+2 x25000"
 }
 
 test "the bound never cuts a run short" (letters: List<Letter>, likeness: Likeness, position: u8) {
