@@ -13,6 +13,9 @@ import ./samples { Sample }
 import ./steps { Pattern }
 import ./surveys { Survey }
 
+// Each of these saves a whole file or nothing, and only `examine` can replace one.
+claim never uses files except [files.read, io.save_new, examine]
+
 // Works out the layout of an unlabeled climate model file, and rewrites it as NetCDF.
 type Command =
   | sample(file: cli.File, SampleOptions)      // make up a new file in a known layout
@@ -78,6 +81,9 @@ fn examine(file: cli.File, inquiry: Inquiry, outputs: Outputs?) -> Outcome {
   claim before io.save_with { decide returned :settled(_) }
   claim if outputs is none { io.save_with never called }
   claim never uses files except [files.read, io.save_with]
+
+  // A file is only saved once the system has said that it isn't the source.
+  claim before io.save_with(output, _, _) { io.is_same_file(file.path(), output) returned false }
 
   source = io.read(file.path())
   survey = Survey(file.text(), source, inquiry.hints())

@@ -1,7 +1,8 @@
 // These tests run the real main on a simulated machine.
+import file_details
 import server/scenarios {
-  CommandResult, check_all_or_nothing, check_concurrent, read_file, read_file_bytes, run_command,
-  write_file,
+  CommandResult, check_all_or_nothing, check_concurrent, read_file, read_file_bytes, remove_file,
+  run_command, write_file,
 }
 import ./helpers { field_of, layout_of }
 
@@ -233,15 +234,77 @@ test "an inexact value is reported" with scenarios {
   })
 }
 
+const same_file_message =
+  "oldmodel: the source, --out and --report have to be three different files\n"
+
 test "an output never replaces the source or the other output" with scenarios {
   outputs = each("--out ./a.dat --report b", "--out b --report ./a.dat", "--out b --report ./b")
   with_sample(() => {
     before = read_file_bytes("a.dat")
     run = run_command("convert a.dat {outputs} {tight_hints}")
     expect run.exit_code == 2
-    expect run.stderr
-      == "oldmodel: the source, --out and --report have to be three different files\n"
+    expect run.stderr == same_file_message
     expect read_file_bytes("a.dat") == before
+  })
+}
+
+type Link = hard | symbolic | chain | folder
+
+// Gives a.dat a second name, and returns it.
+fn Link.make(self) -> Text {
+  match self {
+    :hard => file_details.make_hard_link("a.dat", "link")
+    :symbolic => file_details.make_symlink("a.dat", "link")
+    :chain => {
+      file_details.make_symlink("a.dat", "between")
+      file_details.make_symlink("between", "link")
+    }
+    :folder => file_details.make_symlink(".", "link")
+  }
+
+  if self is :folder { "link/a.dat" } else { "link" }
+}
+
+test "an output never replaces the source through a link" with scenarios {
+  link = each(Link.all)
+  files = each(
+    "a.dat --out LINK --report b",
+    "a.dat --out b --report LINK",
+    "LINK --out a.dat --report b",
+    "LINK --out b --report a.dat",
+  )
+  with_sample(() => {
+    before = read_file_bytes("a.dat")
+    other_name = link.make()
+    run = run_command("convert {files.replace("LINK", other_name)} {tight_hints}")
+    expect run.exit_code == 2
+    expect run.stderr == same_file_message
+    expect read_file_bytes("a.dat") == before
+    expect read_file_bytes("b") is none
+  })
+}
+
+test "the report is never replaced through a link, even one to a new file" with scenarios {
+  link = each(Link.all)
+  with_sample(() => {
+    write_file("source", read_file_bytes("a.dat") else panic("there's a sample"))
+    remove_file("a.dat")
+    if link is :hard { write_file("a.dat", "Source source") }
+
+    run = run_command("convert source --out {link.make()} --report a.dat {tight_hints}")
+    expect run.exit_code == 2
+    expect run.stderr == same_file_message
+    expect read_file("a.dat")?.starts_with("Source source") == true
+  })
+}
+
+test "sample never replaces a file through a link" with scenarios {
+  link = each(Link.all)
+  with_source("precious", () => {
+    other_name = link.make()
+    expect run_command("sample {other_name} --layout big-4-ibm32 --grid 4 --range t=0..2")
+      == CommandResult { exit_code: 2, stderr: "oldmodel: \"{other_name}\": it already exists\n" }
+    expect read_file("a.dat") == "precious"
   })
 }
 
