@@ -1,5 +1,5 @@
 // Accounts for every byte of a source file.
-import ./records { Framing }
+import ./records { Framing, is_chain }
 import ./trials { Finding }
 
 pub type Role = marker | data | unexplained
@@ -38,12 +38,48 @@ fn Ledger.extend_to(edit self, end: Size, role: Role) {
   @size = end
 }
 
+spec fn is_marker(at: Int, framing: Framing, findings: [Finding]) -> Bool {
+  any finding in findings {
+    finding.record.start - framing.marker_width <= at < finding.record.start
+      or finding.record.end <= at < finding.record.end + framing.marker_width
+  }
+}
+
+spec fn is_data(at: Int, findings: [Finding]) -> Bool {
+  any finding in findings {
+    finding.field is not none and finding.record.start <= at < finding.record.end
+  }
+}
+
+pub spec fn has_true_roles(spans: [Span], framing: Framing, findings: [Finding]) -> Bool {
+  every span in spans {
+    every at in span.start..span.end {
+      (span.role == :marker) == is_marker(at, framing, findings)
+        and (span.role == :data) == is_data(at, findings)
+    }
+  }
+}
+
 // A record that isn't on any grid is unexplained, and so is all that follows the last record.
 pub fn account(source_size: Size, framing: Framing, findings: [Finding]) -> Ledger {
   claim result.size == source_size
+  claim if is_chain(framing, findings.map(finding => finding.record)) {
+    has_true_roles(result.spans, framing, findings)
+  }
 
   var ledger = Ledger {}
-  for finding in findings {
+  for index, finding in findings {
+    invariant ledger.size
+      == if index == 0 { 0 } else { findings[index - 1].record.end + framing.marker_width }
+    invariant every done in findings[..index] {
+      done.record.end + framing.marker_width <= ledger.size
+    }
+
+    invariant every span in ledger.spans { span.end <= ledger.size }
+    invariant if is_chain(framing, findings.map(one => one.record)) {
+      has_true_roles(ledger.spans, framing, findings[..index])
+    }
+
     ledger.extend_to(finding.record.start, :marker)
     ledger.extend_to(finding.record.end, if finding.field is none { :unexplained } else { :data })
     ledger.extend_to(finding.record.end + framing.marker_width, :marker)
