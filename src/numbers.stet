@@ -7,6 +7,8 @@ pub type Width = Int where 2 <= it <= 8 and it is 2 | 4 | 8
 
 pub fn ByteOrder.load(self, bytes: [u8], at: Size, width: Width) -> u64 {
   require at + width <= bytes.size
+  claim if self is :big { result == big_endian(bytes[at..at + width]) }
+  claim if self is :little { result == little_endian(bytes[at..at + width]) }
 
   match (self, width) {
     (:big, 2) => u64(bytes.load_be16(at))

@@ -66,17 +66,44 @@ pub spec fn is_chain(framing: Framing, records: [Record]) -> Bool {
   }
 }
 
+// Each record in the chain has its markers, and the last isn't empty.
+spec fn is_framed(framing: Framing, source: [u8], chain: [Record]) -> Bool {
+  is_chain(framing, chain)
+    and chain.last() is some(last)
+    and last.size() > 0
+    and every record in chain { has_markers(framing, source, record) }
+}
+
 // Follows the markers from the start of the file until they stop agreeing. It doesn't look for more
 // records after that, since nothing would say which part of a time step they are.
 pub fn Framing.scan(self, source: [u8]) -> List<Record> {
   claim is_chain(self, result) and @end_of(result) <= source.size
   claim every record in result { has_markers(self, source, record) }
 
+  // No record is overlooked, apart from empty ones at the end.
+  claim every chain: List<Record> {
+    if is_framed(self, source, chain) { chain.is_prefix_of(result) }
+  }
+
   var records = List<Record>()
-  while @record_at(source, @end_of(records)) is some(record) { records.push(record) }
+  while @record_at(source, @end_of(records)) is some(record) {
+    invariant every chain: List<Record> {
+      if is_framed(self, source, chain) {
+        every i in 0..min(chain.size, records.size) { chain[i] == records[i] }
+      }
+    }
+
+    records.push(record)
+  }
 
   // Zeros that pad a file to a tape block look like empty records.
-  while records.last() is some(last) and last.size() == 0 { _ = records.pop() }
+  while records.last() is some(last) and last.size() == 0 {
+    invariant every chain: List<Record> {
+      if is_framed(self, source, chain) { chain.is_prefix_of(records) }
+    }
+
+    _ = records.pop()
+  }
 
   records
 }

@@ -75,27 +75,36 @@ spec fn is_plausible(reader: CellReader, bytes: [u8], ranges: [Range]) -> Bool {
   }
 }
 
-fn judge(source: [u8], layout: Layout, hints: Hints) -> Verdict {
-  claim if result is :fits(findings) {
-    findings.map(finding => finding.record) == layout.framing.scan(source)
-  }
-
-  claim if result is :fits(findings) {
-    every finding in findings {
+// The findings are the source's records. Those on a grid are its fields, and are all plausible.
+pub spec fn are_findings_of(
+  findings: [Finding],
+  source: [u8],
+  layout: Layout,
+  hints: Hints,
+) -> Bool {
+  findings.map(finding => finding.record) == layout.framing.scan(source)
+    and every finding in findings {
       (finding.field is not none) == has_grid(finding.record, layout, hints)
+        and not is_implausible_field(finding.record, source, layout, hints)
     }
-  }
+}
 
-  claim if result is :fits(findings) {
-    every finding in findings {
-      finding.field is none
-        or is_plausible(reader_for(layout, hints), finding.record.bytes_in(source), hints.ranges)
-    }
-  }
+spec fn is_implausible_field(record: Record, source: [u8], layout: Layout, hints: Hints) -> Bool {
+  has_grid(record, layout, hints)
+    and not is_plausible(reader_for(layout, hints), record.bytes_in(source), hints.ranges)
+}
 
-  claim if result is :implausible(_, finding) {
-    has_grid(finding.record, layout, hints)
-      and not is_plausible(reader_for(layout, hints), finding.record.bytes_in(source), hints.ranges)
+fn judge(source: [u8], layout: Layout, hints: Hints) -> Verdict {
+  spec found = layout.framing.scan(source)
+  claim if result is :fits(findings) { are_findings_of(findings, source, layout, hints) }
+  claim if result is :fits(_) { found.any(record => has_grid(record, layout, hints)) }
+
+  // A layout is only rejected for a reason that's true.
+  claim if result is :no_records { found.is_empty() }
+  claim if result is :no_grid { not found.any(record => has_grid(record, layout, hints)) }
+  claim if result is :implausible(index, finding) {
+    found.get(index) == finding.record
+      and is_implausible_field(finding.record, source, layout, hints)
   }
 
   records = layout.framing.scan(source)
@@ -123,5 +132,8 @@ fn judge(source: [u8], layout: Layout, hints: Hints) -> Verdict {
 }
 
 pub fn try_layouts(source: [u8], hints: Hints) -> List<Trial> {
+  claim result.map(trial => trial.layout) == all_layouts
+  claim every trial in result { identical(trial.verdict, judge(source, trial.layout, hints)) }
+
   all_layouts.map(layout => Trial { layout, verdict: judge(source, layout, hints) })
 }
