@@ -79,7 +79,8 @@ fn CellReader.cell(self, word: u64) -> Cell {
 
 pub fn CellReader.count(self, bytes: [u8]) -> Size { bytes.size / @format.width }
 
-pub fn CellReader.cell_at(self, bytes: [u8], index: Size) -> Cell {
+// Without `inline`, reading a file takes up to 60% longer.
+pub inline fn CellReader.cell_at(self, bytes: [u8], index: Size) -> Cell {
   require index < @count(bytes)
 
   @cell(@order.load(bytes, index * @format.width, @format.width))

@@ -1,4 +1,5 @@
 // The ways that old machines stored numbers, and their conversion to and from IEEE doubles.
+part proofs/numbers
 
 pub type ByteOrder = big | little
 
@@ -40,7 +41,55 @@ pub table NumberFormat | width: Width | description: Str {
 // The double that's nearest to a stored number, and whether it's the very same number.
 pub data Decoded { value: F64, is_exact: Bool = true }
 
+// Every finite double and IBM number is a whole multiple of 2^-1074, so claims count in that unit.
+// These two follow the formats' definitions, and leave out the sign.
+spec fn double_magnitude(bits: Int) -> Int {
+  exponent = bits / (1 << 52) % 2048
+  fraction = bits % (1 << 52)
+  if exponent <= 0 { fraction } else { ((1 << 52) + fraction) << (exponent - 1) }
+}
+
+spec fn ibm_magnitude(word: u64) -> Int {
+  exponent = word / (1 << 56) % 128
+  (word % (1 << 56)) << (4 * (exponent - 64) - 56 + 1074)
+}
+
+spec fn is_nearest(rounded: Int, magnitude: Int) -> Bool {
+  every bits: u64 {
+    (rounded - magnitude).abs() <= (double_magnitude(bits) - magnitude).abs()
+  }
+}
+
+pub spec fn double_number(value: F64) -> Int {
+  if value.bits() >= 1 << 63 {
+    -double_magnitude(value.bits())
+  } else {
+    double_magnitude(value.bits())
+  }
+}
+
+pub spec fn ibm_number(word: u64) -> Int {
+  if word >= 1 << 63 { -ibm_magnitude(word) } else { ibm_magnitude(word) }
+}
+
+pub fn NumberFormat.has_room_for(self, word: u64) -> Bool { @width == 8 or word <= 0xffff_ffff }
+
 pub fn NumberFormat.decode(self, word: u64) -> Decoded {
+  require @has_room_for(word)
+  claim never panics
+
+  // Only a long IBM number can be inexact, and it's called exact just when it is.
+  claim result.is_exact or self is :ibm64
+  claim if self is :ibm64 {
+    result.is_exact == (double_number(result.value) == ibm_number(word))
+  }
+
+  claim if self is :ibm32 { double_number(result.value) == ibm_number(word << 32) }
+  claim if self is :ibm32 | :ibm64 { result.value.is_finite() }
+  claim if self is :ieee64 {
+    if word % (1 << 63) > 0x7ff << 52 { result.value.is_nan() } else { result.value.bits() == word }
+  }
+
   match self {
     :ieee32 => Decoded { value: F64(F32.from_bits(u32(word))) }
     :ieee64 => Decoded { value: F64.from_bits(word) }
@@ -51,18 +100,61 @@ pub fn NumberFormat.decode(self, word: u64) -> Decoded {
 
 const fraction_bits = 56
 const exponent_bias = 64
+const sign_bit: u64 = 1 << 63
 
 // Every IBM exponent is well within a double's range, so only the fraction can lose anything: it
-// has up to 56 significant bits, where a double has 53.
+// has up to 56 significant bits, where a double has 53. This uses no floating-point arithmetic,
+// since the prover can't tell when that's exact.
 fn decode_ibm64(word: u64) -> Decoded {
-  fraction = Int(word & ((1 << fraction_bits) - 1))
-  exponent = Int((word >> fraction_bits) & 0x7f) - exponent_bias
-  rounded = F64(fraction)
-  magnitude = rounded.ldexp(4 * exponent - fraction_bits)
-  Decoded {
-    value: if (word >> 63) == 1 { -magnitude } else { magnitude },
-    is_exact: Int(rounded) == fraction,
-  }
+  claim never panics
+  claim result.value.is_finite()
+  claim (result.value.bits() >= sign_bit) == (word >= sign_bit)
+  claim result.is_exact == (double_magnitude(result.value.bits()) == ibm_magnitude(word))
+  claim is_nearest(double_magnitude(result.value.bits()), ibm_magnitude(word))
+  claim if word % 8 == 0 or word % (1 << 56) < 1 << 53 { result.is_exact }
+
+  sign = word & sign_bit
+  fraction = word % (1 << fraction_bits)
+  prove sign == if word >= sign_bit { sign_bit } else { 0 }
+  prove F64.from_bits(sign).bits() == sign and double_magnitude(sign) == 0
+  prove if fraction == 0 { ibm_magnitude(word) == 0 }
+  if fraction == 0 { return Decoded { value: F64.from_bits(sign) } }
+
+  (full, shift) = normalized(fraction)
+  power = 4 * Int((word >> fraction_bits) % 128) + 765 - shift
+  significand = rounded_eighth(full)
+  proof rescaled(fraction, shift, power)
+  prove ibm_magnitude(word) == full << (power - 3)
+  proof rounds_to_nearest(full, significand, power)
+  Decoded { value: double_of(sign, significand, power), is_exact: full % 8 == 0 }
+}
+
+// Shifts a fraction left until its first bit is set, and also returns how far that was.
+fn normalized(fraction: u64) -> (u64, Int) {
+  require 0 < fraction < 1 << 56
+  claim 0 <= result.1 < 56 and result.0 == fraction << result.1 and 1 << 55 <= result.0 < 1 << 56
+  claim if fraction % 8 == 0 or fraction < 1 << 53 { result.0 % 8 == 0 }
+
+  shift = fraction_bits - fraction.bit_width()
+  (fraction << shift, shift)
+}
+
+// Divides by 8 and rounds to nearest, with ties to even.
+fn rounded_eighth(number: u64) -> u64 {
+  require number < 1 << 56
+  claim -4 <= 8 * result - number <= 4
+  claim if number % 8 == 4 { result % 2 == 0 }
+
+  (number + 3 + number / 8 % 2) / 8
+}
+
+// The significand's leading bit isn't stored, so adding it carries into the exponent.
+fn double_of(sign: u64, significand: u64, power: Int) -> F64 {
+  require sign == 0 or sign == sign_bit, 1 << 52 <= significand <= 1 << 53, 0 <= power <= 2044
+  claim result.is_finite() and (result.bits() >= sign_bit) == (sign == sign_bit)
+  claim double_magnitude(result.bits()) == significand << power
+
+  F64.from_bits(sign + (u64(power) << 52) + significand)
 }
 
 // Stores a value as the format's own machines did: IEEE rounds to nearest, and IBM toward zero.

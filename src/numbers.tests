@@ -50,6 +50,37 @@ test "every short IBM number is exact" (word: u32) {
   expect NumberFormat.ibm32.decode(word).is_exact
 }
 
+// The same conversion, by the processor's own rounding.
+fn by_float_arithmetic(word: u64) -> (u64, Bool) {
+  fraction = Int(word & 0x00ff_ffff_ffff_ffff)
+  magnitude = F64(fraction).ldexp(4 * (Int((word >> 56) & 0x7f) - 64) - 56)
+  value = if (word >> 63) == 1 { -magnitude } else { magnitude }
+  (value.bits(), Int(F64(fraction)) == fraction)
+}
+
+test "IBM numbers round as the processor's do, at each exponent and around each power of two" {
+  for first_byte in 0..256 {
+    for places in 0..=56 {
+      for fraction in max((1 << places) - 16, 0)..min((1 << places) + 16, 1 << 56) {
+        word = (u64(first_byte) << 56) | u64(fraction)
+        decoded = NumberFormat.ibm64.decode(word)
+        expect (word, (decoded.value.bits(), decoded.is_exact)) == (word, by_float_arithmetic(word))
+      }
+    }
+  }
+}
+
+test "a short IEEE number has the value that its bits define" (bits: u32, is_negative: Bool) {
+  fraction = Int(bits) % (1 << 23)
+  for exponent in 0..255 {
+    word = u64((Int(is_negative) << 31) + (exponent << 23) + fraction)
+    significand = if exponent == 0 { 2 * fraction } else { (1 << 23) + fraction }
+    magnitude = F64(significand).ldexp(exponent - 150)
+    expect NumberFormat.ieee32.decode(word)
+      == Decoded { value: if is_negative { -magnitude } else { magnitude } }
+  }
+}
+
 test "a number that every format holds reads back" (format: NumberFormat, eighths: i16) {
   value = F64(eighths) / 8.0
   expect format.encode(value).map(word => format.decode(word)) == Decoded { value }
