@@ -2,7 +2,7 @@
 import ./hints { Grid, Hints }
 import ./layouts { Layout }
 import ./records { Record }
-import ./steps { Grouping, Pattern, find_groupings }
+import ./steps { Grouping, Pattern, find_groupings, is_grouping_of }
 import ./trials { Finding, Trial }
 
 pub data Interpretation {
@@ -48,6 +48,16 @@ fn grid_options(layout: Layout, findings: [Finding], candidates: [Grid]) -> List
 
 // If the user gave a pattern, it takes the place of the search for one.
 pub fn interpret(trials: [Trial], hints: Hints, given: Pattern?) -> List<Interpretation> {
+  claim every one in result { is_grouping_of(one.grouping, one.findings) }
+  claim every one in result { given is none or given == one.grouping.pattern }
+  claim every one in result {
+    any trial in trials {
+      trial.layout == one.layout
+        and trial.verdict is :fits(findings)
+        and identical(findings[..], one.findings)
+    }
+  }
+
   var found = List<Interpretation>()
   for trial in trials {
     :fits(findings) = trial.verdict else continue

@@ -81,9 +81,29 @@ fn examine(file: cli.File, inquiry: Inquiry, outputs: Outputs?) -> Outcome {
   claim before io.save_with { decide returned :settled(_) }
   claim if outputs is none { io.save_with never called }
   claim never uses files except [files.read, io.save_with]
+  claim never uses io.save_with except [convert]
 
   // A file is only saved once the system has said that it isn't the source.
   claim before io.save_with(output, _, _) { io.is_same_file(file.path(), output) returned false }
+
+  // What's converted is the file that was read, with my hints, under an interpretation that fits
+  // it.
+  claim before convert(_, survey, chosen, _, _) {
+    survey.supports(chosen)
+      and identical(survey.hints, inquiry.hints())
+      and any io.read(path, _) returned source {
+        identical(path, file.path()) and survey.source == source
+      }
+  }
+
+  // Of all those that were listed, it's the one that my choice settled on.
+  claim before convert(_, _, chosen, _, _) {
+    any interpret(_, _, group) returned fitting {
+      group == inquiry.group
+        and decide(fitting, inquiry.choose) is :settled(index)
+        and identical(chosen, fitting[index])
+    }
+  }
 
   source = io.read(file.path())
   survey = Survey(file.text(), source, inquiry.hints())
@@ -112,11 +132,22 @@ fn convert(
   summary: Str,
   outputs: Outputs,
 ) -> Outcome {
+  // The NetCDF file and the report describe the same thing.
+  claim before conversion.write_netcdf(of, under, _) { identical((of, under), (survey, chosen)) }
+  claim before appendices.write_ledger(of, under, _) { identical((of, under), (survey, chosen)) }
+  claim before appendices.write_inexact_values(of, under, _) {
+    identical((of, under), (survey, chosen))
+  }
+
+  // A rounded value is never saved without being reported.
+  claim before conversion.write_netcdf {
+    appendices.write_inexact_values returned _ and io.save_with(outputs.report.path()) returned _
+  }
+
   require_different(source, outputs.out.path())
   require_different(source, outputs.report.path())
   require_different(outputs.out.path(), outputs.report.path())
 
-  // The report comes first, so that a rounded value is never saved without being reported.
   io.save_with(outputs.report.path(), add => {
     add(summary)
     appendices.write_ledger(survey, chosen, add)

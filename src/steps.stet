@@ -26,6 +26,15 @@ pub data Grouping { pattern: Pattern, steps: Size }
 // Returns the index of the first record that's left over after the last whole step.
 pub fn Grouping.end(self) -> Size { @pattern.header + @steps * @pattern.period }
 
+// There's at least one whole step, and every step has records of the same sizes in the same order.
+pub spec fn is_grouping_of(grouping: Grouping, findings: [Finding]) -> Bool {
+  Pattern { header, period } = grouping.pattern
+  end = header + grouping.steps * period
+  grouping.steps >= 1 and end <= findings.size and every i in header..end {
+    findings[i].record.size() == findings[header + (i - header) % period].record.size()
+  }
+}
+
 // What two fields need, besides their size, to count as one quantity at different times.
 type Likeness = share_a_range | same_ranges
 
@@ -55,13 +64,7 @@ fn Slot.admit(edit self, finding: Finding, ranges: [Range], likeness: Likeness) 
 // Follows a pattern as far as it goes. Returns none if there's no whole step with a field in it.
 pub fn Pattern.follow(self, findings: [Finding], ranges: [Range]) -> Grouping? {
   claim if result is some(grouping) {
-    grouping.pattern == self and grouping.steps >= 1 and grouping.end() <= findings.size
-  }
-
-  claim if result is some(grouping) {
-    every i in @header..grouping.end() {
-      findings[i].record.size() == findings[@header + (i - @header) % @period].record.size()
-    }
+    grouping.pattern == self and is_grouping_of(grouping, findings)
   }
 
   var end = @header + @period
@@ -191,6 +194,8 @@ fn Run.patterns(self, findings: [Finding]) -> List<Pattern> {
 // Where ranges overlap, fields that differ in which ranges hold them may be one quantity or two. If
 // that changes the group, both groupings are returned. A file where nothing repeats is one step.
 pub fn find_groupings(findings: [Finding], ranges: [Range]) -> List<Grouping> {
+  claim every grouping in result { is_grouping_of(grouping, findings) }
+
   var patterns = List<Pattern>()
   for likeness in Likeness.all {
     run = Search { findings, ranges, likeness }.best_run() else continue

@@ -3,8 +3,9 @@ import codec
 import sha256
 import ./hints { Hints }
 import ./interpretations { Interpretation }
-import ./ledger { Ledger, account }
-import ./trials { Trial, try_layouts }
+import ./ledger { Ledger, account, has_true_roles }
+import ./steps { is_grouping_of }
+import ./trials { Trial, are_findings_of, try_layouts }
 
 pub data Survey { file_name: Str, source: [u8], sha256: Text, hints: Hints, trials: List<Trial> }
 
@@ -18,7 +19,18 @@ pub fn Survey.new(file_name: Str, source: [u8], hints: Hints) -> Survey {
   }
 }
 
+// The interpretation's records, fields and steps are really in this source, under its layout.
+pub spec fn Survey.supports(self, interpretation: Interpretation) -> Bool {
+  are_findings_of(interpretation.findings, @source, interpretation.layout, @hints)
+    and is_grouping_of(interpretation.grouping, interpretation.findings)
+}
+
 pub fn Survey.ledger(self, interpretation: Interpretation) -> Ledger {
+  claim result.size == @source.size
+  claim if @supports(interpretation) {
+    has_true_roles(result.spans, interpretation.layout.framing, interpretation.findings)
+  }
+
   account(@source.size, interpretation.layout.framing, interpretation.findings)
 }
 

@@ -82,6 +82,7 @@ pub spec fn are_findings_of(
   layout: Layout,
   hints: Hints,
 ) -> Bool {
+  opaque
   findings.map(finding => finding.record) == layout.framing.scan(source)
     and every finding in findings {
       (finding.field is not none) == has_grid(finding.record, layout, hints)
@@ -134,6 +135,9 @@ fn judge(source: [u8], layout: Layout, hints: Hints) -> Verdict {
 pub fn try_layouts(source: [u8], hints: Hints) -> List<Trial> {
   claim result.map(trial => trial.layout) == all_layouts
   claim every trial in result { identical(trial.verdict, judge(source, trial.layout, hints)) }
+  claim every trial in result {
+    if trial.verdict is :fits(findings) { are_findings_of(findings, source, trial.layout, hints) }
+  }
 
   all_layouts.map(layout => Trial { layout, verdict: judge(source, layout, hints) })
 }
