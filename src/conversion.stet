@@ -38,6 +38,36 @@ fn convert_field(reader: CellReader, bytes: [u8]) -> List<u8> {
 }
 
 pub fn write_netcdf<E>(survey: Survey, interpretation: Interpretation, add: fn([u8]) fails E) {
+  spec all_series = list_series(interpretation, survey.hints.ranges)
+
+  // A variable's values for a step come from its own series' record for that step.
+  claim before netcdf.Dataset.stored(dataset, index, step, values, _) {
+    variable = dataset.variables[index]
+    (variable.name == "unexplained_tail" and values == survey.tail(interpretation))
+      or any series in all_series {
+        variable.name == series.name()
+          and variable.is_per_step == series.is_in_steps
+          and series.records.get(step) is some(record)
+          and if series.grid is none {
+            values == record.bytes_in(survey.source)
+          } else {
+            values == convert_field(
+              reader_for(interpretation.layout, survey.hints),
+              record.bytes_in(survey.source),
+            )
+          }
+      }
+  }
+
+  // No step is left out, and no series unless it's empty.
+  claim if succeeds { netcdf.Dataset.write returned _ }
+  claim before netcdf.Dataset.write(dataset, _, _) {
+    dataset.steps == interpretation.grouping.steps and every series in all_series {
+      series.record_size() == 0
+        or any variable in dataset.variables { variable.name == series.name() }
+    }
+  }
+
   // NetCDF has no empty arrays, and an empty record has nothing to keep.
   kept = list_series(interpretation, survey.hints.ranges).filter(series => series.record_size() > 0)
   var variables = kept.map(series => variable_for(series))
@@ -90,6 +120,8 @@ fn provenance(survey: Survey, interpretation: Interpretation) -> Attributes {
 }
 
 fn variable_for(series: Series) -> Variable {
+  claim result.name == series.name() and result.is_per_step == series.is_in_steps
+
   var variable = if series.grid is some(grid) {
     field_variable(series, grid)
   } else {

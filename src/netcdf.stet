@@ -44,8 +44,19 @@ fn Variable.data_size(self) -> Int {
 
 // Returns the indexes of the variables that have a value for each step, or of those that don't.
 fn Dataset.indexes(self, is_per_step: Bool) -> List<Size> {
+  claim every index in result { @variables.get(index)?.is_per_step == is_per_step }
+  claim every index, variable in @variables {
+    variable.is_per_step != is_per_step or result.has(index)
+  }
+
+  claim every j in 0..result.size {
+    every i in 0..j { result[i] < result[j] }
+  }
+
   var indexes = List<Size>()
   for index, variable in @variables {
+    invariant every earlier in indexes { earlier < index }
+
     if variable.is_per_step == is_per_step { indexes.push(index) }
   }
 
@@ -55,23 +66,80 @@ fn Dataset.indexes(self, is_per_step: Bool) -> List<Size> {
 // Passes the file to `add` in pieces. `contents` takes a variable's index and a step, which is 0
 // for a variable that has no steps, and returns those values in big-endian order.
 pub fn Dataset.write<E>(self, contents: fn(Size, Size) -> List<u8>, add: fn([u8]) fails E) {
+  // The format's order is each variable that has no steps, and then each step's variables in turn.
+  claim before Dataset.stored(_, index, step, _, _) {
+    every Dataset.stored(_, earlier, earlier_step, _, _) returned _ {
+      @comes_before(earlier, earlier_step, index, step)
+    }
+  }
+
+  // Nothing is left out.
+  claim if succeeds {
+    every index, variable in @variables {
+      if variable.is_per_step {
+        every step in 0..@steps { was_stored(index, step) }
+      } else {
+        was_stored(index, 0)
+      }
+    }
+  }
+
   // The header has the offsets of the data that follows it, though its size doesn't depend on them.
   add(@header(data_start: @header(data_start: 0).size))
-  for index in @indexes(is_per_step: false) {
-    add(@variables[index].stored(contents(index, 0), is_padded: true))
+  fixed = @indexes(is_per_step: false)
+  for done, index in fixed {
+    invariant every i in fixed[..done] { was_stored(i, 0) }
+    invariant every Dataset.stored(_, i, _, _, _) returned _ { fixed[..done].has(i) }
+
+    add(@stored(index, 0, contents(index, 0), is_padded: true))
   }
 
   per_step = @indexes(is_per_step: true)
   for step in 0..@steps {
+    invariant every i in fixed { was_stored(i, 0) }
+    invariant every s in 0..step {
+      every i in per_step { was_stored(i, s) }
+    }
+
+    invariant every Dataset.stored(_, i, s, _, _) returned _ { fixed.has(i) or s < step }
+
     // The format leaves out the padding between steps if they have only one variable.
-    for index in per_step {
-      add(@variables[index].stored(contents(index, step), is_padded: per_step.size > 1))
+    for done, index in per_step {
+      invariant every i in fixed { was_stored(i, 0) }
+      invariant every s in 0..step {
+        every i in per_step { was_stored(i, s) }
+      }
+
+      invariant every i in per_step[..done] { was_stored(i, step) }
+      invariant every Dataset.stored(_, i, s, _, _) returned _ {
+        fixed.has(i) or s < step or (s == step and per_step[..done].has(i))
+      }
+
+      add(@stored(index, step, contents(index, step), is_padded: per_step.size > 1))
     }
   }
 }
 
-fn Variable.stored(self, take bytes: List<u8>, is_padded: Bool) -> List<u8> {
-  require bytes.size == @data_size()
+spec fn was_stored(index: Int, step: Int) -> Bool {
+  any Dataset.stored(_, i, s, _, _) returned _ { i == index and s == step }
+}
+
+spec fn Dataset.comes_before(self, index: Int, step: Int, other: Int, other_step: Int) -> Bool {
+  row = if @variables.get(index)?.is_per_step == true { step } else { -1 }
+  other_row = if @variables.get(other)?.is_per_step == true { other_step } else { -1 }
+  row < other_row or (row == other_row and index < other)
+}
+
+// Returns a variable's values for one step, as the file stores them.
+fn Dataset.stored(
+  self,
+  index: Size,
+  step: Size,
+  take bytes: List<u8>,
+  is_padded: Bool,
+) -> List<u8> {
+  require bytes.size == @variables[index].data_size()
+  require step < if @variables[index].is_per_step { @steps } else { 1 }
 
   if is_padded { pad(edit bytes) }
   bytes

@@ -2,7 +2,10 @@
 import ./hints { Grid, Range }
 import ./interpretations { Interpretation }
 import ./records { Record }
+import ./steps { Grouping }
 import ./trials { Field }
+
+part proofs/series
 
 // The records at one position in every time step, or a single record that's outside the steps.
 pub data Series {
@@ -22,19 +25,89 @@ pub fn Series.name(self) -> Text {
   if @ranges is [range] { "{range.name}_{@first_number}" } else { "field_{@first_number}" }
 }
 
+// Returns the number of the first record in a record's series, and the record's time step.
+spec fn place_of(index: Int, grouping: Grouping) -> (Int, Int) {
+  offset = index - grouping.pattern.header
+  period = grouping.pattern.period
+  if not (0 <= offset < grouping.steps * period) { return (index + 1, 0) }
+  (grouping.pattern.header + offset % period + 1, offset / period)
+}
+
+// A series has one record from outside the steps, or one from each step, a period apart.
+pub spec fn is_series_of(series: Series, interpretation: Interpretation) -> Bool {
+  grouping = interpretation.grouping
+  first = series.first_number - 1
+  offset = first - grouping.pattern.header
+  period = grouping.pattern.period
+  series.is_in_steps == (0 <= offset < period)
+    and not (period <= offset < grouping.steps * period)
+    and series.records.size == (if series.is_in_steps { grouping.steps } else { 1 })
+    and every step, record in series.records {
+      interpretation.findings.get(first + step * period)?.record == record
+    }
+}
+
+spec fn holds_in_place(series: Series, index: Int, interpretation: Interpretation) -> Bool {
+  (number, step) = place_of(index, interpretation.grouping)
+  series.first_number == number
+    and series.records.get(step) == interpretation.findings.get(index)?.record
+}
+
 pub fn list_series(interpretation: Interpretation, ranges: [Range]) -> List<Series> {
+  // Each record is in its own series, at its own step.
+  claim if interpretation.grouping.steps >= 1 {
+    every index in 0..interpretation.findings.size {
+      any series in result { holds_in_place(series, index, interpretation) }
+    }
+  }
+
+  // No series has any other record, and none is listed twice.
+  claim if interpretation.grouping.steps >= 1 {
+    every series in result { is_series_of(series, interpretation) }
+  }
+
+  claim every i in 1..result.size { result[i - 1].first_number < result[i].first_number }
+  claim every series in result {
+    series.records.first() is some(record) and series.grid == interpretation.grid_of(record)
+  }
+
   grouping = interpretation.grouping
   second_step = grouping.pattern.header + grouping.pattern.period
   var series = List<Series>()
   for first in 0..interpretation.findings.size {
+    invariant every one in series { one.first_number <= first }
+    invariant every earlier in 0..first {
+      second_step <= earlier < grouping.end()
+        or any one in series { one.first_number == earlier + 1 }
+    }
+
     if second_step <= first < grouping.end() { continue }
     series.push(series_from(first, interpretation, ranges))
+  }
+
+  prove every index in 0..interpretation.findings.size {
+    if grouping.steps >= 1 {
+      any one in series { holds_in_place(one, index, interpretation) }
+    }
+  } by {
+    has_a_place(series, index, interpretation)
   }
 
   series
 }
 
 fn series_from(first: Size, interpretation: Interpretation, ranges: [Range]) -> Series {
+  spec pattern = interpretation.grouping.pattern
+  claim result.first_number == first + 1
+  claim result.is_in_steps
+    == (0 <= first - pattern.header < interpretation.grouping.steps * pattern.period)
+  claim result.records.size == if result.is_in_steps { interpretation.grouping.steps } else { 1 }
+  claim every step, record in result.records {
+    interpretation.findings.get(first + step * pattern.period)?.record == record
+  }
+
+  claim result.records.first() is some(record) and result.grid == interpretation.grid_of(record)
+
   grouping = interpretation.grouping
   is_in_steps = grouping.pattern.header <= first < grouping.end()
   count = if is_in_steps { grouping.steps } else { 1 }

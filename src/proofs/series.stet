@@ -1,0 +1,25 @@
+part of series
+
+// If each record outside the later steps begins a series, then no record is left out.
+proof fn has_a_place(all: [Series], index: Int, interpretation: Interpretation) {
+  spec grouping = interpretation.grouping
+
+  require 0 <= index < interpretation.findings.size, grouping.steps >= 1
+  require every series in all { is_series_of(series, interpretation) }
+  require every first in 0..interpretation.findings.size {
+    grouping.pattern.period
+        <= first - grouping.pattern.header
+        < grouping.steps * grouping.pattern.period
+      or any series in all { series.first_number == first + 1 }
+  }
+
+  claim any series in all { holds_in_place(series, index, interpretation) }
+
+  (number, step) = place_of(index, grouping)
+  prove number - 1 + step * grouping.pattern.period == index and 0 <= step < grouping.steps
+  prove 1 <= number <= index + 1
+  prove any series in all { series.first_number == (number - 1) + 1 }
+  prove every series in all {
+    if series.first_number == number { holds_in_place(series, index, interpretation) }
+  }
+}
