@@ -16,6 +16,15 @@ pub fn Interpretation.grid_of(self, record: Record) -> Grid? {
   @grids.first_where(grid => @layout.fills(grid, record))
 }
 
+// A record has a grid just when it's the size of one of the candidates.
+pub spec fn Interpretation.has_grids_for_fields(self, hints: Hints) -> Bool {
+  opaque
+  every finding in @findings {
+    (@grid_of(finding.record) is not none)
+      == hints.grids.any(grid => @layout.fills(grid, finding.record))
+  }
+}
+
 fn Interpretation.name_parts(self) -> List<Text> {
   [@layout.text()] + @grids.map(grid => grid.text()) + [@grouping.pattern.text()]
 }
@@ -31,8 +40,25 @@ fn Interpretation.matches(self, choice: Str?) -> Bool {
 
 // A file can't tell grids apart if they have equally many cells, so each combination is an option.
 fn grid_options(layout: Layout, findings: [Finding], candidates: [Grid]) -> List<List<Grid>> {
+  claim every grids in result {
+    every finding in findings {
+      grids.any(grid => layout.fills(grid, finding.record))
+        == candidates.any(grid => layout.fills(grid, finding.record))
+    }
+  }
+
   var rivals_by_cells = Map<Size, List<Grid>>()
-  for grid in candidates {
+  for done, grid in candidates {
+    invariant every cells, rivals in rivals_by_cells {
+      every rival in rivals { rival.cells == cells and candidates.has(rival) }
+    }
+
+    invariant every one in candidates[..done] {
+      every finding in findings {
+        if layout.fills(one, finding.record) { rivals_by_cells.has(one.cells) }
+      }
+    }
+
     if findings.any(finding => layout.fills(grid, finding.record)) {
       rivals_by_cells.get_or_insert(grid.cells, []).push_unique(grid)
     }
@@ -40,6 +66,16 @@ fn grid_options(layout: Layout, findings: [Finding], candidates: [Grid]) -> List
 
   var options: List<List<Grid>> = [[]]
   for _, rivals in rivals_by_cells {
+    invariant every grids in options {
+      every grid in grids { candidates.has(grid) }
+    }
+
+    invariant every grids in options {
+      every cells, _ in rivals_by_cells {
+        _rest.has(cells) or any grid in grids { grid.cells == cells }
+      }
+    }
+
     options = options.flat_map(grids => rivals.map(grid => grids + [grid]))
   }
 
@@ -57,6 +93,8 @@ pub fn interpret(trials: [Trial], hints: Hints, given: Pattern?) -> List<Interpr
         and identical(findings[..], one.findings)
     }
   }
+
+  claim every one in result { one.has_grids_for_fields(hints) }
 
   var found = List<Interpretation>()
   for trial in trials {

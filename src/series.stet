@@ -43,7 +43,9 @@ pub spec fn is_series_of(series: Series, interpretation: Interpretation) -> Bool
     and not (period <= offset < grouping.steps * period)
     and series.records.size == (if series.is_in_steps { grouping.steps } else { 1 })
     and every step, record in series.records {
-      interpretation.findings.get(first + step * period)?.record == record
+      interpretation.findings.get(first + step * period) is some(finding)
+        and finding.record == record
+        and series.values.rounded >= (finding.field?.rounded else 0)
     }
 }
 
@@ -107,6 +109,10 @@ fn series_from(first: Size, interpretation: Interpretation, ranges: [Range]) -> 
   }
 
   claim result.records.first() is some(record) and result.grid == interpretation.grid_of(record)
+  claim every step in 0..result.records.size {
+    result.values.rounded
+      >= (interpretation.findings.get(first + step * pattern.period)?.field?.rounded else 0)
+  }
 
   grouping = interpretation.grouping
   is_in_steps = grouping.pattern.header <= first < grouping.end()

@@ -10,6 +10,12 @@ import ./trials { Trial, are_findings_of, try_layouts }
 pub data Survey { file_name: Str, source: [u8], sha256: Text, hints: Hints, trials: List<Trial> }
 
 pub fn Survey.new(file_name: Str, source: [u8], hints: Hints) -> Survey {
+  claim every trial in result.trials {
+    if trial.verdict is :fits(findings) {
+      are_findings_of(findings, result.source, trial.layout, result.hints)
+    }
+  }
+
   Survey {
     file_name,
     source,
@@ -23,6 +29,7 @@ pub fn Survey.new(file_name: Str, source: [u8], hints: Hints) -> Survey {
 pub spec fn Survey.supports(self, interpretation: Interpretation) -> Bool {
   are_findings_of(interpretation.findings, @source, interpretation.layout, @hints)
     and is_grouping_of(interpretation.grouping, interpretation.findings)
+    and interpretation.has_grids_for_fields(@hints)
 }
 
 pub fn Survey.ledger(self, interpretation: Interpretation) -> Ledger {

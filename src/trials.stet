@@ -40,17 +40,25 @@ spec fn is_within(reader: CellReader, bytes: [u8], count: Int, interval: Interva
   }
 }
 
+pub spec fn has_rounded_cell(reader: CellReader, bytes: [u8], count: Int) -> Bool {
+  any index in 0..min(count, reader.count(bytes)) { reader.cell_at(bytes, index) is :rounded(_) }
+}
+
 // An undeclared NaN spreads to the extent, and then no range holds it.
 fn measure(reader: CellReader, bytes: [u8]) -> Field {
   claim every range: Range {
     range.holds(result.extent) == is_within(reader, bytes, reader.count(bytes), range.interval)
   }
 
+  claim (result.rounded > 0) == has_rounded_cell(reader, bytes, reader.count(bytes))
+
   var field = Field {}
   for index in 0..reader.count(bytes) {
     invariant every range: Range {
       range.holds(field.extent) == is_within(reader, bytes, index, range.interval)
     }
+
+    invariant (field.rounded > 0) == has_rounded_cell(reader, bytes, index)
 
     cell = reader.cell_at(bytes, index)
     if cell is :rounded(_) { field.rounded += 1 }
@@ -84,10 +92,20 @@ pub spec fn are_findings_of(
 ) -> Bool {
   opaque
   findings.map(finding => finding.record) == layout.framing.scan(source)
-    and every finding in findings {
-      (finding.field is not none) == has_grid(finding.record, layout, hints)
-        and not is_implausible_field(finding.record, source, layout, hints)
-    }
+    and every finding in findings { is_sound(finding, source, layout, hints) }
+}
+
+spec fn is_sound(finding: Finding, source: [u8], layout: Layout, hints: Hints) -> Bool {
+  opaque
+  (finding.field is not none) == has_grid(finding.record, layout, hints)
+    and not is_implausible_field(finding.record, source, layout, hints)
+    and notes_rounding(finding, source, reader_for(layout, hints))
+}
+
+spec fn notes_rounding(finding: Finding, source: [u8], reader: CellReader) -> Bool {
+  field = finding.field else return true
+  bytes = finding.record.bytes_in(source)
+  (field.rounded > 0) == has_rounded_cell(reader, bytes, reader.count(bytes))
 }
 
 spec fn is_implausible_field(record: Record, source: [u8], layout: Layout, hints: Hints) -> Bool {
@@ -115,6 +133,9 @@ fn judge(source: [u8], layout: Layout, hints: Hints) -> Verdict {
   reader = reader_for(layout, hints)
   var findings = List<Finding>()
   for index, record in records {
+    invariant findings.map(finding => finding.record) == records[..index]
+    invariant every finding in findings { is_sound(finding, source, layout, hints) }
+
     if not has_grid(record, layout, hints) {
       findings.push(Finding { record, field: none })
       continue
@@ -126,6 +147,9 @@ fn judge(source: [u8], layout: Layout, hints: Hints) -> Verdict {
       return :implausible(index, finding)
     }
 
+    prove notes_rounding(finding, source, reader)
+    prove not is_implausible_field(record, source, layout, hints)
+    prove is_sound(finding, source, layout, hints)
     findings.push(finding)
   }
 
