@@ -3,6 +3,7 @@
 ## Open questions
 
 - Should repeating records that end less than a step after the file's middle field always count as the group? Two steps of a label and two fields, with one more field after them, are converted as a single step. Today such records count only if they have two readings, which rule 7 needs. We'd count them all, but that changes how some files convert, and the owner asked that nothing else change.
+- Should a code match every `ibm64` number that prints as it? Up to nine do, since values are printed as doubles. Today it matches only as the rule below says, so that no real value becomes missing. But a code that a model set by its bits, and not in decimal, may then have to be given with up to 18 digits.
 
 ## Rules that must always hold
 
@@ -30,6 +31,7 @@
 - A variable's name is its range's and the number of its first record, as in `temperature_3`. It's `field_3` if several ranges hold it.
 - Records are numbered from 1. Byte offsets, steps and cells are numbered from 0.
 - A code that a format can't hold exactly matches the nearest IEEE number, or the IBM number on either side. A 64-bit format also matches its 32-bit form. All codes become the same fill value.
+- A code also matches what a program that held it as a double would have stored, which is what `sample` writes. A code that's too large or too small for a double is refused.
 - An inexact value is rounded to the nearest double, and the range is tested on that double.
 - `sample` never replaces a file. `convert` replaces its outputs, the report first, so a failure between the two can leave a new report beside an older NetCDF file.
 - NetCDF can't hold a field of 4 GiB for one step, or 2 GiB of unexplained bytes in one piece, so those are refused.

@@ -16,6 +16,7 @@ pub fn write_ledger<E>(survey: Survey, interpretation: Interpretation, add: fn([
 }
 
 spec fn is_all_exact(series: Series, survey: Survey, interpretation: Interpretation) -> Bool {
+  opaque
   reader = reader_for(interpretation.layout, survey.hints)
   series.grid is none or every record in series.records {
     bytes = record.bytes_in(survey.source)

@@ -1,16 +1,13 @@
 import codec
-import ./cells { MissingCode }
-import ./helpers { field_of, hints_of, layout_of }
+import ./helpers { code_of, field_of, hints_of, layout_of }
 import ./hints { Hints }
 import ./interpretations { interpret }
 
 const ibm = layout_of("little-8-ibm32")
 
 fn converted(source: [u8]) -> List<u8> {
-  survey = Survey("a.dat", source, Hints {
-    ..hints_of("2", "t=180..330"),
-    missing: [MissingCode { value: 1e20 }],
-  })
+  survey =
+    Survey("a.dat", source, Hints { ..hints_of("2", "t=180..330"), missing: [code_of("1e20")] })
 
   var file = List<u8>()
   write_netcdf(survey, interpret(survey.trials, survey.hints, none)[0], bytes => file.extend(bytes))

@@ -1,7 +1,9 @@
 // Shorthand that several modules' tests share.
+import ./codes { MissingCode }
 import ./hints { Grid, Hints, Range }
 import ./layouts { Layout }
 
+pub fn code_of(text: Str) -> MissingCode { MissingCode.read(text) else panic("it's a code") }
 pub fn grid_of(text: Str) -> Grid { Grid.read(text) else panic("it's a grid") }
 pub fn layout_of(text: Str) -> Layout { Layout.read(text) else panic("it's a layout") }
 

@@ -1,5 +1,5 @@
 // What the user knows about a file's contents.
-import ./cells { MissingCode }
+import ./codes { MissingCode }
 
 pub data Hints { grids: List<Grid>, ranges: List<Range>, missing: List<MissingCode> = [] }
 

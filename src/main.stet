@@ -3,7 +3,7 @@ import cli
 import error
 import io
 import ./appendices
-import ./cells { MissingCode }
+import ./codes { MissingCode }
 import ./conversion
 import ./hints { Grid, Hints, Range }
 import ./interpretations { Interpretation, decide, interpret }

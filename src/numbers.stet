@@ -49,9 +49,13 @@ spec fn double_magnitude(bits: Int) -> Int {
   if exponent <= 0 { fraction } else { ((1 << 52) + fraction) << (exponent - 1) }
 }
 
-spec fn ibm_magnitude(word: u64) -> Int {
-  exponent = word / (1 << 56) % 128
-  (word % (1 << 56)) << (4 * (exponent - 64) - 56 + 1074)
+spec fn ibm_magnitude(word: Int) -> Int { word % (1 << 56) * ibm_place(word / (1 << 56) % 128) }
+
+// Returns what the last place of a long fraction is worth, which is 16^(exponent - 64) / 2^56.
+spec fn ibm_place(exponent: Int) -> Int {
+  claim result > 0
+
+  1 << (4 * (max(exponent, 0) - 64) - 56 + 1074)
 }
 
 spec fn is_nearest(rounded: Int, magnitude: Int) -> Bool {
@@ -68,7 +72,7 @@ pub spec fn double_number(value: F64) -> Int {
   }
 }
 
-pub spec fn ibm_number(word: u64) -> Int {
+pub spec fn ibm_number(word: Int) -> Int {
   if word >= 1 << 63 { -ibm_magnitude(word) } else { ibm_magnitude(word) }
 }
 
@@ -96,6 +100,65 @@ pub fn NumberFormat.decode(self, word: u64) -> Decoded {
     :ibm32 => decode_ibm64(word << 32)  // The short format is the first half of the long one.
     :ibm64 => decode_ibm64(word)
   }
+}
+
+// A stored number, with nothing rounded off. It's a `long_ibm` only if no double equals it.
+pub type Number = double(F64) | long_ibm(u64)
+
+pub fn NumberFormat.number(self, word: u64) -> Number {
+  require @has_room_for(word)
+
+  decoded = @decode(word)
+  if decoded.is_exact { :double(decoded.value) } else { :long_ibm(word) }
+}
+
+pub spec fn Number.is_same_as(self, other: Number) -> Bool {
+  self == other or (self is :double(a) and other is :double(b) and a.is_nan() and b.is_nan())
+}
+
+// An IBM number can have several spellings, and they all count as the same.
+pub proof fn ibm_sameness_is_equality(a: u64, b: u64) {
+  claim NumberFormat.ibm64.number(a).is_same_as(NumberFormat.ibm64.number(b))
+    == (ibm_number(a) == ibm_number(b))
+
+  first = decode_ibm64(a)
+  second = decode_ibm64(b)
+  equal_doubles(first.value, second.value)
+  equal_long_fractions(a, b)
+  prove ibm_magnitude(a) >= 0 and ibm_magnitude(b) >= 0
+  prove if ibm_magnitude(a) == ibm_magnitude(b) { first.is_exact == second.is_exact }
+}
+
+// Returns the IBM number that's one last place further from zero, or none if that would overflow.
+pub fn next_ibm(word: u64, last_place: u64) -> u64? {
+  require last_place == 1 or last_place == 1 << 32, word % last_place == 0
+
+  spec wanted = ibm_number(word) + ibm_number(word - word % (1 << 56) + last_place)
+  claim if result is some(next) { ibm_number(next) == wanted }
+  claim if result is none {
+    every other: u64 { ibm_number(other) != wanted }
+  }
+
+  fraction = word % (1 << fraction_bits)
+  sign_and_exponent = word - fraction
+  proof ibm_parts(sign_and_exponent, fraction)
+  proof ibm_parts(sign_and_exponent, last_place)
+  if fraction + last_place < 1 << fraction_bits {
+    proof ibm_parts(sign_and_exponent, fraction + last_place)
+    return word + last_place
+  }
+
+  prove fraction + last_place == 1 << 56
+  prove every other: u64 { ibm_number(other).abs() < (1 << 56) * ibm_place(127) } by {
+    ibm_limit(other)
+  }
+
+  if (word >> fraction_bits) % 128 == 127 { return none }
+
+  // The fraction has reached 1, which is a sixteenth of the next power.
+  proof ibm_parts(sign_and_exponent + (1 << 56), 1 << 52)
+  proof ibm_places_grow(word / (1 << 56) % 128, word / (1 << 56) % 128 + 1)
+  sign_and_exponent + (1 << fraction_bits) + (1 << (fraction_bits - 4))
 }
 
 const fraction_bits = 56

@@ -1,6 +1,6 @@
 // Makes up model output in a known layout, to try the identifier on.
 import math { tau }
-import ./cells { MissingCode }
+import ./codes { MissingCode }
 import ./hints { Grid, Range }
 import ./layouts { Layout }
 

@@ -1,4 +1,4 @@
-import ./helpers { grid_of, layout_of, ranges_of }
+import ./helpers { code_of, grid_of, layout_of, ranges_of }
 
 fn sample_of(layout: Str, grid: Str, ranges: Str) -> Sample {
   Sample { layout: layout_of(layout), grid: grid_of(grid), ranges: ranges_of(ranges), steps: 1 }
@@ -19,7 +19,7 @@ test "a sample that its layout can't hold is refused" {
   expect sample_of("big-4-ieee32", "4", each("t=1e50..1e51", "t=0.1..0.1"))
     .generate() fails :range_not_storable(_)
 
-  missing = MissingCode { value: F64.nan() }
+  missing = code_of("nan")
   expect Sample {
     ..sample_of("big-4-ibm32", "9", "t=0..1"),
     missing,

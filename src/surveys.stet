@@ -27,6 +27,7 @@ pub fn Survey.new(file_name: Str, source: [u8], hints: Hints) -> Survey {
 
 // The interpretation's records, fields and steps are really in this source, under its layout.
 pub spec fn Survey.supports(self, interpretation: Interpretation) -> Bool {
+  opaque
   are_findings_of(interpretation.findings, @source, interpretation.layout, @hints)
     and is_grouping_of(interpretation.grouping, interpretation.findings)
     and interpretation.has_grids_for_fields(@hints)

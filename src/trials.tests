@@ -1,5 +1,4 @@
-import ./cells { MissingCode }
-import ./helpers { field_of, hints_of, layout_of }
+import ./helpers { code_of, field_of, hints_of, layout_of }
 
 const ibm = layout_of("big-4-ibm32")
 const ieee = layout_of("big-4-ieee32")
@@ -28,7 +27,7 @@ test "one range has to hold the whole field" {
 
 test "missing values are counted and not judged, and other sizes aren't read" {
   source = field_of(ibm, [1.0]) + field_of(ibm, [-999.0, -999.0])
-  hints = Hints { ..weather, missing: [MissingCode { value: -999.0 }] }
+  hints = Hints { ..weather, missing: [code_of("-999")] }
   :fits(findings) = judge(source, ibm, hints) else panic("it fits")
   expect findings.map(finding => finding.field) == [none, Field { missing: 2 }]
 }

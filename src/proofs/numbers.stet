@@ -1,4 +1,4 @@
-// Lemmas about the spacing of doubles.
+// Lemmas about the spacing of doubles and of IBM numbers.
 part of numbers
 
 proof fn rescaled(fraction: Int, shift: Int, power: Int) {
@@ -53,5 +53,88 @@ proof fn no_double_between(bits: u64, significand: Int, power: Int) {
     prove 2 * (1 << own_power) <= 1 << power
     prove own << own_power <= (1 << 53) << own_power
     prove (1 << 52) << power <= significand << power
+  }
+}
+
+proof fn doubles_rise_with_their_bits(low: Int, high: Int) {
+  require 0 <= low < high < 1 << 63
+  claim 0 <= double_magnitude(low) < double_magnitude(high)
+
+  low_power = max(low / (1 << 52) - 1, 0)
+  high_power = max(high / (1 << 52) - 1, 0)
+  low_significand = low - (low_power << 52)
+  high_significand = high - (high_power << 52)
+  prove double_magnitude(low) == low_significand << low_power
+  prove double_magnitude(high) == high_significand << high_power
+  if low_power < high_power {
+    prove 2 * (1 << low_power) <= 1 << high_power
+    prove low_significand << low_power < (1 << 53) << low_power
+    prove (1 << 52) << high_power <= high_significand << high_power
+  } else {
+    prove low_power == high_power and low_significand < high_significand
+  }
+}
+
+proof fn equal_doubles(a: F64, b: F64) {
+  require a.is_finite(), b.is_finite()
+  claim (a == b) == (double_number(a) == double_number(b))
+
+  first = a.bits() % (1 << 63)
+  second = b.bits() % (1 << 63)
+  prove (a == b) == (a.bits() == b.bits() or (first == 0 and second == 0))
+  prove double_magnitude(a.bits()) == double_magnitude(first)
+  prove double_magnitude(b.bits()) == double_magnitude(second)
+  prove double_magnitude(0) == 0
+  if first > 0 { doubles_rise_with_their_bits(0, first) }
+  if second > 0 { doubles_rise_with_their_bits(0, second) }
+  if first < second { doubles_rise_with_their_bits(first, second) }
+  if second < first { doubles_rise_with_their_bits(second, first) }
+}
+
+proof fn ibm_places_grow(low: Int, high: Int) {
+  require 0 <= low < high
+  claim 16 * ibm_place(low) <= ibm_place(high)
+  claim 16 * ibm_place(low) == ibm_place(low + 1)
+
+  shift_of_sum(4 * low + 762, 4)
+  prove 1 << (4 * low + 766) <= 1 << (4 * high + 762)
+}
+
+proof fn ibm_parts(sign_and_exponent: u64, fraction: u64) {
+  require sign_and_exponent % (1 << 56) == 0, fraction < 1 << 56
+
+  spec magnitude = fraction * ibm_place(sign_and_exponent / (1 << 56) % 128)
+  claim ibm_number(sign_and_exponent + fraction)
+    == if sign_and_exponent >= 1 << 63 { -magnitude } else { magnitude }
+
+  prove (sign_and_exponent + fraction) / (1 << 56) == sign_and_exponent / (1 << 56)
+  prove (sign_and_exponent + fraction) % (1 << 56) == fraction
+}
+
+proof fn ibm_limit(word: u64) {
+  claim ibm_number(word).abs() < (1 << 56) * ibm_place(127)
+
+  exponent = word / (1 << 56) % 128
+  prove 0 <= ibm_magnitude(word) < (1 << 56) * ibm_place(exponent)
+  if exponent < 127 { ibm_places_grow(exponent, 127) }
+}
+
+// A number has only one spelling whose first hex digit isn't 0.
+proof fn equal_long_fractions(a: u64, b: u64) {
+  claim if a % (1 << 56) >= 1 << 52
+      and b % (1 << 56) >= 1 << 52
+      and ibm_number(a) == ibm_number(b) {
+    a == b
+  }
+
+  if a % (1 << 56) >= 1 << 52 and b % (1 << 56) >= 1 << 52 {
+    first = a / (1 << 56) % 128
+    second = b / (1 << 56) % 128
+    prove (1 << 52) * ibm_place(first) <= ibm_magnitude(a) < (1 << 56) * ibm_place(first)
+    prove (1 << 52) * ibm_place(second) <= ibm_magnitude(b) < (1 << 56) * ibm_place(second)
+    if first < second { ibm_places_grow(first, second) }
+    if second < first { ibm_places_grow(second, first) }
+    prove if ibm_magnitude(a) == ibm_magnitude(b) { first == second }
+    prove if ibm_magnitude(a) == ibm_magnitude(b) { a % (1 << 56) == b % (1 << 56) }
   }
 }

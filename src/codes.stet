@@ -1,0 +1,89 @@
+// Missing-value codes, and the stored numbers that each one matches.
+import ./ibm_constants { IbmConstant }
+import ./numbers { Number, NumberFormat, ibm_number }
+
+// A number that the user says stands for "no value". A code such as 1e20 doesn't fit in 32 bits, so
+// a file holds only a number close to it.
+pub type MissingCode {
+  pub readonly value: F64,  // This is the nearest double.
+  single: F32?,             // This is the nearest short IEEE number, unless the code is too large.
+  ibm: IbmConstant?,
+}
+
+pub MissingCode is Shown {
+  fn text(self) -> Text { "{@value}" }
+}
+
+pub MissingCode is FromText {
+  misfit = "has to be a number such as -999 or 1e20, or nan or inf"
+
+  fn read(text: Str) -> MissingCode? {
+    value = try (text.to_float() else text.to_inf_or_nan())
+
+    // A code that's too small for a double would hide every zero.
+    if value == 0.0 and text.lower_ascii().cut('e').0.bytes.any(c => c is '1'..='9') { return none }
+    MissingCode { value, single: text.to_f32(), ibm: IbmConstant.read(text) }
+  }
+}
+
+// The long formats include the short ones' forms, because a Fortran constant is short unless it's
+// written as 1d20.
+pub spec fn MissingCode.matches(self, format: NumberFormat, word: u64) -> Bool {
+  if not format.has_room_for(word) { return false }
+
+  stored = format.decode(word)
+  if stored.is_exact and stored.value == @value { return true }
+  if stored.value.is_nan() { return @value.is_nan() }
+
+  match format {
+    :ieee32 | :ieee64 => stored.value.is_finite()
+      and stored.value != 0.0
+      and (stored.value == F64(F32(@value))
+        or (@single is some(single) and stored.value == F64(single)))
+    :ibm32 => @ibm is some(constant) and constant.is_beside(ibm_number(word << 32), 4)
+    :ibm64 => @ibm is some(constant)
+      and (constant.is_beside(ibm_number(word), 4) or constant.is_beside(ibm_number(word), 8))
+  }
+}
+
+// Lists the numbers that a program could have stored for this code.
+pub fn MissingCode.stored_forms(self, format: NumberFormat) -> List<Number> {
+  claim every word: u64 {
+    if format.has_room_for(word) {
+      result.any(form => form.is_same_as(format.number(word))) == @matches(format, word)
+    }
+  }
+
+  others = match format {
+    :ieee32 | :ieee64 => short_ieee_form(F32(@value)) + short_ieee_form(@single)
+    :ibm32 => ibm_forms(@ibm, 4)
+    :ibm64 => ibm_forms(@ibm, 4) + ibm_forms(@ibm, 8)
+  }
+
+  [Number.double(@value)] + others
+}
+
+// A code that overflows or underflows in 32 bits mustn't hide the file's infinities or zeros.
+fn short_ieee_form(single: F32?) -> List<Number> {
+  value = F64(single else return [])
+  if value.is_finite() and value != 0.0 { [:double(value)] } else { [] }
+}
+
+fn ibm_forms(constant: IbmConstant?, width: ibm_constants.IbmWidth) -> List<Number> {
+  claim every word: u64 {
+    result.any(form => form.is_same_as(NumberFormat.ibm64.number(word)))
+      == (constant is some(known) and known.is_beside(ibm_number(word), width))
+  }
+
+  (constant else return []).sides(width).map(side => ibm_form(side))
+}
+
+fn ibm_form(side: u64) -> Number {
+  claim every word: u64 {
+    result.is_same_as(NumberFormat.ibm64.number(word)) == (ibm_number(side) == ibm_number(word))
+  } by {
+    numbers.ibm_sameness_is_equality(side, word)
+  }
+
+  NumberFormat.ibm64.number(side)
+}
