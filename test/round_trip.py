@@ -4,95 +4,186 @@ import itertools
 import math
 import os
 import random
-import struct
 import subprocess
 from fractions import Fraction
 from pathlib import Path
 
 import netcdf_reader
+from formats import WIDTHS, matched_by, nearest_double, stored, true_value, words_around
 
-STEPS, COLUMNS, ROWS = 3, 20, 10
-MINUS_999 = {
-    "ieee32": "c479c000",
-    "ibm32": "c33e7000",
-    "ieee64": "c08f380000000000",
-    "ibm64": "c33e700000000000",
-}
+STEPS = 3
+ANY_VALUE = "--range v=-1.7976931348623157e308..1.7976931348623157e308"
 rng = random.Random(1)
 
 
-def true_value(form, word):
-    if form.startswith("ieee"):
-        return struct.unpack(">f" if len(word) == 4 else ">d", word)[0]
-    fraction = Fraction(int.from_bytes(word[1:], "big"), 256 ** (len(word) - 1))
-    return (-1) ** (word[0] >> 7) * fraction * Fraction(16) ** ((word[0] & 127) - 64)
+class Source:
+    """A file that's being made up, with all that its conversion has to say."""
+
+    def __init__(self, layout, codes):
+        self.order, self.marker_width, self.form = layout
+        self.codes = codes
+        self.missing = set().union(*(matched_by(self.form, code) for code in codes))
+        self.bytes, self.roles, self.variables = bytearray(), [], {}
+
+    def put(self, raw, role):
+        self.bytes.extend(raw)
+        self.roles.extend([role] * len(raw))
+
+    def put_record(self, raw, role):
+        marker = len(raw).to_bytes(self.marker_width, self.order)
+        self.put(marker, "marker")
+        self.put(raw, role)
+        self.put(marker, "marker")
+
+    def variable(self, name, shape):
+        """A shape begins with 0 if the variable has a value for each step."""
+        return self.variables.setdefault(name, dict(shape=shape, values=[], inexact=[]))
+
+    def label(self, name, shape):
+        raw = rng.randbytes(shape[-1])
+        self.variable(name, shape)["values"].append(raw)
+        self.put_record(raw, "unexplained")
+
+    def field(self, name, shape, draw_word):
+        variable = self.variable(name, shape)
+        words = [draw_word() for _ in range(math.prod(length for length in shape if length))]
+        step, doubles = len(variable["values"]), []
+        for cell, word in enumerate(words):
+            value, double = true_value(self.form, word), nearest_double(self.form, word)
+            doubles.append(math.nan if value in self.missing else double)
+            if value not in self.missing and value != double:
+                offset = len(self.bytes) + self.marker_width + cell * len(word)
+                variable["inexact"].append((f"{offset} {name} {step} {cell} {word.hex()}", double))
+        variable["values"].append(doubles)
+        self.put_record(b"".join(w if self.order == "big" else w[::-1] for w in words), "data")
+
+    def tail(self, raw):
+        if raw:
+            self.variable("unexplained_tail", [len(raw)])["values"].append(raw)
+            self.put(raw, "unexplained")
+
+    def missing_word(self):
+        return stored(self.form, rng.choice(sorted(self.missing)))
+
+    def any_word(self):
+        word = rng.randbytes(WIDTHS[self.form])
+        is_kept = rng.random() < 0.9 and math.isfinite(true_value(self.form, word))
+        return word if is_kept else self.missing_word()
+
+    def between(self, low, high):
+        def draw_word():
+            value = low + (high - low) * Fraction(rng.getrandbits(64), 1 << 64)
+            return stored(self.form, value) if rng.random() < 0.9 else self.missing_word()
+
+        return draw_word
 
 
-def random_word(form):
-    missing = bytes.fromhex(MINUS_999[form])
-    word = rng.randbytes(len(missing))
-    return word if rng.random() < 0.9 and math.isfinite(true_value(form, word)) else missing
-
-
-def check(order, marker_width, form, tail):
-    source, roles, labels, fields, inexact = bytearray(), [], [], [], []
-
-    def put(raw, role):
-        source.extend(raw)
-        roles.extend([role] * len(raw))
-
-    def put_record(raw, role):
-        marker = len(raw).to_bytes(marker_width, order)
-        put(marker, "marker")
-        put(raw, role)
-        put(marker, "marker")
-
-    put_record(b"RUN 7", "unexplained")
-    for step in range(STEPS):
-        labels.append(rng.randbytes(6))
-        put_record(labels[-1], "unexplained")
-        words = [random_word(form) for _ in range(COLUMNS * ROWS)]
-        values = [true_value(form, word) for word in words]
-        fields.append([math.nan if value == -999 else float(value) for value in values])
-        for cell, (word, value) in enumerate(zip(words, values)):
-            if float(value) != value:
-                offset = len(source) + marker_width + cell * len(word)
-                inexact.append((f"{offset} v_3 {step} {cell} {word.hex()}", float(value)))
-        put_record(b"".join(word if order == "big" else word[::-1] for word in words), "data")
-    put(tail, "unexplained")
-    Path("old.dat").write_bytes(source)
-
+def check(source, hints, choice="", has_left_overs=False):
+    Path("old.dat").write_bytes(source.bytes)
     arguments = (
-        f"convert old.dat --out new.nc --report new.txt --grid {COLUMNS}x{ROWS} --missing -999"
-        f" --range v=-1.7976931348623157e308..1.7976931348623157e308"
-        f" --choose {order}-{marker_width}-{form}"
+        f"convert old.dat --out new.nc --report new.txt {hints}"
+        + "".join(f" --missing {code}" for code in source.codes)
+        + f" --choose {source.order}-{source.marker_width}-{source.form}{choice}"
     )
+    print(arguments)
     run = subprocess.run([os.environ["PROGRAM"], *arguments.split()], capture_output=True)
-    assert run.returncode == (4 if tail or inexact else 0), run
-    assert Path("old.dat").read_bytes() == source
+    inexact = [line for variable in source.variables.values() for line in variable["inexact"]]
+    has_warning = inexact or has_left_overs or "unexplained_tail" in source.variables
+    assert run.returncode == (4 if has_warning else 0), run
+    assert Path("old.dat").read_bytes() == source.bytes
+    check_netcdf(source)
+    check_report(source, inexact)
 
+
+def check_netcdf(source):
     attributes, variables = netcdf_reader.read(Path("new.nc").read_bytes())
-    expected = {"unexplained_1": [b"RUN 7"], "unexplained_2": labels, "v_3": fields}
-    if tail:
-        expected["unexplained_tail"] = [tail]
-    # As text, a NaN equals itself.
-    assert repr({name: v["values"] for name, v in variables.items()}) == repr(expected)
-    assert variables["v_3"]["shape"] == [0, ROWS, COLUMNS]
-    assert math.isnan(variables["v_3"]["attributes"]["_FillValue"][0])
-    assert variables["v_3"]["attributes"]["inexact_count"] == [len(inexact)]
     for role in ("marker", "data", "unexplained"):
-        assert attributes[f"source_{role}_bytes"] == [roles.count(role)]
+        assert attributes[f"source_{role}_bytes"] == [source.roles.count(role)]
+    assert attributes["source_missing_codes"] == [float(code) for code in source.codes]
 
-    *_, ledger, rounded = (part.splitlines()[1:] for part in Path("new.txt").read_text().split("\n\n"))
+    assert list(variables) == list(source.variables)
+    for name, expected in source.variables.items():
+        # As text, a NaN equals itself.
+        assert repr(variables[name]["values"]) == repr(expected["values"]), name
+        assert variables[name]["shape"] == expected["shape"], name
+        if not name.startswith("unexplained"):
+            check_field_attributes(variables[name]["attributes"], expected)
+
+
+def check_field_attributes(attributes, expected):
+    cells = [value for step in expected["values"] for value in step]
+    real = [value for value in cells if not math.isnan(value)]
+    assert math.isnan(attributes["_FillValue"][0])
+    assert attributes["missing_count"] == [len(cells) - len(real)]
+    assert attributes["inexact_count"] == [len(expected["inexact"])]
+    assert attributes.get("actual_range") == ([min(real), max(real)] if real else None)
+
+
+def check_report(source, inexact):
+    sections = Path("new.txt").read_text().split("\n\n")
+    *_, ledger, rounded = (section.splitlines()[1:] for section in sections)
     accounted = []
     for offset, length, role in map(str.split, ledger):
         assert int(offset) == len(accounted)
         accounted += [role] * int(length)
-    assert accounted == roles
+    assert accounted == source.roles
     listed = [line.strip().rsplit(" ", 1) for line in rounded]
     assert [(place, float(value)) for place, value in listed] == inexact
 
 
-for case in itertools.product(("big", "little"), (2, 4, 8), MINUS_999, (b"", b"a torn record")):
-    print(case)
-    check(*case)
+def check_any_bits(layout, tail):
+    source = Source(layout, ["-999"])
+    source.label("unexplained_1", [5])
+    for _ in range(STEPS):
+        source.label("unexplained_2", [0, 6])
+        source.field("v_3", [0, 10, 20], source.any_word)
+    source.tail(tail)
+    check(source, f"--grid 20x10 {ANY_VALUE}")
+
+
+def check_model_run(layout, is_cut_short):
+    """A title, an empty record and a land mask come before steps that use two grids."""
+    source = Source(layout, ["1e20", "-999.9"])
+    source.label("unexplained_1", [5])
+    source.put_record(b"", "unexplained")
+    source.field("mask_3", [3, 5], source.between(0, 1))
+    for step in range(STEPS):
+        pressure = source.missing_word if step == 1 else source.between(60_000, 100_000)
+        source.label("unexplained_4", [0, 7])
+        source.field("t_5", [0, 3, 5], source.between(200, 300))
+        source.field("t_6", [0, 3, 5], source.between(200, 300))
+        source.field("p_7", [0, 3, 5], pressure)
+        source.field("t_8", [0, 2, 3, 4], source.between(200, 300))
+    if is_cut_short:
+        source.label("unexplained_19", [7])
+        source.field("t_20", [3, 5], source.between(200, 300))
+        source.tail(b"a torn record")
+
+    # Neither of the chosen grids is the first of its size.
+    grids = "--grid 3x5 --grid 5x3 --grid 6x4 --grid 4x3x2"
+    ranges = "--range mask=0..1 --range t=180..330 --range p=5e4..11e4"
+    check(source, f"{grids} {ranges}", "/5x3/4x3x2", has_left_overs=is_cut_short)
+
+
+def check_code(layout, code):
+    """The field has each number that the code matches, and the 16 on either side of it."""
+    source = Source(layout, [code])
+    words = [w for number in sorted(source.missing) for w in words_around(source.form, number, 16)]
+    source.field("v_1", [0, len(words)], iter(words).__next__)
+    check(source, f"--grid {len(words)} {ANY_VALUE}")
+
+
+def random_code():
+    digits = rng.randrange(10 ** rng.randrange(1, 22))
+    return f"{rng.choice('+-')}{rng.randrange(1, 10)}.{digits}e{rng.randrange(-15, 35)}"
+
+
+CODES = ["-999", "1e20", "-999.9", "0.9", "0.99999999", "-9.99e33", "9.96921e36"]
+
+for layout in itertools.product(("big", "little"), (2, 4, 8), WIDTHS):
+    for tail in (b"", b"a torn record"):
+        check_any_bits(layout, tail)
+    for is_cut_short in (False, True):
+        check_model_run(layout, is_cut_short)
+    for code in CODES + [random_code() for _ in range(8)]:
+        check_code(layout, code)
