@@ -90,13 +90,29 @@ fn Run.repeated_records(self) -> Int { @size() - @period }
 
 type Search { findings: [Finding], ranges: [Range], likeness: Likeness }
 
-// Grows a run in both directions from the step that begins at `anchor`.
-fn Search.run_from(self, anchor: Int, period: Int) -> Run {
+// Returns each run that contains the step that begins at `anchor`, and can't be made longer. There
+// can be several, since a field that's all missing, or in two ranges, may be like two unlike ones.
+fn Search.runs_from(self, anchor: Int, period: Int) -> List<Run> {
   // Most periods fail at once, so a slot is only made when it's needed.
-  var slots = Map<Int, Slot>(), start = anchor, end = anchor + period
-  while end < @findings.size and @admit(edit slots, anchor, period, end) { end += 1 }
+  var slots = Map<Int, Slot>(), start = anchor, runs = List<Run>()
   while start > 0 and @admit(edit slots, anchor, period, start - 1) { start -= 1 }
-  Run { start, end, period }
+
+  for end in anchor + period..@findings.size {
+    if @admit(edit slots, anchor, period, end) { continue }
+
+    // A run with this record has to begin after the latest one that can't share its slot.
+    var slot = Slot(@findings[end]), unlike = end - period
+    while unlike >= start and slot.admit(@findings[unlike], @ranges, @likeness) { unlike -= period }
+    if unlike >= start {
+      runs.push(Run { start, end, period })
+      start = unlike + 1
+    }
+
+    if start > anchor { return runs }
+    slots[anchor + (end - anchor) % period] = slot
+  }
+
+  runs + [Run { start, end: @findings.size, period }]
 }
 
 fn Search.admit(self, edit slots: Map<Int, Slot>, anchor: Int, period: Int, index: Int) -> Bool {
@@ -104,7 +120,7 @@ fn Search.admit(self, edit slots: Map<Int, Slot>, anchor: Int, period: Int, inde
   slots.get_or_insert(first, Slot(@findings[first])).admit(@findings[index], @ranges, @likeness)
 }
 
-// Returns a stretch that contains the one from `run_from`, by looking only at the obstacles.
+// Returns a stretch that contains those from `runs_from`, by looking only at the obstacles.
 fn Search.outer_bound(self, anchor: Int, period: Int, obstacles: [Int]) -> Run {
   var bound = Run { start: 0, end: @findings.size, period }
   for obstacle in obstacles {
@@ -133,48 +149,75 @@ fn Run.qualifies(self, fields: [Int]) -> Bool {
 
 const obstacles_tried = 32
 
-// Returns the run in which the most records repeat an earlier one.
-fn Search.best_run(self) -> Run? {
+// A run that qualifies has to pass through this field.
+fn middle_of(fields: [Int]) -> Int { fields[(fields.size - 1) / 2] }
+
+// The runs that are tied for the lead, and those that ended too soon to count (see NOTES.md).
+type Standings { best: List<Run> = [], passed_over: List<Run> = [] }
+
+fn Standings.most_repeated(self) -> Int { @best.first()?.repeated_records() else 0 }
+
+fn Run.is_multiple_of(self, other: Run) -> Bool {
+  @period % other.period == 0 and other.start <= @start and @end <= other.end
+}
+
+// If this is false of a stretch, it's also false of each run inside it that has the same period.
+fn Standings.is_contender(self, run: Run, fields: [Int]) -> Bool {
+  run.repeated_records() >= @most_repeated()
+    and run.qualifies(fields)
+    and not @passed_over.any(other => run.is_multiple_of(other))
+}
+
+fn Standings.enter(edit self, run: Run, fields: [Int], findings: [Finding]) {
+  if not @is_contender(run, fields) { return }
+
+  if run.end < middle_of(fields) + run.period and run.patterns(findings).size == 1 {
+    return @passed_over.push(run)
+  }
+
+  if run.repeated_records() > @most_repeated() { @best.clear() }
+  @best.push_unique(run)
+}
+
+// Returns the runs in which the most records repeat an earlier one.
+fn Search.best_runs(self) -> List<Run> {
   var fields = List<Int>()
   for index, finding in @findings {
     if finding.field is not none { fields.push(index) }
   }
 
-  // A run that qualifies has to pass through the middle field.
-  middle = try fields.get((fields.size - 1) / 2)
-  best = @best_run_from(_ => middle, fields, 0)
+  if fields.is_empty() { return [] }
+
+  middle = middle_of(fields)
+  var standings = Standings {}
+  @try_periods(_ => middle, fields, edit standings)
 
   // That misses a run that ends less than a step after the middle field, in which fewer than
-  // `middle` records repeat. Such a run only counts if it leaves a choice (see NOTES.md).
-  to_beat = best?.repeated_records() else 0
-  if to_beat >= middle { return best }
+  // `middle` records repeat.
+  if standings.most_repeated() < middle {
+    @try_periods(period => middle + 1 - period, fields, edit standings)
+  }
 
-  early = @best_run_from(period => middle + 1 - period, fields, to_beat) else return best
-  if early.patterns(@findings).size > 1 { early } else { best }
+  standings.best
 }
 
-// Grows a run for each period, and returns the best in which more than `to_beat` records repeat.
-fn Search.best_run_from(self, anchor_for: fn(Int) -> Int, fields: [Int], to_beat: Int) -> Run? {
-  var best: Run? = none, most_repeated = to_beat, obstacles = List<Int>()
+fn Search.try_periods(self, anchor_for: fn(Int) -> Int, fields: [Int], edit standings: Standings) {
+  var obstacles = List<Int>()
   for period in 1..=@findings.size / 2 {
     anchor = anchor_for(period)
     if anchor < 0 or anchor + period > @findings.size { break }
-    if @findings.size - period <= most_repeated { break }
+    if @findings.size - period < standings.most_repeated() { break }
 
     // One stray record stops the runs of many periods, and walking up to it for each would take
     // quadratic time. So the records that stopped the latest runs are tried first.
     bound = @outer_bound(anchor, period, obstacles.last_items(obstacles_tried))
-    if bound.repeated_records() <= most_repeated or not bound.qualifies(fields) { continue }
+    if not standings.is_contender(bound, fields) { continue }
 
-    run = @run_from(anchor, period)
-    obstacles.extend([run.start - 1, run.start - 1 + period, run.end - period, run.end])
-    if run.repeated_records() > most_repeated and run.qualifies(fields) {
-      best = run
-      most_repeated = run.repeated_records()
+    for run in @runs_from(anchor, period) {
+      obstacles.extend([run.start - 1, run.start - 1 + period, run.end - period, run.end])
+      standings.enter(run, fields, @findings)
     }
   }
-
-  best
 }
 
 // A run that isn't a whole number of steps may end with part of one, or begin with a header that
@@ -198,12 +241,15 @@ pub fn find_groupings(findings: [Finding], ranges: [Range]) -> List<Grouping> {
 
   var patterns = List<Pattern>()
   for likeness in Likeness.all {
-    run = Search { findings, ranges, likeness }.best_run() else continue
-    readings = run.patterns(findings)
+    runs = Search { findings, ranges, likeness }.best_runs()
+    for pattern in runs.flat_map(run => run.patterns(findings)) {
+      if patterns.has(pattern) { continue }
 
-    // The longer header may be listed already, and the shorter one still goes before it.
-    for pattern in readings.filter(reading => not patterns.has(reading)) {
-      patterns.insert(patterns.find(readings[readings.size - 1]) else patterns.size, pattern)
+      // A longer header may be listed already, and the shorter one still goes before it.
+      longer = patterns.find_where(
+        other => other.period == pattern.period and other.header > pattern.header
+      )
+      patterns.insert(longer else patterns.size, pattern)
     }
   }
 

@@ -1,4 +1,6 @@
+import random
 import ./helpers { ranges_of }
+import ./plain_search { Reading, plain_readings }
 import ./records { Record }
 import ./trials { Field }
 
@@ -64,6 +66,21 @@ test "such steps don't count if they leave no choice" {
 }
 
 test "a field that's all missing takes any place" { expect groupings_of("tm tp mp tp") == "0+2 x4" }
+
+test "a field that's all missing doesn't draw the search to the shorter side" {
+  expect groupings_of("ttmm p") == "0+1 x4"
+  expect groupings_of("ttm pt") == "0+1 x3"
+}
+
+test "groups in which equally many records repeat are all listed" {
+  expect groupings_of("tm tp") == "0+1 x3, 0+2 x2"
+  expect groupings_of("t m p") == "0+1 x2, 1+1 x2"
+  expect groupings_of("pt ptp ptp t") == "2+3 x2, 0+2 x2, 1+2 x2"
+}
+
+test "a multiple of steps that don't count isn't listed, though it has two readings" {
+  expect groupings_of("Lt Lt Lt Lt Lt tttt") == "9+1 x5"
+}
 
 test "a file where nothing repeats is one step" {
   expect groupings_of("HLtpww") == "0+6 x1"
@@ -185,9 +202,10 @@ test "no reading of a run is lost or moved when the lists are joined" {
     findings = findings_of(letters)
     listed = find_groupings(findings, weather).map(grouping => grouping.pattern)
     for likeness in Likeness.all {
-      run = Search { findings, ranges: weather, likeness }.best_run() else continue
-      readings = run.patterns(findings).sorted_by(pattern => pattern.header)
-      expect (letters, listed.filter(pattern => readings.has(pattern))) == (letters, readings)
+      for run in Search { findings, ranges: weather, likeness }.best_runs() {
+        readings = run.patterns(findings).sorted_by(pattern => pattern.header)
+        expect (letters, listed.filter(pattern => readings.has(pattern))) == (letters, readings)
+      }
     }
   }
 }
@@ -198,6 +216,8 @@ test "a long file with a stray record doesn't take quadratic time" {
   expect groupings_of("t".repeat(50_000) + "p" + "t".repeat(50_000)) == "0+100001 x1"
   expect groupings_of("c" + "tc".repeat(25_000) + "X" + "tc".repeat(25_000))
     == "0+2 x25000, 1+2 x25000"
+  expect groupings_of("tp".repeat(25_000) + "X" + "w".repeat(49_999)) == "0+100000 x1"
+  expect groupings_of("t".repeat(50_000) + "m" + "p".repeat(50_000)) == "0+1 x50001, 50000+1 x50001"
 }
 
 test "the bound never cuts a run short" (letters: List<Letter>, likeness: Likeness, position: u8) {
@@ -205,8 +225,68 @@ test "the bound never cuts a run short" (letters: List<Letter>, likeness: Likene
   search = Search { findings, ranges: weather, likeness }
   anchor = Int(position) % findings.size
   for period in 1..=findings.size - anchor {
-    run = search.run_from(anchor, period)
     bound = search.outer_bound(anchor, period, List.filled_by(findings.size, index => Int(index)))
-    expect bound.start <= run.start and run.end <= bound.end
+    for run in search.runs_from(anchor, period) {
+      expect bound.start <= run.start and run.end <= bound.end
+    }
+  }
+}
+
+// Cloud is like both wind and temperature here, and temperature is like both cloud and pressure.
+const chained = ranges_of("low=-90..1 middle=0..330 high=180..11e4")
+
+fn expect_plain_readings(letters: Str, ranges: [Range]) {
+  findings = findings_of(letters)
+  found = find_groupings(findings, ranges).map(grouping => Reading {
+    header: grouping.pattern.header,
+    period: grouping.pattern.period,
+    steps: grouping.steps,
+  })
+
+  // Sorting by period alone leaves the order of the headers to be checked.
+  expected = plain_readings(findings, ranges).sorted_by(one => (one.period, one.header))
+  expect (letters, found.sorted_by(one => one.period)) == (letters, expected)
+}
+
+test "the search agrees with a plain one on all small files" {
+  set_time_limit(120s)
+  (alphabet, longest) =
+    each(("Lt", 14), ("tp", 12), ("Ltp", 8), ("twc", 8), ("tpm", 8), ("Lwcm", 6))
+  for size in 0..=longest {
+    for letters in all_files(alphabet, size) { expect_plain_readings(letters, weather) }
+  }
+}
+
+test "the search agrees with a plain one where ranges overlap in a chain" {
+  set_time_limit(120s)
+  for letters in all_files("wctp", each(1..8)) { expect_plain_readings(letters, chained) }
+}
+
+// Returns steps that may have repeats inside them, with a few records changed, added or dropped.
+fn damaged_steps(edit rng: random.Rng) -> Text {
+  step = some_letters(edit rng, 1, 3).repeat(1 + rng.below(3)) + some_letters(edit rng, 0, 3)
+  var letters = step.repeat(2 + rng.below(4)) + step[..rng.below(step.size)]
+  for _ in 0..rng.below(3) {
+    at = rng.below(letters.size)
+    letters = letters[..at] + some_letters(edit rng, 0, 1) + letters[at + rng.below(2)..]
+  }
+
+  // An ending that's as long as the steps moves the middle field to where they end.
+  ending = some_letters(edit rng, 0, rng.below(2) * (letters.size + 2))
+  some_letters(edit rng, 0, 4) + letters + ending
+}
+
+fn some_letters(edit rng: random.Rng, fewest: Int, most: Int) -> Text {
+  var letters = ""
+  for _ in 0..fewest + rng.below(most - fewest + 1) { letters.push("LMtpwcm"[rng.below(7)]) }
+  letters
+}
+
+test "the search agrees with a plain one on longer files" (seed: u64) {
+  var rng = random.new(seed)
+  for _ in 0..10 {
+    letters = damaged_steps(edit rng)
+    expect_plain_readings(letters, weather)
+    expect_plain_readings(letters, chained)
   }
 }

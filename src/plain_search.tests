@@ -1,0 +1,110 @@
+// The search for groups as NOTES.md words it, by trying every stretch of records with every period.
+// It calls nothing in steps.stet, so that a slip there can't change both.
+import ./hints { Range }
+import ./trials { Finding }
+
+data Stretch { start: Int, end: Int, period: Int }
+pub data Reading { header: Int, period: Int, steps: Int }
+
+// `holders` has a bit for each range that holds the values. It's none if there are no values.
+data Entry { size: Int, is_field: Bool, holders: u64? }
+
+fn entry_for(finding: Finding, ranges: [Range]) -> Entry {
+  holders = finding.field?.extent.map(extent => {
+    var bits: u64 = 0
+    for index, range in ranges {
+      if range.interval.low <= extent.low and extent.high <= range.interval.high {
+        bits |= 1 << index
+      }
+    }
+
+    bits
+  })
+
+  Entry { size: finding.record.size(), is_field: finding.field is not none, holders }
+}
+
+// The records at each position in the step have one size, and either share a range, or if
+// `is_strict`, lie in the very same ranges.
+fn Stretch.repeats(self, file: [Entry], is_strict: Bool) -> Bool {
+  for first in @start..@start + @period {
+    var shared: u64? = none
+    for index in first..@end by @period {
+      if file[index].size != file[first].size { return false }
+
+      holders = file[index].holders else continue
+      before = shared else holders
+      if (before & holders) == 0 or (is_strict and before != holders) { return false }
+      shared = before & holders
+    }
+  }
+
+  true
+}
+
+fn Stretch.repeated(self) -> Int { @end - @start - @period }
+
+fn Stretch.headers(self, file: [Entry]) -> List<Int> {
+  longer = @start + (@end - @start) % @period
+  is_left_out = file[longer].is_field and not file[@start].is_field
+  if longer == @start or is_left_out { [@start] } else { [@start, longer] }
+}
+
+fn Stretch.counts(self, file: [Entry]) -> Bool {
+  fields = List.filled_by(file.size, index => Int(index)).filter(index => file[index].is_field)
+  if 2 * fields.count(index => @start <= index < @end) <= fields.size { return false }
+  @headers(file).size == 2 or @end - fields[(fields.size - 1) / 2] >= @period
+}
+
+fn Stretch.can_grow(self, file: [Entry], is_strict: Bool) -> Bool {
+  (@start > 0 and Stretch { ..self, start: @start - 1 }.repeats(file, is_strict))
+    or (@end < file.size and Stretch { ..self, end: @end + 1 }.repeats(file, is_strict))
+}
+
+fn Stretch.is_multiple(self, file: [Entry], is_strict: Bool) -> Bool {
+  for period in 1..@period {
+    if @period % period == 0 and Stretch { ..self, period }.repeats(file, is_strict) { return true }
+  }
+
+  false
+}
+
+fn best_stretches(file: [Entry], is_strict: Bool) -> List<Stretch> {
+  var found = List<Stretch>()
+  for period in 1..=file.size / 2 {
+    for start in 0..file.size {
+      for end in start + 2 * period..=file.size {
+        stretch = Stretch { start, end, period }
+        if not stretch.repeats(file, is_strict) { break }
+        if stretch.can_grow(file, is_strict) or stretch.is_multiple(file, is_strict) { continue }
+        if stretch.counts(file) { found.push(stretch) }
+      }
+    }
+  }
+
+  found.filter(one => found.all(other => one.repeated() >= other.repeated()))
+}
+
+fn reading_from(header: Int, period: Int, file: [Entry]) -> Reading {
+  var end = header + period
+  while end + period <= file.size
+      and Stretch { start: header, end: end + period, period }.repeats(file, is_strict: false) {
+    end += period
+  }
+
+  Reading { header, period, steps: (end - header) / period }
+}
+
+pub fn plain_readings(findings: [Finding], ranges: [Range]) -> List<Reading> {
+  file = findings.map(finding => entry_for(finding, ranges))
+  if not file.any(entry => entry.is_field) { return [] }
+
+  var readings = List<Reading>()
+  for stretch in best_stretches(file, is_strict: false) + best_stretches(file, is_strict: true) {
+    for header in stretch.headers(file) {
+      readings.push_unique(reading_from(header, stretch.period, file))
+    }
+  }
+
+  if readings.is_empty() { [Reading { header: 0, period: file.size, steps: 1 }] } else { readings }
+}
