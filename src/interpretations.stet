@@ -83,6 +83,28 @@ fn grid_options(layout: Layout, findings: [Finding], candidates: [Grid]) -> List
 }
 
 // If the user gave a pattern, it takes the place of the search for one.
+fn groupings_for(findings: [Finding], hints: Hints, given: Pattern?) -> List<Grouping> {
+  claim every grouping in result {
+    is_grouping_of(grouping, findings) and (given is none or given == grouping.pattern)
+  }
+
+  pattern = given else return find_groupings(findings, hints.ranges)
+  [pattern.follow(findings, hints.ranges) else return []]
+}
+
+spec fn lists(
+  found: [Interpretation],
+  layout: Layout,
+  grids: [Grid],
+  groupings: [Grouping],
+) -> Bool {
+  every grouping in groupings {
+    any one in found {
+      one.layout == layout and one.grids == grids and one.grouping == grouping
+    }
+  }
+}
+
 pub fn interpret(trials: [Trial], hints: Hints, given: Pattern?) -> List<Interpretation> {
   claim every one in result { is_grouping_of(one.grouping, one.findings) }
   claim every one in result { given is none or given == one.grouping.pattern }
@@ -96,15 +118,19 @@ pub fn interpret(trials: [Trial], hints: Hints, given: Pattern?) -> List<Interpr
 
   claim every one in result { one.has_grids_for_fields(hints) }
 
+  // Each layout that fits is listed with every choice of grids and every group that was found.
+  claim every trial in trials {
+    if trial.verdict is :fits(findings) {
+      every grids in grid_options(trial.layout, findings, hints.grids) {
+        lists(result, trial.layout, grids, groupings_for(findings, hints, given))
+      }
+    }
+  }
+
   var found = List<Interpretation>()
   for trial in trials {
     :fits(findings) = trial.verdict else continue
-    groupings: List<Grouping> = if given is some(pattern) {
-      [pattern.follow(findings, hints.ranges) else continue]
-    } else {
-      find_groupings(findings, hints.ranges)
-    }
-
+    groupings = groupings_for(findings, hints, given)
     for grids in grid_options(trial.layout, findings, hints.grids) {
       for grouping in groupings {
         found.push(Interpretation { layout: trial.layout, grids, grouping, findings })

@@ -41,6 +41,12 @@ test "a file may use several grids" {
     == ["big-4-ibm32/3x2/3x2x5/0+2"]
 }
 
+test "rival grids for two sizes of field are listed in every combination" {
+  step = field_of(ibm, [288.0; 6]) + field_of(ibm, [288.0; 30])
+  expect names_for(step + step, hints_of("3x2 3x2x5 2x3 6x5", "t=180..330"))
+    == ["3x2/3x2x5", "3x2/6x5", "2x3/3x2x5", "2x3/6x5"].map(grids => "big-4-ibm32/{grids}/0+2")
+}
+
 test "a given pattern replaces the search" {
   field = field_of(ibm, [288.0])
   hints = hints_of("1", "t=180..330")
