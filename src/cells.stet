@@ -79,5 +79,9 @@ pub fn CellReader.count(self, bytes: [u8]) -> Size { bytes.size / @format.width 
 pub inline fn CellReader.cell_at(self, bytes: [u8], index: Size) -> Cell {
   require index < @count(bytes)
 
+  spec own_bytes = bytes[index * @format.width..(index + 1) * @format.width]
+  spec word = if @order is :big { big_endian(own_bytes) } else { little_endian(own_bytes) }
+  claim identical(result, @cell(u64(word)))
+
   @cell(@order.load(bytes, index * @format.width, @format.width))
 }

@@ -90,6 +90,11 @@ pub fn NumberFormat.decode(self, word: u64) -> Decoded {
 
   claim if self is :ibm32 { double_number(result.value) == ibm_number(word << 32) }
   claim if self is :ibm32 | :ibm64 { result.value.is_finite() }
+  claim if self is :ibm64 {
+    (result.value.bits() >= 1 << 63) == (word >= 1 << 63)
+      and is_nearest(double_magnitude(result.value.bits()), ibm_magnitude(word))
+  }
+
   claim if self is :ieee64 {
     if word % (1 << 63) > 0x7ff << 52 { result.value.is_nan() } else { result.value.bits() == word }
   }
