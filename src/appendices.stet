@@ -17,11 +17,15 @@ pub fn write_ledger<E>(survey: Survey, interpretation: Interpretation, add: fn([
 
 spec fn is_all_exact(series: Series, survey: Survey, interpretation: Interpretation) -> Bool {
   opaque
+  series.grid is none
+    or every record in series.records { is_exact_record(record, survey, interpretation) }
+}
+
+spec fn is_exact_record(record: Record, survey: Survey, interpretation: Interpretation) -> Bool {
+  opaque
   reader = reader_for(interpretation.layout, survey.hints)
-  series.grid is none or every record in series.records {
-    bytes = record.bytes_in(survey.source)
-    not has_rounded_cell(reader, bytes, reader.count(bytes))
-  }
+  bytes = record.bytes_in(survey.source)
+  not has_rounded_cell(reader, bytes, reader.count(bytes))
 }
 
 fn inexact_series(survey: Survey, interpretation: Interpretation) -> List<Series> {
@@ -85,16 +89,8 @@ fn write_inexact_lines<E>(
   width = interpretation.layout.format.width
   name = series.name()
   for step, record in series.records {
-    invariant every done in 0..step {
-      has_lines(name, done, series.records[done], survey.source, reader)
-    }
-
     bytes = record.bytes_in(survey.source)
     for cell in 0..reader.count(bytes) {
-      invariant every done in 0..step {
-        has_lines(name, done, series.records[done], survey.source, reader)
-      }
-
       invariant every done in 0..cell {
         reader.cell_at(bytes, done) is not :rounded(_) or has_line(name, step, done)
       }

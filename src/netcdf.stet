@@ -55,8 +55,6 @@ fn Dataset.indexes(self, is_per_step: Bool) -> List<Size> {
 
   var indexes = List<Size>()
   for index, variable in @variables {
-    invariant every earlier in indexes { earlier < index }
-
     if variable.is_per_step == is_per_step { indexes.push(index) }
   }
 

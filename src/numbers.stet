@@ -130,7 +130,6 @@ pub proof fn ibm_sameness_is_equality(a: u64, b: u64) {
   second = decode_ibm64(b)
   equal_doubles(first.value, second.value)
   equal_long_fractions(a, b)
-  prove ibm_magnitude(a) >= 0 and ibm_magnitude(b) >= 0
   prove if ibm_magnitude(a) == ibm_magnitude(b) { first.is_exact == second.is_exact }
 }
 
@@ -146,12 +145,7 @@ pub fn next_ibm(word: u64, last_place: u64) -> u64? {
 
   fraction = word % (1 << fraction_bits)
   sign_and_exponent = word - fraction
-  proof ibm_parts(sign_and_exponent, fraction)
-  proof ibm_parts(sign_and_exponent, last_place)
-  if fraction + last_place < 1 << fraction_bits {
-    proof ibm_parts(sign_and_exponent, fraction + last_place)
-    return word + last_place
-  }
+  if fraction + last_place < 1 << fraction_bits { return word + last_place }
 
   prove fraction + last_place == 1 << 56
   prove every other: u64 { ibm_number(other).abs() < (1 << 56) * ibm_place(127) } by {
@@ -185,7 +179,6 @@ fn decode_ibm64(word: u64) -> Decoded {
   fraction = word % (1 << fraction_bits)
   prove sign == if word >= sign_bit { sign_bit } else { 0 }
   prove F64.from_bits(sign).bits() == sign and double_magnitude(sign) == 0
-  prove if fraction == 0 { ibm_magnitude(word) == 0 }
   if fraction == 0 { return Decoded { value: F64.from_bits(sign) } }
 
   (full, shift) = normalized(fraction)

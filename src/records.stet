@@ -97,13 +97,7 @@ pub fn Framing.scan(self, source: [u8]) -> List<Record> {
   }
 
   // Zeros that pad a file to a tape block look like empty records.
-  while records.last() is some(last) and last.size() == 0 {
-    invariant every chain: List<Record> {
-      if is_framed(self, source, chain) { chain.is_prefix_of(records) }
-    }
-
-    _ = records.pop()
-  }
+  while records.last() is some(last) and last.size() == 0 { _ = records.pop() }
 
   records
 }

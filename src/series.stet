@@ -78,10 +78,6 @@ pub fn list_series(interpretation: Interpretation, ranges: [Range]) -> List<Seri
   var series = List<Series>()
   for first in 0..interpretation.findings.size {
     invariant every one in series { one.first_number <= first }
-    invariant every earlier in 0..first {
-      second_step <= earlier < grouping.end()
-        or any one in series { one.first_number == earlier + 1 }
-    }
 
     if second_step <= first < grouping.end() { continue }
     series.push(series_from(first, interpretation, ranges))

@@ -58,8 +58,6 @@ fn measure(reader: CellReader, bytes: [u8]) -> Field {
       range.holds(field.extent) == is_within(reader, bytes, index, range.interval)
     }
 
-    invariant (field.rounded > 0) == has_rounded_cell(reader, bytes, index)
-
     cell = reader.cell_at(bytes, index)
     if cell is :rounded(_) { field.rounded += 1 }
     if cell.value() is some(value) {

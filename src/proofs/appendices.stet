@@ -18,7 +18,21 @@ proof fn no_rounding_is_uncounted(series: Series, survey: Survey, interpretation
     }
   }
 
-  prove every step in 0..series.records.size {
-    series.grid is none or interpretation.findings[first + step * period].field is not none
+  // Taking one record at a time keeps the search short.
+  prove every step, record in series.records {
+    series.grid is none or is_exact_record(record, survey, interpretation)
+  } by {
+    finding = interpretation.findings[first + step * period]
+    prove finding.record == record and (finding.field?.rounded else 0) == 0
+    prove series.grid is none or interpretation.grid_of(record) is not none
+    prove series.grid is none or finding.field is not none
+    if series.grid is not none {
+      uncounted_field_is_exact(first + step * period, survey, interpretation)
+    }
   }
+}
+
+proof fn uncounted_field_is_exact(index: Int, survey: Survey, interpretation: Interpretation) {
+  require survey.supports(interpretation), interpretation.findings.get(index)?.field?.rounded == 0
+  claim is_exact_record(interpretation.findings[index].record, survey, interpretation)
 }

@@ -19,15 +19,6 @@ proof fn rounds_to_nearest(full: Int, significand: Int, power: Int) {
       <= (double_magnitude(bits) - full * eighth).abs()
   } by {
     no_double_between(bits, full / 8, power)
-    nearer_side(full, significand, eighth, double_magnitude(bits))
-  }
-}
-
-proof fn nearer_side(full: Int, significand: Int, eighth: Int, other: Int) {
-  require eighth > 0, full >= 0, -4 <= 8 * significand - full <= 4
-  require other <= full / 8 * 8 * eighth or other >= (full / 8 + 1) * 8 * eighth
-  claim (8 * significand * eighth - full * eighth).abs() <= (other - full * eighth).abs() by {
-    cases full % 8
   }
 }
 
@@ -40,19 +31,14 @@ proof fn no_double_between(bits: u64, significand: Int, power: Int) {
   own_power = max(bits / (1 << 52) % 2048 - 1, 0)
   own = bits % (1 << 52) + if bits / (1 << 52) % 2048 == 0 { 0 } else { 1 << 52 }
   prove double_magnitude(bits) == own << own_power
+
+  // A double with a power at least as large is a multiple of this one, and any other is too small.
   if own_power >= power {
     shift_of_sum(own_power - power, power)
     multiple = own << (own_power - power)
     prove double_magnitude(bits) == multiple << power
-    prove if multiple <= significand {
-      multiple << power <= significand << power
-    } else {
-      multiple << power >= (significand + 1) << power
-    }
   } else {
-    prove 2 * (1 << own_power) <= 1 << power
     prove own << own_power <= (1 << 53) << own_power
-    prove (1 << 52) << power <= significand << power
   }
 }
 
@@ -63,16 +49,7 @@ proof fn doubles_rise_with_their_bits(low: Int, high: Int) {
   low_power = max(low / (1 << 52) - 1, 0)
   high_power = max(high / (1 << 52) - 1, 0)
   low_significand = low - (low_power << 52)
-  high_significand = high - (high_power << 52)
-  prove double_magnitude(low) == low_significand << low_power
-  prove double_magnitude(high) == high_significand << high_power
-  if low_power < high_power {
-    prove 2 * (1 << low_power) <= 1 << high_power
-    prove low_significand << low_power < (1 << 53) << low_power
-    prove (1 << 52) << high_power <= high_significand << high_power
-  } else {
-    prove low_power == high_power and low_significand < high_significand
-  }
+  if low_power < high_power { prove low_significand << low_power < (1 << 53) << low_power }
 }
 
 proof fn equal_doubles(a: F64, b: F64) {
@@ -81,12 +58,6 @@ proof fn equal_doubles(a: F64, b: F64) {
 
   first = a.bits() % (1 << 63)
   second = b.bits() % (1 << 63)
-  prove (a == b) == (a.bits() == b.bits() or (first == 0 and second == 0))
-  prove double_magnitude(a.bits()) == double_magnitude(first)
-  prove double_magnitude(b.bits()) == double_magnitude(second)
-  prove double_magnitude(0) == 0
-  if first > 0 { doubles_rise_with_their_bits(0, first) }
-  if second > 0 { doubles_rise_with_their_bits(0, second) }
   if first < second { doubles_rise_with_their_bits(first, second) }
   if second < first { doubles_rise_with_their_bits(second, first) }
 }
@@ -97,7 +68,6 @@ proof fn ibm_places_grow(low: Int, high: Int) {
   claim 16 * ibm_place(low) == ibm_place(low + 1)
 
   shift_of_sum(4 * low + 762, 4)
-  prove 1 << (4 * low + 766) <= 1 << (4 * high + 762)
 }
 
 proof fn ibm_parts(sign_and_exponent: u64, fraction: u64) {
@@ -106,9 +76,6 @@ proof fn ibm_parts(sign_and_exponent: u64, fraction: u64) {
   spec magnitude = fraction * ibm_place(sign_and_exponent / (1 << 56) % 128)
   claim ibm_number(sign_and_exponent + fraction)
     == if sign_and_exponent >= 1 << 63 { -magnitude } else { magnitude }
-
-  prove (sign_and_exponent + fraction) / (1 << 56) == sign_and_exponent / (1 << 56)
-  prove (sign_and_exponent + fraction) % (1 << 56) == fraction
 }
 
 proof fn ibm_limit(word: u64) {
@@ -134,7 +101,6 @@ proof fn equal_long_fractions(a: u64, b: u64) {
     prove (1 << 52) * ibm_place(second) <= ibm_magnitude(b) < (1 << 56) * ibm_place(second)
     if first < second { ibm_places_grow(first, second) }
     if second < first { ibm_places_grow(second, first) }
-    prove if ibm_magnitude(a) == ibm_magnitude(b) { first == second }
     prove if ibm_magnitude(a) == ibm_magnitude(b) { a % (1 << 56) == b % (1 << 56) }
   }
 }

@@ -16,10 +16,5 @@ proof fn has_a_place(all: [Series], index: Int, interpretation: Interpretation) 
   claim any series in all { holds_in_place(series, index, interpretation) }
 
   (number, step) = place_of(index, grouping)
-  prove number - 1 + step * grouping.pattern.period == index and 0 <= step < grouping.steps
-  prove 1 <= number <= index + 1
   prove any series in all { series.first_number == (number - 1) + 1 }
-  prove every series in all {
-    if series.first_number == number { holds_in_place(series, index, interpretation) }
-  }
 }
