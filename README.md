@@ -24,7 +24,7 @@ Build it with `stet release -o out/oldmodel`, and put out/ on your PATH.
 
 An interpretation's name has its layout, its grids and its group. The group `1+3` means one header record, and then three records for each time step.
 
-When the repeating records aren't a whole number of steps, the spare ones may be a last step that was cut short, or more header, such as a land mask. Both readings are listed, the shorter header first, and you choose. The second is left out only when its steps would begin with a field and the first's begin with a record that isn't one, such as a label.
+When the repeating records aren't a whole number of steps, the spare ones may be a last step that was cut short, or more header, such as a land mask. Both readings are listed, the shorter header first, and you choose. The second is left out only when its steps would begin with a field and the first's begin with a record that isn't one, such as a label. Groups in which equally many records repeat are all listed too.
 
 Opening fields that look like a whole step, or like part of one in a file that's also cut short, can be grouped wrongly. So can a labeled opening field before steps that begin with no label. `--group` is the remedy.
 
@@ -48,20 +48,27 @@ Each field becomes a variable of doubles, with NaN as its `_FillValue`. Records 
 
 The source is held in memory. Converting 1 GB of large fields took about 7 seconds and 1 GB.
 
-## What's proved
+## What's proved, and where each proof stops
 
-- Each record that's found has its own length in both markers, and the records follow one another from the start of the file.
-- A layout fits only if, in every record that's the size of a grid, one range holds all of the values that aren't missing. A record that's rejected as implausible has no such range.
-- An interpretation is settled on exactly when it's the only listed one that the choice leaves. `convert` saves nothing until then, and `identify` never saves anything.
-- The byte ledger covers the whole source, with no gaps or overlaps, and its three totals add up to the source's size.
-- Every time step has records of the same sizes, in the same order.
-- A converted field has each cell in its place: NaN if it's missing, and its decoded value otherwise. A plausible value that doesn't match a code never becomes NaN.
+The numbers are those of the rules in NOTES.md.
 
-## What's only tested
+| Rule | Proved | Only tested |
+|-|-|-|
+| 1. Records | Each record has its own length in both markers, and the records follow one another from the start of the file. None is overlooked before the markers disagree, apart from empty ones at the end. | |
+| 1. Layouts | A layout fits exactly when some record is the size of a grid, and in each such record, one range holds all of the values that aren't missing. | Reading the grids and ranges from the command line, and comparing a size with a grid or a value with a range. |
+| 2. Listing | Each layout that fits is listed with every choice of grids and every group that was found. Every step of a group has records of the same sizes, in the same order. | Finding the choices of grids and the groups, which includes all of rule 7. Printing the list. |
+| 2. Choosing | An interpretation is settled on exactly when it's the only listed one that the choice leaves. `convert` saves nothing until then, and `identify` never saves anything. That interpretation is the one that's converted, and whose bytes and rounded values are listed. It fits the file that was read. | Which names a choice matches. |
+| 3. Bytes | The ledger covers the whole source, with no gaps or overlaps, and its three totals add up to the source's size. A byte is called a marker just when it's in a marker, and data just when it's in a record that's the size of a grid. | Printing the ledger. |
+| 4. Codes | A cell is missing just when it's a declared code as a double, or one of that code's short IEEE forms or IBM neighbors that NOTES.md gives for the format. A missing cell becomes NaN, and a plausible value never does. | Turning a code's decimal text into the nearest IEEE numbers and the truncated IBM one, from which the proof starts. |
+| 5. Numbers | Each cell is read from its own bytes. An `ieee64` number keeps its bits, unless it's a NaN, and an `ibm32` number keeps its value. An `ibm64` number becomes the nearest double, and is called exact just when that's the same number. | That `ieee32` numbers keep their values, since the processor widens them. |
+| 5. Places | Each record that isn't empty goes to the variable for its position in the group, at its own step, or to a variable of its own if it's outside the steps. Each cell keeps its place. The encoder takes each variable's values once for each of its steps, in NetCDF's order. | The NetCDF encoding: names, shapes, attributes, offsets, padding, and passing the bytes to the file. Keeping the bytes after the last record. |
+| 5. Report | A line is made for each rounded value, with its variable, step and cell. The report is saved before the NetCDF file is begun. | The text of those lines, that they reach the file, and the rest of the report. |
+| 6. Files | `convert` saves a file only after the system has said that it isn't the source. Files are changed only by the library's whole-file saves, and `sample` has only the one that never replaces a file. | That the system's answer sees through hard and symbolic links. That a crash or a failing disk leaves the converted file whole or absent. |
 
-- Reading a marker or a cell from its bytes, decoding numbers, telling which are inexact, the role that each byte is given, the report's text and the NetCDF encoding. A script checks these in all 24 layouts against exact fractions and a separate NetCDF reader. That reader is our own: the files haven't been opened with the NetCDF library.
-- Which stored numbers match a missing-value code.
-- That no record or interpretation is overlooked, which names a choice matches, which group is found, and that both readings of spare records are listed.
-- That the source is never replaced, and that a crash or a failing disk leaves the converted file whole or absent.
+The proofs cover runs that don't panic or run out of memory. That each variable's data has the size that the NetCDF header declares is checked on every run. Nothing guards against another program moving the source to an output's name during a conversion.
 
-That each variable's data has the size that the NetCDF header declares is checked on every run.
+## How the rest is tested
+
+- The search for groups is compared with a plain one, which tries every stretch of records with every period. That's done on all small files of several kinds, and on longer random ones.
+- test/round_trip.py converts files in all 24 layouts, and checks each value, each byte's role and each reported line against exact fractions. They have fields in the header, cut-short steps, two grids, three axes, and the numbers around codes such as 1e20. Its NetCDF reader is our own: the files haven't been opened with the NetCDF library.
+- Links, crashes and failing disks are tried on a simulated machine.
