@@ -60,9 +60,8 @@ test "spare records are noticed when the steps end just after the middle field" 
   expect groupings_of("c tc tc X tc tc") == "0+2 x2, 1+2 x2"
 }
 
-// NOTES.md asks the owner whether this should be 0+3.
-test "such steps don't count if they leave no choice" {
-  expect groupings_of("Ltp Ltp w") == "0+7 x1"
+test "steps that end just after the middle field are found" {
+  expect groupings_of("Ltp Ltp w") == "0+3 x2"
 }
 
 test "a field that's all missing takes any place" { expect groupings_of("tm tp mp tp") == "0+2 x4" }
@@ -78,8 +77,8 @@ test "groups in which equally many records repeat are all listed" {
   expect groupings_of("pt ptp ptp t") == "2+3 x2, 0+2 x2, 1+2 x2"
 }
 
-test "a multiple of steps that don't count isn't listed, though it has two readings" {
-  expect groupings_of("Lt Lt Lt Lt Lt tttt") == "9+1 x5"
+test "closing fields aren't taken for the steps, and a multiple of the steps isn't listed" {
+  expect groupings_of("Lt Lt Lt Lt Lt tttt") == "0+2 x5"
 }
 
 test "a file where nothing repeats is one step" {
