@@ -51,9 +51,7 @@ fn Stretch.headers(self, file: [Entry]) -> List<Int> {
 }
 
 fn Stretch.counts(self, file: [Entry]) -> Bool {
-  fields = List.filled_by(file.size, index => Int(index)).filter(index => file[index].is_field)
-  if 2 * fields.count(index => @start <= index < @end) <= fields.size { return false }
-  @headers(file).size == 2 or @end - fields[(fields.size - 1) / 2] >= @period
+  2 * file[@start..@end].count(entry => entry.is_field) > file.count(entry => entry.is_field)
 }
 
 fn Stretch.can_grow(self, file: [Entry], is_strict: Bool) -> Bool {

@@ -169,6 +169,17 @@ test "a step that's cut short is offered as one, and listed first" (history: His
   }
 }
 
+test "fewer other fields than the steps have never hide them, on either side" (history: History) {
+  steps = history.step().repeat(history.steps)
+  for others in 0..steps.bytes.count(letter => letter is 'a'..='z') {
+    for before in 0..=others {
+      opening = "c".repeat(before) + "Y"
+      closing = "X" + "t".repeat(others - before)
+      expect history.groupings(opening, closing) == history.reading(opening)
+    }
+  }
+}
+
 test "fewer fields after the steps than in them never hide a choice" (history: History) {
   step = history.step()
   for cut in 1..step.size {
