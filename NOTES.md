@@ -2,7 +2,6 @@
 
 ## Open questions
 
-- Should repeating records that end less than a step after the file's middle field always count as the group? Two steps of a label and two fields, with one more field after them, are converted as a single step. Today such records count only if they have two readings, which rule 7 needs. We'd count them all, but that changes how some files convert, and the owner asked that nothing else change.
 - When equally many records repeat in two groups, should the shorter step win? Today both are listed, as rule 2 asks. Two steps of temperature and pressure, with the first pressure all missing, are such a file, and there the shorter step is the wrong one.
 - Should a code match every `ibm64` number that prints as it? Up to nine do, since values are printed as doubles. Today it matches only as the rule below says, so that no real value becomes missing. But a code that a model set by its bits, and not in decimal, may then have to be given with up to 18 digits.
 
@@ -25,7 +24,7 @@
 - Records are read from the first byte until two markers disagree. All that follows is unexplained, even if it has good records. So are empty records at the end, which are usually padding.
 - A record is a field if its size is exactly a grid's. A layout needs at least one field to fit, and a file may use several grids.
 - Grids with equally many cells are separate interpretations.
-- The repeating group is the one in which the most records repeat an earlier one, by size and range. It needs two whole steps and more than half of the fields. Unless it has two readings, it also needs a step's worth of records from the file's middle field on. If there's none, the file is one step.
+- The repeating group is the one in which the most records repeat an earlier one, by size and range. It needs two whole steps and more than half of the fields. If there's none, the file is one step.
 - When the repeating records aren't a whole number of steps, the spare ones may be a last step that was cut short, or more header. Both readings are listed, the shorter header first. The second is left out only when its steps would begin with a field and the first's begin with a record that isn't one.
 - The records at one position in a group have one size, and one range holds them all. A field that's all missing is in every range. The search is made a second time, with fields alike only if the very same ranges hold them, or one is all missing.
 - Rival groups are separate interpretations. They arise from spare records, when ranges overlap, or when equally many records repeat in each. Multiples of a group aren't listed.

@@ -149,32 +149,18 @@ fn Run.qualifies(self, fields: [Int]) -> Bool {
 
 const obstacles_tried = 32
 
-// A run that qualifies has to pass through this field.
-fn middle_of(fields: [Int]) -> Int { fields[(fields.size - 1) / 2] }
-
-// The runs that are tied for the lead, and those that ended too soon to count (see NOTES.md).
-type Standings { best: List<Run> = [], passed_over: List<Run> = [] }
+// The runs that are tied for the lead.
+type Standings { best: List<Run> = [] }
 
 fn Standings.most_repeated(self) -> Int { @best.first()?.repeated_records() else 0 }
 
-fn Run.is_multiple_of(self, other: Run) -> Bool {
-  @period % other.period == 0 and other.start <= @start and @end <= other.end
-}
-
 // If this is false of a stretch, it's also false of each run inside it that has the same period.
 fn Standings.is_contender(self, run: Run, fields: [Int]) -> Bool {
-  run.repeated_records() >= @most_repeated()
-    and run.qualifies(fields)
-    and not @passed_over.any(other => run.is_multiple_of(other))
+  run.repeated_records() >= @most_repeated() and run.qualifies(fields)
 }
 
-fn Standings.enter(edit self, run: Run, fields: [Int], findings: [Finding]) {
+fn Standings.enter(edit self, run: Run, fields: [Int]) {
   if not @is_contender(run, fields) { return }
-
-  if run.end < middle_of(fields) + run.period and run.patterns(findings).size == 1 {
-    return @passed_over.push(run)
-  }
-
   if run.repeated_records() > @most_repeated() { @best.clear() }
   @best.push_unique(run)
 }
@@ -188,7 +174,8 @@ fn Search.best_runs(self) -> List<Run> {
 
   if fields.is_empty() { return [] }
 
-  middle = middle_of(fields)
+  // A run that qualifies has to pass through this field.
+  middle = fields[(fields.size - 1) / 2]
   var standings = Standings {}
   @try_periods(_ => middle, fields, edit standings)
 
@@ -215,7 +202,7 @@ fn Search.try_periods(self, anchor_for: fn(Int) -> Int, fields: [Int], edit stan
 
     for run in @runs_from(anchor, period) {
       obstacles.extend([run.start - 1, run.start - 1 + period, run.end - period, run.end])
-      standings.enter(run, fields, @findings)
+      standings.enter(run, fields)
     }
   }
 }

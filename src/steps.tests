@@ -226,7 +226,8 @@ test "a long file with a stray record doesn't take quadratic time" {
   expect groupings_of("t".repeat(50_000) + "p" + "t".repeat(50_000)) == "0+100001 x1"
   expect groupings_of("c" + "tc".repeat(25_000) + "X" + "tc".repeat(25_000))
     == "0+2 x25000, 1+2 x25000"
-  expect groupings_of("tp".repeat(25_000) + "X" + "w".repeat(49_999)) == "0+100000 x1"
+  expect groupings_of("tp".repeat(25_000) + "X" + "w".repeat(49_999)) == "0+2 x25000"
+  expect groupings_of("tp".repeat(25_000) + "X" + "w".repeat(50_000)) == "0+100001 x1"
   expect groupings_of("t".repeat(50_000) + "m" + "p".repeat(50_000)) == "0+1 x50001, 50000+1 x50001"
 }
 
