@@ -226,6 +226,18 @@ test "whole steps, or a cut-short one with a single label, need no choice" with 
   })
 }
 
+test "the last step keeps the empty record that ends it" with scenarios {
+  first = temperature(1) + cloud(1) + label("")
+  second = temperature(2) + cloud(2) + label("")
+  with_source(first + second, () => {
+    run = run_command("{convert_sample} {monthly_hints}{each("", " --group 0+3")}")
+    expect run.stdout.ends_with("Only big-4-ibm32/2x1/0+3 fits.\n")
+    expect run.stdout.contains("  steps              2\n")
+    expect run.stdout.contains("48 marker + 32 data + 0 unexplained = 80\n")
+    expect run.exit_code == 0
+  })
+}
+
 test "an inexact value is reported" with scenarios {
   with_tool(() => {
     write_file("a.dat", [0, 8, 0x41, 0x80, 0, 0, 0, 0, 0, 1, 0, 8])
