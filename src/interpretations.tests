@@ -47,6 +47,36 @@ test "rival grids for two sizes of field are listed in every combination" {
     == ["3x2/3x2x5", "3x2/6x5", "2x3/3x2x5", "2x3/6x5"].map(grids => "big-4-ibm32/{grids}/0+2")
 }
 
+type Part = label | empty | temperature
+type Parts = List<Part> where it.size <= 4
+
+// A made-up file. Pressure comes just once in a step, so a step never repeats a shorter one.
+type History { layout: Layout, before: Parts, after: Parts, steps: Int where 2 <= it <= 4 }
+
+fn records_for(parts: [Part], layout: Layout) -> List<u8> {
+  var file = List<u8>()
+  for part in parts {
+    match part {
+      :label => layout.framing.put_record(edit file, "LABEL")
+      :empty => layout.framing.put_record(edit file, "")
+      :temperature => file.extend(field_of(layout, [288.0; 3]))
+    }
+  }
+
+  file
+}
+
+test "every step that was written is found, whatever pads the file" (history: History, zeros: u8) {
+  History { layout, before, after, steps } = history
+  step = records_for(before, layout) + field_of(layout, [1e5; 3]) + records_for(after, layout)
+  source = List.filled(steps, step).join([]) + List.filled(each(0, Int(zeros)), u8(0))
+  hints = hints_of("3", "t=180..330 p=5e4..11e4")
+  trials = try_layouts(source, hints)
+  first = interpret(trials, hints, none).first_where(one => one.layout == layout)
+  expect first?.grouping
+    == Grouping { pattern: Pattern { header: 0, period: before.size + 1 + after.size }, steps }
+}
+
 test "a given pattern replaces the search" {
   field = field_of(ibm, [288.0])
   hints = hints_of("1", "t=180..330")
