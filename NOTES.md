@@ -21,7 +21,7 @@
 - One implausible value rejects a layout, and `--choose` can't override that. The user can widen a range or declare a code.
 - "Samples" are both the files that `sample` makes and the first values that the evidence shows under each layout that fits.
 - The NetCDF file is in the classic format, with 64-bit offsets.
-- Records are read from the first byte until two markers disagree. All that follows is unexplained, even if it has good records. So are empty records at the end, which are usually padding.
+- Records are read from the first byte until two markers disagree. All that follows is unexplained, even if it has good records. So are empty records at the end, which are usually padding. But the last record that isn't empty keeps as many as follow an earlier record of its size, since each step may end with some.
 - A record is a field if its size is exactly a grid's. A layout needs at least one field to fit, and a file may use several grids.
 - Grids with equally many cells are separate interpretations.
 - The repeating group is the one in which the most records repeat an earlier one, by size and range. It needs two whole steps and more than half of the fields. If there's none, the file is one step.

@@ -96,10 +96,27 @@ pub fn Framing.scan(self, source: [u8]) -> List<Record> {
     records.push(record)
   }
 
-  // Zeros that pad a file to a tape block look like empty records.
-  while records.last() is some(last) and last.size() == 0 { _ = records.pop() }
-
+  records.truncate(count_before_padding(records))
   records
+}
+
+// Zeros that pad a file to a tape block look like empty records, but each step may also end with
+// real ones. So the last full record keeps as many as follow an earlier record of its size.
+fn count_before_padding(records: [Record]) -> Size {
+  claim every i in result..records.size { records[i].size() == 0 }
+
+  last = records.find_last_where(record => record.size() > 0) else return 0
+  var most: Size = 0, previous: Size? = none
+  for index, record in records[..=last] {
+    if record.size() == 0 { continue }
+    if previous is some(earlier) and records[earlier].size() == records[last].size() {
+      most = max(most, index - earlier - 1)
+    }
+
+    previous = index
+  }
+
+  min(last + 1 + most, records.size)
 }
 
 pub fn Framing.can_frame(self, size: Int) -> Bool { u64(size).bit_width() <= 8 * @marker_width }

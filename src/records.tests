@@ -40,6 +40,11 @@ test "padding isn't records" {
   expect big_4.scan(file) == [Record { start: 4, end: 6 }]
 }
 
+test "empty records at the end are kept as far as they follow an earlier record of that size" {
+  file = file_of(big_4, [[1], [], [], [2, 2], [], [], [], [3]]) + List.filled(64, u8(0))
+  expect big_4.scan(file).map(record => Int(record.size())) == [1, 0, 0, 2, 0, 0, 0, 1, 0, 0]
+}
+
 test "any bytes can be scanned" (framing: Framing, file: List<u8>) {
   expect framing.end_of(framing.scan(file)) <= file.size
 }
