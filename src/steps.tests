@@ -231,6 +231,11 @@ test "a long file with a stray record doesn't take quadratic time" {
   expect groupings_of("t".repeat(50_000) + "m" + "p".repeat(50_000)) == "0+1 x50001, 50000+1 x50001"
 }
 
+test "a long stretch of missing fields doesn't take quadratic time" {
+  expect groupings_of("t".repeat(20_000) + "m".repeat(20_000) + "p".repeat(20_000))
+    == "0+1 x40000, 20000+1 x40000"
+}
+
 test "the bound never cuts a run short" (letters: List<Letter>, likeness: Likeness, position: u8) {
   findings = findings_of("t" + letters.map(letter => letter.name).join(""))
   search = Search { findings, ranges: weather, likeness }
