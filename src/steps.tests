@@ -278,6 +278,30 @@ test "the search agrees with a plain one where ranges overlap in a chain" {
   for letters in all_files("wctp", each(1..8)) { expect_plain_readings(letters, chained) }
 }
 
+// Returns a step with some of its fields replaced.
+fn changed_step(edit rng: random.Rng, step: Str, replacements: Str) -> Text {
+  var letters = ""
+  for letter in step.bytes {
+    is_changed = letter is 'a'..='z' and rng.below(3) > 0
+    letters.push(if is_changed { replacements[rng.below(replacements.size)] } else { letter })
+  }
+
+  letters
+}
+
+// In the middle, fields may be missing or in two ranges, and so be like those on both sides. The
+// time limit is what catches a slow search.
+test "a long file whose steps change twice doesn't take quadratic time" (seed: u64) {
+  var rng = random.new(seed)
+  opening = some_letters(edit rng, 1, 3) + "t"
+  middle = changed_step(edit rng, opening, "mmc")
+  closing = changed_step(edit rng, opening, "wp")
+  letters = [opening, middle, closing].map(step => step.repeat(40_000 / step.size)).join("")
+  findings = findings_of(letters)
+  groupings = find_groupings(findings, if rng.below(2) == 0 { weather } else { chained })
+  expect not groupings.is_empty() and groupings.all(one => one.end() <= findings.size)
+}
+
 // Returns steps that may have repeats inside them, with a few records changed, added or dropped.
 fn damaged_steps(edit rng: random.Rng) -> Text {
   step = some_letters(edit rng, 1, 3).repeat(1 + rng.below(3)) + some_letters(edit rng, 0, 3)
