@@ -120,25 +120,52 @@ fn Search.admit(self, edit slots: Map<Int, Slot>, anchor: Int, period: Int, inde
   slots.get_or_insert(first, Slot(@findings[first])).admit(@findings[index], @ranges, @likeness)
 }
 
-// Returns a stretch that contains those from `runs_from`, by looking only at the obstacles.
-fn Search.outer_bound(self, anchor: Int, period: Int, obstacles: [Int]) -> Run {
+// Returns a stretch that contains each contender from `runs_from`, or none if there can't be one.
+// It looks only at the obstacles' slots.
+fn Search.outer_bound(
+  self,
+  anchor: Int,
+  period: Int,
+  obstacles: [Int],
+  is_contender: fn(Run) -> Bool,
+) -> Run? {
   var bound = Run { start: 0, end: @findings.size, period }
-  for obstacle in obstacles {
-    for earlier in [obstacle - period, obstacle] {
-      later = earlier + period
-      if earlier < 0 or later >= @findings.size { continue }
+  if not is_contender(bound) { return none }
 
-      var slot = Slot(@findings[earlier])
-      if slot.admit(@findings[later], @ranges, @likeness) { continue }
-      if earlier < anchor {
-        bound.start = max(bound.start, earlier + 1)
-      } else {
-        bound.end = min(bound.end, later)
+  for obstacle in reverse obstacles {
+    for stride in [-period, period] {
+      clash = @first_clash(obstacle, stride, bound) else continue
+
+      // No run has both records, so it ends before the later or begins after the earlier.
+      before = Run { ..bound, end: max(obstacle, clash) }
+      after = Run { ..bound, start: min(obstacle, clash) + 1 }
+      match (
+        before.end >= anchor + period and is_contender(before),
+        after.start <= anchor and is_contender(after),
+      ) {
+        (false, false) => return none
+        (true, false) => bound = before
+        (false, true) => bound = after
+        (true, true) => {}
       }
     }
   }
 
   bound
+}
+
+// Strides from a record to the first that can't share a slot with all those so far. That may be
+// far off, if the fields between are missing or in several ranges.
+fn Search.first_clash(self, from: Int, stride: Int, bound: Run) -> Int? {
+  if not (bound.start <= from < bound.end) { return none }
+
+  var slot = Slot(@findings[from]), index = from + stride
+  while bound.start <= index < bound.end {
+    if not slot.admit(@findings[index], @ranges, @likeness) { return index }
+    index += stride
+  }
+
+  none
 }
 
 // To count as the time steps, a run needs at least two of them, and more than half of the fields.
@@ -197,13 +224,15 @@ fn Search.try_periods(self, anchor_for: fn(Int) -> Int, fields: [Int], edit stan
 
     // One stray record stops the runs of many periods, and walking up to it for each would take
     // quadratic time. So the records that stopped the latest runs are tried first.
-    bound = @outer_bound(anchor, period, obstacles.last_items(obstacles_tried))
-    if not standings.is_contender(bound, fields) { continue }
+    bound = @outer_bound(anchor, period, obstacles, run => standings.is_contender(run, fields))
+    if bound is none { continue }
 
     for run in @runs_from(anchor, period) {
       obstacles.extend([run.start - 1, run.start - 1 + period, run.end - period, run.end])
       standings.enter(run, fields)
     }
+
+    obstacles = copy obstacles.last_items(obstacles_tried)
   }
 }
 
