@@ -19,6 +19,17 @@ test "values become doubles, and a missing one becomes the fill value" {
     .ends_with("40720000000000007ff8000000000000")
 }
 
+test "a field isn't given the name of an axis" {
+  source = field_of(ibm, [288.0, 289.0])
+  survey = Survey("a.dat", source, hints_of("2x1x1", "z=180..330"))
+  var file = List<u8>()
+  write_netcdf(survey, interpret(survey.trials, survey.hints, none)[0], bytes => file.extend(bytes))
+
+  // A name is stored after its length.
+  name = "\0\0\0\u{3}z_1"
+  expect file.find_bytes(name) is some(at) and not file[at + 1..].contains(name)
+}
+
 test "unexplained bytes are kept, and an empty record has no variable" {
   var source = List<u8>()
   ibm.framing.put_record(edit source, "TITLE")
