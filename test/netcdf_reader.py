@@ -40,9 +40,11 @@ def read(data):
 
     assert stream.read(4) == b"CDF\x02"
     steps = number()
-    lengths = list(named_list(10, number).values())
+    dimensions = named_list(10, number)
+    lengths = list(dimensions.values())
     attributes = named_list(12, attribute)
     variables = named_list(11, variable)
+    assert not dimensions.keys() & variables.keys(), "a variable would be taken for coordinates"
     stride = sum(v["size"] for v in variables.values() if v["shape"][0] == 0)
     fixed = sum(v["size"] for v in variables.values() if v["shape"][0] != 0)
     assert stream.tell() + fixed + steps * stride == len(data)

@@ -173,6 +173,15 @@ def check_code(layout, code):
     check(source, f"--grid {len(words)} {ANY_VALUE}")
 
 
+def check_name(layout, name):
+    """The records have each number that's also the length of an axis or a label."""
+    source = Source(layout, ["-999"])
+    for number in (1, 2, 3):
+        source.field(f"{name}_{number}", [0, 3, 2, 1], source.between(0, 1))
+    source.label("unexplained_4", [0, 3])
+    check(source, f"--grid 1x2x3 --range {name}=0..1 --group 0+4")
+
+
 def random_code():
     digits = rng.randrange(10 ** rng.randrange(1, 22))
     return f"{rng.choice('+-')}{rng.randrange(1, 10)}.{digits}e{rng.randrange(-15, 35)}"
@@ -187,3 +196,5 @@ for layout in itertools.product(("big", "little"), (2, 4, 8), WIDTHS):
         check_model_run(layout, is_cut_short)
     for code in CODES + [random_code() for _ in range(8)]:
         check_code(layout, code)
+    for name in ("x", "y", "z", "bytes", "step"):
+        check_name(layout, name)
