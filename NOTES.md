@@ -31,6 +31,7 @@
 - Rival groups are separate interpretations. They arise from spare records, when ranges overlap, or when equally many records repeat in each. Multiples of a group aren't listed.
 - Each record before or after the whole steps becomes a variable of its own. An empty record has none.
 - A variable's name is its range's and the number of its first record, as in `temperature_3`. It's `field_3` if several ranges hold it.
+- A dimension is named for its axis and length, as in `z_19`. It's `z_19_axis` if a variable has that name.
 - Records are numbered from 1. Byte offsets, steps and cells are numbered from 0.
 - A code that a format can't hold exactly matches the nearest IEEE number, or the IBM number on either side. A 64-bit format also matches its 32-bit form. All codes become the same fill value.
 - A code also matches what a program that held it as a double would have stored, which is what `sample` writes. A code that's too large or too small for a double is refused.
