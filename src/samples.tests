@@ -25,3 +25,8 @@ test "a sample that its layout can't hold is refused" {
     missing,
   }.generate() fails :code_not_storable
 }
+
+test "a range that the format holds isn't refused" {
+  (layout, range) = each(("big-4-ibm64", "mask=1..1"), ("big-4-ieee32", "t=-1e-30..1e-30"))
+  expect sample_of(layout, "4", range).generate() succeeds
+}
