@@ -1,4 +1,6 @@
 import ./helpers { code_of, grid_of, layout_of, ranges_of }
+import ./hints { Hints, Interval }
+import ./trials { try_layouts }
 
 fn sample_of(layout: Str, grid: Str, ranges: Str) -> Sample {
   Sample { layout: layout_of(layout), grid: grid_of(grid), ranges: ranges_of(ranges), steps: 1 }
@@ -29,4 +31,18 @@ test "a sample that its layout can't hold is refused" {
 test "a range that the format holds isn't refused" {
   (layout, range) = each(("big-4-ibm64", "mask=1..1"), ("big-4-ieee32", "t=-1e-30..1e-30"))
   expect sample_of(layout, "4", range).generate() succeeds
+}
+
+test "any range between stored numbers gets a sample that fits" (layout: Layout, a: u64, b: u64) {
+  format = layout.format
+  first = format.decode(a >> (64 - 8 * format.width)).value
+  second = each(first, -first, format.decode(b >> (64 - 8 * format.width)).value)
+
+  // A range can't end in a NaN or an infinity, and IBM machines didn't store numbers below 16^-65.
+  if [first, second].any(end => not end.is_finite() or format.encode(end) is none) { return }
+
+  interval = Interval { low: min(first, second), high: max(first, second) }
+  hints = Hints { grids: [grid_of("8")], ranges: [Range { name: "t", interval }] }
+  file = Sample { layout, grid: hints.grids[0], ranges: hints.ranges, steps: 2 }.generate()
+  expect try_layouts(file, hints).any(trial => trial.layout == layout and trial.verdict is :fits(_))
 }
