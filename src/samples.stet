@@ -66,10 +66,19 @@ fn Sample.field(self, range: Range, step: Int) -> List<u8> {
 
 fn Sample.stored(self, value: F64, range: Range) -> u64 {
   format = @layout.format
-  var word = format.encode(value) else fail SampleError.range_not_storable(range)
+
+  // Rounding can take the wave out of a narrow range, and it can underflow as it crosses zero.
+  inside = value.clamp(range.interval.low, range.interval.high)
+  word = format.encode(inside) else {
+    if inside.abs() >= 1.0 { fail SampleError.range_not_storable(range) }
+    0
+  }
 
   // IBM arithmetic filled the last bits of a long fraction, which a double leaves empty.
-  if format is :ibm64 and value != 0.0 { word |= 1 }
+  if format is :ibm64 and inside != 0.0 and range.interval.has(format.decode(word | 1).value) {
+    return word | 1
+  }
+
   if not range.interval.has(format.decode(word).value) {
     fail SampleError.range_not_storable(range)
   }
