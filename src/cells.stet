@@ -21,15 +21,22 @@ pub type CellReader {
   missing_words: List<u64>,  // These are the long IBM numbers that no double equals.
 }
 
-pub fn CellReader.new(order: ByteOrder, format: NumberFormat, codes: [MissingCode]) -> CellReader {
-  claim result.order == order and result.format == format
-
-  // A cell is missing just when one of the declared codes matches it.
-  claim every word: u64 {
+// It reads this order and format, and a cell is missing just when one of the codes matches it.
+pub spec fn CellReader.is_for(
+  self,
+  order: ByteOrder,
+  format: NumberFormat,
+  codes: [MissingCode],
+) -> Bool {
+  @order == order and @format == format and every word: u64 {
     if format.has_room_for(word) {
-      (result.cell(word) is :missing) == any code in codes { code.matches(format, word) }
+      (@cell(word) is :missing) == any code in codes { code.matches(format, word) }
     }
   }
+}
+
+pub fn CellReader.new(order: ByteOrder, format: NumberFormat, codes: [MissingCode]) -> CellReader {
+  claim result.is_for(order, format, codes)
 
   forms = codes.flat_map(code => code.stored_forms(format))
   var reader = CellReader { order, format, missing_doubles: [], missing_words: [] }

@@ -12,6 +12,8 @@ pub fn Layout.fills(self, grid: Grid, record: Record) -> Bool {
 pub const all_layouts: List<Layout> =
   framings.flat_map(framing => NumberFormat.all.map(format => Layout { framing, format }))
 
+claim every layout: Layout { all_layouts.has(layout) }
+
 pub Layout is Shown {
   fn text(self) -> Text { "{@framing.name()}-{@format.name}" }
 }

@@ -12,6 +12,7 @@ import ./report
 import ./samples { Sample }
 import ./steps { Pattern }
 import ./surveys { Survey }
+import ./trials
 
 // Each of these saves a whole file or nothing, and only `examine` can replace one.
 claim never uses files except [files.read, io.save_new, examine]
@@ -96,10 +97,13 @@ fn examine(file: cli.File, inquiry: Inquiry, outputs: Outputs?) -> Outcome {
       }
   }
 
-  // Of all those that were listed, it's the one that my choice settled on.
-  claim before convert(_, _, chosen, _, _) {
-    any interpret(_, _, group) returned fitting {
-      group == inquiry.group
+  // Of all those that were listed, from a trial of every layout, it's the one that my choice
+  // settled on.
+  claim before convert(_, survey, chosen, _, _) {
+    any interpret(tried, known, group) returned fitting {
+      identical(tried, trials.try_layouts(survey.source, survey.hints)[..])
+        and identical(known, survey.hints)
+        and group == inquiry.group
         and decide(fitting, inquiry.choose) is :settled(index)
         and identical(chosen, fitting[index])
     }

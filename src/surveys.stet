@@ -10,6 +10,7 @@ import ./trials { Trial, are_findings_of, try_layouts }
 pub data Survey { file_name: Str, source: [u8], sha256: Text, hints: Hints, trials: List<Trial> }
 
 pub fn Survey.new(file_name: Str, source: [u8], hints: Hints) -> Survey {
+  claim identical(result.trials, try_layouts(result.source, result.hints))
   claim every trial in result.trials {
     if trial.verdict is :fits(findings) {
       are_findings_of(findings, result.source, trial.layout, result.hints)

@@ -31,6 +31,8 @@ pub type Verdict =
 pub data Trial { layout: Layout, verdict: Verdict }
 
 pub fn reader_for(layout: Layout, hints: Hints) -> CellReader {
+  claim result.is_for(layout.framing.order, layout.format, hints.missing)
+
   CellReader(layout.framing.order, layout.format, hints.missing)
 }
 
