@@ -26,7 +26,9 @@ An interpretation's name has its layout, its grids and its group. The group `1+3
 
 When the repeating records aren't a whole number of steps, the spare ones may be a last step that was cut short, or more header, such as a land mask. Both readings are listed, the shorter header first, and you choose. The second is left out only when its steps would begin with a field and the first's begin with a record that isn't one, such as a label. Groups in which equally many records repeat are all listed too.
 
-Opening fields that look like a whole step, or like part of one in a file that's also cut short, can be grouped wrongly. So can a labeled opening field before steps that begin with no label. `--group` is the remedy.
+Opening fields that look like a whole step, or like part of one in a file that's also cut short, can be grouped wrongly. So can a labeled opening field before steps that begin with no label, and the levels of a file that has just one step. `--group` is the remedy. It also skips the search, which can be very slow, and list thousands of groups, if much of a file is missing fields.
+
+Leave some room at the ends of a range. A stored 0.1 may be just below 0.1, and then the true layout is rejected, while a wrong one may still fit.
 
 | Option | Meaning |
 |-|-|
@@ -46,7 +48,7 @@ Each field becomes a variable of doubles, with NaN as its `_FillValue`. Records 
 | 3 | Several interpretations fit, and one has to be chosen. |
 | 4 | Converted, but values were rounded, or records or bytes follow the last whole step. |
 
-The source is held in memory. Converting 1 GB of large fields took about 7 seconds and 1 GB.
+The source is held in memory. Converting 1 GB of large fields took about 7 seconds and 1 GB. A conversion that's killed can leave a hidden file beside its output, with a name that ends in `.saving~`.
 
 ## What's proved, and where each proof stops
 
@@ -54,10 +56,10 @@ The numbers are those of the rules in NOTES.md.
 
 | Rule | Proved | Only tested |
 |-|-|-|
-| 1. Records | Each record has its own length in both markers, and the records follow one another from the start of the file. None is overlooked before the markers disagree, apart from empty ones at the end. | |
+| 1. Records | Each record has its own length in both markers, and the records follow one another from the start of the file. None is overlooked before the markers disagree, apart from empty ones at the end. | Which of those empty ones are kept, and which are padding. |
 | 1. Layouts | A layout fits exactly when some record is the size of a grid, and in each such record, one range holds all of the values that aren't missing. | Reading the grids and ranges from the command line, and comparing a size with a grid or a value with a range. |
-| 2. Listing | Each layout that fits is listed with every choice of grids and every group that was found. Every step of a group has records of the same sizes, in the same order. | Finding the choices of grids and the groups, which includes all of rule 7. Printing the list. |
-| 2. Choosing | An interpretation is settled on exactly when it's the only listed one that the choice leaves. `convert` saves nothing until then, and `identify` never saves anything. That interpretation is the one that's converted, and whose bytes and rounded values are listed. It fits the file that was read. | Which names a choice matches. |
+| 2. Listing | All 24 layouts are tried before a conversion. Each one that fits is listed with every choice of grids and every group that was found. Every step of a group has records of the same sizes, in the same order. | Finding the choices of grids and the groups, which includes all of rule 7. Printing the list. |
+| 2. Choosing | An interpretation is settled on exactly when it's the only listed one that the choice leaves. `convert` saves nothing until then, and `identify` never saves anything. That interpretation is the one that's converted, and whose bytes and rounded values are listed. It fits the file that was read. | Which names a choice matches, and the exit codes. |
 | 3. Bytes | The ledger covers the whole source, with no gaps or overlaps, and its three totals add up to the source's size. A byte is called a marker just when it's in a marker, and data just when it's in a record that's the size of a grid. | Printing the ledger. |
 | 4. Codes | A cell is missing just when it's a declared code as a double, or one of that code's short IEEE forms or IBM neighbors that NOTES.md gives for the format. A missing cell becomes NaN, and a plausible value never does. | Turning a code's decimal text into the nearest IEEE numbers and the truncated IBM one, from which the proof starts. |
 | 5. Numbers | Each cell is read from its own bytes. An `ieee64` number keeps its bits, unless it's a NaN, and an `ibm32` number keeps its value. An `ibm64` number becomes the nearest double, and is called exact just when that's the same number. | That `ieee32` numbers keep their values, since the processor widens them. |
@@ -69,6 +71,6 @@ The proofs cover runs that don't panic or run out of memory. That each variable'
 
 ## How the rest is tested
 
-- The search for groups is compared with a plain one, which tries every stretch of records with every period. That's done on all small files of several kinds, and on longer random ones.
+- The search for groups is compared with a plain one, which tries every stretch of records with every period. That's done on all small files of several kinds, and on longer random ones. Its speed is tested on long files with a stray record, or with a stretch of missing fields that the steps go on through. NOTES.md has a kind on which it's still slow.
 - test/round_trip.py converts files in all 24 layouts, and checks each value, each byte's role and each reported line against exact fractions. They have fields in the header, cut-short steps, two grids, three axes, and the numbers around codes such as 1e20. Its NetCDF reader is our own: the files haven't been opened with the NetCDF library.
 - Links, crashes and failing disks are tried on a simulated machine.
