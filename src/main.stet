@@ -112,7 +112,7 @@ fn examine(file: cli.File, inquiry: Inquiry, outputs: Outputs?) -> Outcome {
   source = io.read(file.path())
   survey = Survey(file.text(), source, inquiry.hints())
   fitting = interpret(survey.trials, survey.hints, inquiry.group)
-  prove every one in fitting { survey.supports(one) }
+  prove every one in fitting { survey.supports(one) } by { surveys.supports_what_fits(survey, one) }
   decision = decide(fitting, inquiry.choose)
   summary = report.summary(survey, fitting, decision)
   io.write_stdout(summary)

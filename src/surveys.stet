@@ -34,6 +34,25 @@ pub spec fn Survey.supports(self, interpretation: Interpretation) -> Bool {
     and interpretation.has_grids_for_fields(@hints)
 }
 
+// An interpretation that's built on one of the survey's trials is supported by it.
+pub proof fn supports_what_fits(survey: Survey, interpretation: Interpretation) {
+  require every trial in survey.trials {
+    if trial.verdict is :fits(findings) {
+      are_findings_of(findings, survey.source, trial.layout, survey.hints)
+    }
+  }
+
+  require any trial in survey.trials {
+    trial.layout == interpretation.layout
+      and trial.verdict is :fits(findings)
+      and identical(findings[..], interpretation.findings)
+  }
+
+  require is_grouping_of(interpretation.grouping, interpretation.findings),
+    interpretation.has_grids_for_fields(survey.hints)
+  claim survey.supports(interpretation)
+}
+
 pub fn Survey.ledger(self, interpretation: Interpretation) -> Ledger {
   claim result.size == @source.size
   claim if @supports(interpretation) {
