@@ -246,6 +246,38 @@ test "an inexact value is reported" with scenarios {
   })
 }
 
+test "a value at a range's end doesn't reject the true layout" with scenarios {
+  with_source(field_of(ibm, [0.2, 1.0, 2.0]), () => {
+    run = run_command("{convert_sample} --grid 3x1 --range ice=0.2..10")
+    expect run.exit_code == 3
+    expect run.stdout.contains("  plausible ranges  ice=0.2..10\n")
+    expect run.stdout.contains("big-4-ibm32   fits, and begins 0.19999998807907104, 1, 2\n")
+    expect run.stdout.ends_with("  --choose big-4-ieee32/3x1/0+1\n  --choose big-4-ibm32/3x1/0+1\n")
+  })
+}
+
+test "the next number beyond a widened end rejects a layout" with scenarios {
+  with_source(field_of(ibm, [0.19999992847442627, 1.0, 2.0]), () => {
+    run = run_command("identify a.dat --grid 3x1 --range ice=0.2..2")
+    expect run.exit_code == 1
+    expect run.stdout.contains("no range holds record 1, with values 0.19999992847442627..2\n")
+  })
+}
+
+test "both ends are widened, and the range is saved as it was given" with scenarios {
+  with_source(field_of(layout_of("big-4-ieee32"), [0.7, 32.02]), () => {
+    run = run_command("{convert_sample} --grid 2x1 --range wind=0.7..32.02")
+    expect run.exit_code == 0
+    expect run.stdout.ends_with("""
+        wind_1    each step  2x1    0        0        wind    0.699999988079071..32.02000045776367
+
+      Only big-4-ieee32/2x1/0+1 fits.
+
+      """)
+    expect read_file_bytes("a.nc")?.contains("wind=0.7..32.02\0") == true
+  })
+}
+
 const same_file_message =
   "oldmodel: the source, --out and --report have to be three different files\n"
 
