@@ -182,6 +182,18 @@ def check_name(layout, name):
     check(source, f"--grid 1x2x3 --range {name}=0..1 --group 0+4")
 
 
+def check_range_ends(layout, end):
+    """The field has all that a program could have stored for a range's only value."""
+    source = Source(layout, ["1e-30"])
+    words = [
+        stored(source.form, true_value(form, stored(form, Fraction(end), rounding)))
+        for form in (source.form, source.form.replace("64", "32"))
+        for rounding in ([round] if form == "ieee64" else [math.floor, math.ceil])
+    ]
+    source.field("v_1", [0, len(words)], iter(words).__next__)
+    check(source, f"--grid {len(words)} --range v={end}..{end}")
+
+
 def random_code():
     digits = rng.randrange(10 ** rng.randrange(1, 22))
     return f"{rng.choice('+-')}{rng.randrange(1, 10)}.{digits}e{rng.randrange(-15, 35)}"
@@ -196,5 +208,6 @@ for layout in itertools.product(("big", "little"), (2, 4, 8), WIDTHS):
         check_model_run(layout, is_cut_short)
     for code in CODES + [random_code() for _ in range(8)]:
         check_code(layout, code)
+        check_range_ends(layout, code)
     for name in ("x", "y", "z", "bytes", "step"):
         check_name(layout, name)
