@@ -2,7 +2,6 @@
 
 ## Open questions
 
-- Should a range's ends be widened to the numbers that a format stores for them? Today they're exact. Ice of 0.1, 1 and 2 in `ibm32`, with the range 0.1..10, is rejected, since 0.1 is stored as 0.09999996. Then only `ieee32` fits, and it converts as 2.4, 9 and 10, with exit code 0. Widening would list both, but tolerates a value just outside the range.
 - Should a code's 32-bit form match in a 64-bit file even when it's plausible? Today it does, so in `ibm64` the code 99999.99 also hides a real pressure of 100000, against rule 4. If it didn't, a model that wrote the code as a short constant would have its gaps converted as values.
 - Should a header that looks like steps bring a warning or a choice? Today, if a record is lost in the first half of a file, the steps before it become header, and the exit code is 0. In the second half, it's 4.
 - Should a file with no label between its repeats also be offered as a single step? Today one step of a pressure and four levels of temperature is converted as four time steps, with no choice. Offering both would make every unlabeled file of one quantity need a choice.
@@ -20,10 +19,13 @@
 5. Every other value is converted exactly, or else it's in the report.
 6. My source file is never changed, and I never get half of a converted file.
 7. When spare records could be either a header or a cut-short step, by the rule below, I see both readings, and nothing is converted until I choose.
+8. A layout is never rejected just because its format couldn't store a range's end exactly.
 
 ## Other rules
 
 - A file has one byte order, for its markers and its numbers, and one number format.
+- A range's end is read as the nearest double, and then widened as README.md says. It's too large or too small for a 32-bit number if storing it would overflow or underflow, or if it would move to zero or past the largest one. IBM numbers underflow below 16^-65.
+- `sample` keeps its values inside the ranges as they were given.
 - One implausible value rejects a layout, and `--choose` can't override that. The user can widen a range or declare a code.
 - "Samples" are both the files that `sample` makes and the first values that the evidence shows under each layout that fits.
 - The NetCDF file is in the classic format, with 64-bit offsets.

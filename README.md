@@ -28,7 +28,7 @@ When the repeating records aren't a whole number of steps, the spare ones may be
 
 Opening fields that look like a whole step, or like part of one in a file that's also cut short, can be grouped wrongly. So can a labeled opening field before steps that begin with no label, and the levels of a file that has just one step. `--group` is the remedy. It also skips the search, which can be very slow, and list thousands of groups, if much of a file is missing fields.
 
-Leave some room at the ends of a range. A stored 0.1 may be just below 0.1, and then the true layout is rejected, while a wrong one may still fit.
+A stored 0.2 may be just below 0.2. So under each layout, even a 64-bit one, a range's low end moves down, and its high end up, to the nearest 32-bit number of that layout's kind, binary or base-sixteen. An end stays if it's already such a number, or is too large or too small for one. The widened range counts for fitting, grouping and naming, but ranges are shown as you gave them.
 
 | Option | Meaning |
 |-|-|

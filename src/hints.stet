@@ -1,5 +1,6 @@
 // What the user knows about a file's contents.
 import ./codes { MissingCode }
+import ./numbers { NumberFormat }
 
 pub data Hints { grids: List<Grid>, ranges: List<Range>, missing: List<MissingCode> = [] }
 
@@ -45,8 +46,22 @@ pub fn Interval.joined(self, other: Interval) -> Interval {
 // The values that are plausible for one quantity.
 pub data Range { name: Text, interval: Interval }
 
+// A range as it counts under one number format. A value at its end may have been stored as the
+// 32-bit number just outside, even in a 64-bit file.
+pub type WideRange { pub readonly interval: Interval }
+
+pub fn Range.widened(self, format: NumberFormat) -> WideRange {
+  low = format.short_floor(@interval.low)
+  high = format.short_ceiling(@interval.high)
+  WideRange { interval: Interval { low, high } }
+}
+
+pub fn Hints.wide_ranges(self, format: NumberFormat) -> List<WideRange> {
+  @ranges.map(range => range.widened(format))
+}
+
 // An extent is none if all of the values are missing, and then no range is ruled out.
-pub fn Range.holds(self, extent: Interval?) -> Bool {
+pub fn WideRange.holds(self, extent: Interval?) -> Bool {
   if extent is some(values) { @interval.covers(values) } else { true }
 }
 

@@ -1,5 +1,5 @@
 // Lists every way to read a file, and decides whether one of them may be converted.
-import ./hints { Grid, Hints }
+import ./hints { Grid, Hints, WideRange }
 import ./layouts { Layout }
 import ./records { Record }
 import ./steps { Grouping, Pattern, find_groupings, is_grouping_of }
@@ -83,13 +83,13 @@ fn grid_options(layout: Layout, findings: [Finding], candidates: [Grid]) -> List
 }
 
 // If the user gave a pattern, it takes the place of the search for one.
-fn groupings_for(findings: [Finding], hints: Hints, given: Pattern?) -> List<Grouping> {
+fn groupings_for(findings: [Finding], ranges: [WideRange], given: Pattern?) -> List<Grouping> {
   claim every grouping in result {
     is_grouping_of(grouping, findings) and (given is none or given == grouping.pattern)
   }
 
-  pattern = given else return find_groupings(findings, hints.ranges)
-  [pattern.follow(findings, hints.ranges) else return []]
+  pattern = given else return find_groupings(findings, ranges)
+  [pattern.follow(findings, ranges) else return []]
 }
 
 spec fn lists(
@@ -122,7 +122,12 @@ pub fn interpret(trials: [Trial], hints: Hints, given: Pattern?) -> List<Interpr
   claim every trial in trials {
     if trial.verdict is :fits(findings) {
       every grids in grid_options(trial.layout, findings, hints.grids) {
-        lists(result, trial.layout, grids, groupings_for(findings, hints, given))
+        lists(
+          result,
+          trial.layout,
+          grids,
+          groupings_for(findings, hints.wide_ranges(trial.layout.format), given),
+        )
       }
     }
   }
@@ -130,7 +135,7 @@ pub fn interpret(trials: [Trial], hints: Hints, given: Pattern?) -> List<Interpr
   var found = List<Interpretation>()
   for trial in trials {
     :fits(findings) = trial.verdict else continue
-    groupings = groupings_for(findings, hints, given)
+    groupings = groupings_for(findings, hints.wide_ranges(trial.layout.format), given)
     for grids in grid_options(trial.layout, findings, hints.grids) {
       for grouping in groupings {
         found.push(Interpretation { layout: trial.layout, grids, grouping, findings })

@@ -234,6 +234,22 @@ pub fn NumberFormat.encode(self, value: F64) -> u64? {
   }
 }
 
+// Returns the greatest 32-bit number of this format's kind that isn't above the value. A value
+// that's too large or too small for one is returned as it is.
+pub fn NumberFormat.short_floor(self, value: F64) -> F64 {
+  (_, exponent) = value.frexp()
+  (short, last_place) = match self {
+    :ieee32 | :ieee64 => (NumberFormat.ieee32, max(exponent - 24, -149))
+    :ibm32 | :ibm64 => (NumberFormat.ibm32, 4 * exponent.ceil_div(4) - 24)
+  }
+
+  below = value.ldexp(-last_place).floor().ldexp(last_place)
+  is_in_reach = below != 0.0 and short.encode(value) is not none and short.encode(below) is not none
+  if is_in_reach { below } else { value }
+}
+
+pub fn NumberFormat.short_ceiling(self, value: F64) -> F64 { -@short_floor(-value) }
+
 fn encode_ibm64(value: F64) -> u64? {
   if not value.is_finite() { return none }
 

@@ -1,6 +1,6 @@
 // The search for groups as NOTES.md words it, by trying every stretch of records with every period.
 // It calls nothing in steps.stet, so that a slip there can't change both.
-import ./hints { Range }
+import ./hints { WideRange }
 import ./trials { Finding }
 
 data Stretch { start: Int, end: Int, period: Int }
@@ -9,7 +9,7 @@ pub data Reading { header: Int, period: Int, steps: Int }
 // `holders` has a bit for each range that holds the values. It's none if there are no values.
 data Entry { size: Int, is_field: Bool, holders: u64? }
 
-fn entry_for(finding: Finding, ranges: [Range]) -> Entry {
+fn entry_for(finding: Finding, ranges: [WideRange]) -> Entry {
   holders = finding.field?.extent.map(extent => {
     var bits: u64 = 0
     for index, range in ranges {
@@ -93,7 +93,7 @@ fn reading_from(header: Int, period: Int, file: [Entry]) -> Reading {
   Reading { header, period, steps: (end - header) / period }
 }
 
-pub fn plain_readings(findings: [Finding], ranges: [Range]) -> List<Reading> {
+pub fn plain_readings(findings: [Finding], ranges: [WideRange]) -> List<Reading> {
   file = findings.map(finding => entry_for(finding, ranges))
   if not file.any(entry => entry.is_field) { return [] }
 

@@ -14,7 +14,7 @@ pub data Series {
   is_in_steps: Bool,
   grid: Grid?,  // This is none if the records are unexplained.
   values: Field,
-  ranges: List<Range>,  // These are the ones that hold all of its values.
+  ranges: List<Range>,  // These are the ones that hold all of its values, once widened.
 }
 
 pub fn Series.record_size(self) -> Size { @records[0].size() }
@@ -121,12 +121,13 @@ fn series_from(first: Size, interpretation: Interpretation, ranges: [Range]) -> 
   }
 
   grid = interpretation.grid_of(records[0])
+  format = interpretation.layout.format
   Series {
     first_number: first + 1,
     records,
     is_in_steps,
     grid,
     values,
-    ranges: ranges.filter(range => grid is not none and range.holds(values.extent)),
+    ranges: ranges.filter(range => grid is not none and range.widened(format).holds(values.extent)),
   }
 }

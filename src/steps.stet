@@ -1,5 +1,5 @@
 // Finds the group of records that repeats for each time step.
-import ./hints { Interval, Range }
+import ./hints { Interval, WideRange }
 import ./trials { Finding }
 
 // After `header` records that come once, each time step has `period` records.
@@ -46,7 +46,7 @@ fn Slot.new(finding: Finding) -> Slot {
 }
 
 // Returns false, and changes nothing, if the record is unlike those that are already in the slot.
-fn Slot.admit(edit self, finding: Finding, ranges: [Range], likeness: Likeness) -> Bool {
+fn Slot.admit(edit self, finding: Finding, ranges: [WideRange], likeness: Likeness) -> Bool {
   if finding.record.size() != @size { return false }
 
   values = finding.extent() else return true
@@ -62,7 +62,7 @@ fn Slot.admit(edit self, finding: Finding, ranges: [Range], likeness: Likeness) 
 }
 
 // Follows a pattern as far as it goes. Returns none if there's no whole step with a field in it.
-pub fn Pattern.follow(self, findings: [Finding], ranges: [Range]) -> Grouping? {
+pub fn Pattern.follow(self, findings: [Finding], ranges: [WideRange]) -> Grouping? {
   claim if result is some(grouping) {
     grouping.pattern == self and is_grouping_of(grouping, findings)
   }
@@ -88,7 +88,7 @@ type Run { start: Int, end: Int, period: Int }
 fn Run.size(self) -> Int { @end - @start }
 fn Run.repeated_records(self) -> Int { @size() - @period }
 
-type Search { findings: [Finding], ranges: [Range], likeness: Likeness }
+type Search { findings: [Finding], ranges: [WideRange], likeness: Likeness }
 
 // Returns each run that contains the step that begins at `anchor`, and can't be made longer. There
 // can be several, since a field that's all missing, or in two ranges, may be like two unlike ones.
@@ -252,7 +252,7 @@ fn Run.patterns(self, findings: [Finding]) -> List<Pattern> {
 
 // Where ranges overlap, fields that differ in which ranges hold them may be one quantity or two. If
 // that changes the group, both groupings are returned. A file where nothing repeats is one step.
-pub fn find_groupings(findings: [Finding], ranges: [Range]) -> List<Grouping> {
+pub fn find_groupings(findings: [Finding], ranges: [WideRange]) -> List<Grouping> {
   claim every grouping in result { is_grouping_of(grouping, findings) }
 
   var patterns = List<Pattern>()

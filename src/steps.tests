@@ -4,7 +4,11 @@ import ./plain_search { Reading, plain_readings }
 import ./records { Record }
 import ./trials { Field }
 
-const weather = ranges_of("temperature=180..330 pressure=5e4..11e4 wind=-90..90 cloud=0..1")
+fn wide_ranges_of(text: Str) -> List<WideRange> {
+  ranges_of(text).map(range => range.widened(:ieee32))
+}
+
+const weather = wide_ranges_of("temperature=180..330 pressure=5e4..11e4 wind=-90..90 cloud=0..1")
 
 fn field_near(value: F64) -> Field { Field { extent: Interval { low: value, high: value } } }
 
@@ -258,9 +262,9 @@ test "the bound never cuts a run short" (letters: List<Letter>, likeness: Likene
 }
 
 // Cloud is like both wind and temperature here, and temperature is like both cloud and pressure.
-const chained = ranges_of("low=-90..1 middle=0..330 high=180..11e4")
+const chained = wide_ranges_of("low=-90..1 middle=0..330 high=180..11e4")
 
-fn expect_plain_readings(letters: Str, ranges: [Range]) {
+fn expect_plain_readings(letters: Str, ranges: [WideRange]) {
   findings = findings_of(letters)
   found = find_groupings(findings, ranges).map(grouping => Reading {
     header: grouping.pattern.header,

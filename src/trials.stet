@@ -1,6 +1,6 @@
 // Tests each layout against a file's markers, and against the user's grids and ranges.
 import ./cells { CellReader }
-import ./hints { Hints, Interval, Range }
+import ./hints { Hints, Interval, WideRange }
 import ./layouts { Layout, all_layouts }
 import ./records { Record }
 
@@ -48,7 +48,7 @@ pub spec fn has_rounded_cell(reader: CellReader, bytes: [u8], count: Int) -> Boo
 
 // An undeclared NaN spreads to the extent, and then no range holds it.
 fn measure(reader: CellReader, bytes: [u8]) -> Field {
-  claim every range: Range {
+  claim every range: WideRange {
     range.holds(result.extent) == is_within(reader, bytes, reader.count(bytes), range.interval)
   }
 
@@ -56,7 +56,7 @@ fn measure(reader: CellReader, bytes: [u8]) -> Field {
 
   var field = Field {}
   for index in 0..reader.count(bytes) {
-    invariant every range: Range {
+    invariant every range: WideRange {
       range.holds(field.extent) == is_within(reader, bytes, index, range.interval)
     }
 
@@ -77,7 +77,7 @@ fn has_grid(record: Record, layout: Layout, hints: Hints) -> Bool {
   hints.grids.any(grid => layout.fills(grid, record))
 }
 
-spec fn is_plausible(reader: CellReader, bytes: [u8], ranges: [Range]) -> Bool {
+spec fn is_plausible(reader: CellReader, bytes: [u8], ranges: [WideRange]) -> Bool {
   any range in ranges {
     is_within(reader, bytes, reader.count(bytes), range.interval)
   }
@@ -110,7 +110,11 @@ spec fn notes_rounding(finding: Finding, source: [u8], reader: CellReader) -> Bo
 
 spec fn is_implausible_field(record: Record, source: [u8], layout: Layout, hints: Hints) -> Bool {
   has_grid(record, layout, hints)
-    and not is_plausible(reader_for(layout, hints), record.bytes_in(source), hints.ranges)
+    and not is_plausible(
+      reader_for(layout, hints),
+      record.bytes_in(source),
+      hints.wide_ranges(layout.format),
+    )
 }
 
 fn judge(source: [u8], layout: Layout, hints: Hints) -> Verdict {
@@ -131,6 +135,7 @@ fn judge(source: [u8], layout: Layout, hints: Hints) -> Verdict {
   if not records.any(record => has_grid(record, layout, hints)) { return :no_grid }
 
   reader = reader_for(layout, hints)
+  ranges = hints.wide_ranges(layout.format)
   var findings = List<Finding>()
   for index, record in records {
     invariant findings.map(finding => finding.record) == records[..index]
@@ -143,9 +148,7 @@ fn judge(source: [u8], layout: Layout, hints: Hints) -> Verdict {
 
     field = measure(reader, record.bytes_in(source))
     finding = Finding { record, field }
-    if not hints.ranges.any(range => range.holds(field.extent)) {
-      return :implausible(index, finding)
-    }
+    if not ranges.any(range => range.holds(field.extent)) { return :implausible(index, finding) }
 
     prove notes_rounding(finding, source, reader)
     prove not is_implausible_field(record, source, layout, hints)
