@@ -278,6 +278,38 @@ test "both ends are widened, and the range is saved as it was given" with scenar
   })
 }
 
+const long_ibm = layout_of("big-4-ibm64")
+const pressure_hints = "--grid 2x1 --range p=5e4..11e4 --missing 99999.99"
+
+// Converts a.dat, and expects just these warnings in each place where warnings go.
+fn expect_warnings(options: Str, warnings: [Text]) {
+  run = run_command("{convert_sample} {options}")
+  expect run.stderr == warnings.map(warning => "oldmodel: warning: {warning}\n").join("")
+  expect run.exit_code == if warnings.is_empty() { 0 } else { 4 }
+
+  rows = warnings.map(warning => "  warning            {warning}\n").join("")
+  expect run.stdout.contains("\n{rows}\n  variable")
+  expect read_file("a.txt")?.starts_with(run.stdout) == true
+
+  converted = read_file_bytes("a.nc") else panic("it was converted")
+  expect converted.contains("warnings") == not warnings.is_empty()
+  expect converted.contains(warnings.join("; "))
+}
+
+test "a real pressure is kept, though it's a code's 32-bit form" with scenarios {
+  with_source(field_of(long_ibm, [100_000.0, 100_096.0]), () => {
+    expect_warnings(pressure_hints, ["100000 is kept as a value, but may be the code 99999.99"])
+    expect read_file("a.txt")?.contains("2x1    0        0        p       100000..100096\n") == true
+  })
+}
+
+test "that pressure is missing if it's declared too" with scenarios {
+  with_source(field_of(long_ibm, [100_000.0, 100_096.0]), () => {
+    expect_warnings("{pressure_hints} --missing 100000", [])
+    expect read_file("a.txt")?.contains("2x1    1        0        p       100096..100096\n") == true
+  })
+}
+
 const same_file_message =
   "oldmodel: the source, --out and --report have to be three different files\n"
 
