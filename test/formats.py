@@ -41,12 +41,38 @@ def words_around(form, value, reach):
     return [(middle + step).to_bytes(WIDTHS[form], "big") for step in range(-reach, reach + 1)]
 
 
-def matched_by(form, code):
-    """Returns the numbers that a finite code matches, by the rules in NOTES.md."""
+def stored_forms(form, code):
+    """Returns the numbers that a program could have stored for a finite code, at full width."""
     roundings = [round] if form.startswith("ieee") else [math.floor, math.ceil]
     by_way_of_double = true_value(form, stored(form, float(code), roundings[0]))
-    return {by_way_of_double} | {
-        true_value(each, stored(each, Fraction(code), rounding))
-        for each in (form, form.replace("64", "32"))
-        for rounding in roundings
+    return {by_way_of_double} | forms_of_constant(form, code)
+
+
+def forms_of_constant(form, code):
+    roundings = [round] if form.startswith("ieee") else [math.floor, math.ceil]
+    return {true_value(form, stored(form, Fraction(code), rounding)) for rounding in roundings}
+
+
+def matched_by(form, code):
+    """Returns the numbers that a finite code matches, by the rules in NOTES.md."""
+    return stored_forms(form, code) | forms_of_constant(form.replace("64", "32"), code)
+
+
+def widened(form, end, direction):
+    """Moves a range's end down for a direction of -1, or up for 1. An extreme one stays."""
+    if not 1e-37 < abs(end) < 1e38:
+        return end
+    short = form.replace("64", "32")
+    return true_value(short, stored(short, end, math.ceil if end * direction > 0 else math.floor))
+
+
+def kept_numbers(form, codes, ranges):
+    """Maps each number that's real, although a code matches it, to the first such code."""
+    certain = set().union(*(stored_forms(form, code) for code in codes))
+    return {
+        number: code
+        for code in reversed(codes)
+        for number in matched_by(form, code) - certain
+        if WIDTHS[form] == 8 and number.denominator == 1 and len(str(abs(number))) <= 9
+        if any(widened(form, low, -1) <= number <= widened(form, high, 1) for low, high in ranges)
     }

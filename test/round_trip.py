@@ -4,25 +4,32 @@ import itertools
 import math
 import os
 import random
+import re
 import subprocess
 from fractions import Fraction
 from pathlib import Path
 
 import netcdf_reader
-from formats import WIDTHS, matched_by, nearest_double, stored, true_value, words_around
+from formats import (
+    WIDTHS, kept_numbers, matched_by, nearest_double, stored, true_value, words_around,
+)
 
 STEPS = 3
-ANY_VALUE = "--range v=-1.7976931348623157e308..1.7976931348623157e308"
+ANY_VALUE = "v=-1.7976931348623157e308..1.7976931348623157e308"
 rng = random.Random(1)
 
 
 class Source:
     """A file that's being made up, with all that its conversion has to say."""
 
-    def __init__(self, layout, codes):
+    def __init__(self, layout, codes, ranges=ANY_VALUE):
         self.order, self.marker_width, self.form = layout
-        self.codes = codes
-        self.missing = set().union(*(matched_by(self.form, code) for code in codes))
+        self.codes, self.ranges = codes, ranges.split()
+        ends = [[float(end) for end in one.split("=")[1].split("..")] for one in self.ranges]
+        self.matched = set().union(*(matched_by(self.form, code) for code in codes))
+        self.kept = kept_numbers(self.form, codes, ends)
+        self.missing = self.matched - set(self.kept)
+        self.kept_in_fields = set()
         self.bytes, self.roles, self.variables = bytearray(), [], {}
 
     def put(self, raw, role):
@@ -51,6 +58,8 @@ class Source:
         for cell, word in enumerate(words):
             value, double = true_value(self.form, word), nearest_double(self.form, word)
             doubles.append(math.nan if value in self.missing else double)
+            if value in self.kept:
+                self.kept_in_fields.add(value)
             if value not in self.missing and value != double:
                 offset = len(self.bytes) + self.marker_width + cell * len(word)
                 variable["inexact"].append((f"{offset} {name} {step} {cell} {word.hex()}", double))
@@ -82,6 +91,7 @@ def check(source, hints, choice="", has_left_overs=False):
     Path("old.dat").write_bytes(source.bytes)
     arguments = (
         f"convert old.dat --out new.nc --report new.txt {hints}"
+        + "".join(f" --range {one}" for one in source.ranges)
         + "".join(f" --missing {code}" for code in source.codes)
         + f" --choose {source.order}-{source.marker_width}-{source.form}{choice}"
     )
@@ -89,10 +99,20 @@ def check(source, hints, choice="", has_left_overs=False):
     run = subprocess.run([os.environ["PROGRAM"], *arguments.split()], capture_output=True)
     inexact = [line for variable in source.variables.values() for line in variable["inexact"]]
     has_warning = inexact or has_left_overs or "unexplained_tail" in source.variables
-    assert run.returncode == (4 if has_warning else 0), run
+    assert run.returncode == (4 if has_warning or source.kept_in_fields else 0), run
+    check_kept_warnings(source, run.stderr.decode().splitlines())
     assert Path("old.dat").read_bytes() == source.bytes
     check_netcdf(source)
     check_report(source, inexact)
+
+
+def check_kept_warnings(source, lines):
+    expected = [(number, float(source.kept[number])) for number in sorted(source.kept_in_fields)]
+    wording = r"oldmodel: warning: (-?\d+) is kept as a value, but may be the code (\S+)"
+    found = [re.fullmatch(wording, line) for line in lines]
+    others = len(lines) - len(expected)
+    assert others >= 0 and not any(found[:others]) and all(found[others:]), lines
+    assert [(int(match[1]), float(match[2])) for match in found[others:]] == expected, lines
 
 
 def check_netcdf(source):
@@ -138,12 +158,12 @@ def check_any_bits(layout, tail):
         source.label("unexplained_2", [0, 6])
         source.field("v_3", [0, 10, 20], source.any_word)
     source.tail(tail)
-    check(source, f"--grid 20x10 {ANY_VALUE}")
+    check(source, "--grid 20x10")
 
 
 def check_model_run(layout, is_cut_short):
     """A title, an empty record and a land mask come before steps that use two grids."""
-    source = Source(layout, ["1e20", "-999.9"])
+    source = Source(layout, ["1e20", "-999.9"], "mask=0..1 t=180..330 p=5e4..11e4")
     source.label("unexplained_1", [5])
     source.put_record(b"", "unexplained")
     source.field("mask_3", [3, 5], source.between(0, 1))
@@ -161,37 +181,58 @@ def check_model_run(layout, is_cut_short):
 
     # Neither of the chosen grids is the first of its size.
     grids = "--grid 3x5 --grid 5x3 --grid 6x4 --grid 4x3x2"
-    ranges = "--range mask=0..1 --range t=180..330 --range p=5e4..11e4"
-    check(source, f"{grids} {ranges}", "/5x3/4x3x2", has_left_overs=is_cut_short)
+    check(source, grids, "/5x3/4x3x2", has_left_overs=is_cut_short)
 
 
 def check_code(layout, code):
     """The field has each number that the code matches, and the 16 on either side of it."""
     source = Source(layout, [code])
-    words = [w for number in sorted(source.missing) for w in words_around(source.form, number, 16)]
+    words = [w for number in sorted(source.matched) for w in words_around(source.form, number, 16)]
     source.field("v_1", [0, len(words)], iter(words).__next__)
-    check(source, f"--grid {len(words)} {ANY_VALUE}")
+    check(source, f"--grid {len(words)}")
+
+
+def check_codes_near_whole_numbers(layout):
+    """Some of the numbers that the codes match are in the header, a step or a left-over record."""
+    wholes = [rng.choice([-1, 1]) * 10 ** rng.randrange(11) for _ in range(2)]
+    codes = [
+        repr(rng.choice(wholes) * (1 + rng.choice([0, -1e-9, 1e-9, -1e-8, -1e-7, -1e-6, 1e-3])))
+        for _ in range(rng.randrange(1, 5))
+    ]
+    low, high = sorted(float(end) for end in rng.sample(codes + ["-2e10", "2e10", "0.5"], 2))
+    source = Source(layout, codes, f"v={low}..{high}")
+    numbers = sorted(source.matched)
+
+    def draw_word():
+        return stored(source.form, rng.choice(numbers))
+
+    source.field("v_1", [2], draw_word)
+    source.label("unexplained_2", [0, 3])
+    source.field("v_3", [0, 2], draw_word)
+    source.field("v_4", [2], draw_word)
+    source.label("unexplained_5", [5])
+    check(source, "--grid 2 --group 1+2", has_left_overs=True)
 
 
 def check_name(layout, name):
     """The records have each number that's also the length of an axis or a label."""
-    source = Source(layout, ["-999"])
+    source = Source(layout, ["-999"], f"{name}=0..1")
     for number in (1, 2, 3):
         source.field(f"{name}_{number}", [0, 3, 2, 1], source.between(0, 1))
     source.label("unexplained_4", [0, 3])
-    check(source, f"--grid 1x2x3 --range {name}=0..1 --group 0+4")
+    check(source, "--grid 1x2x3 --group 0+4")
 
 
 def check_range_ends(layout, end):
     """The field has all that a program could have stored for a range's only value."""
-    source = Source(layout, ["1e-30"])
+    source = Source(layout, ["1e-30"], f"v={end}..{end}")
     words = [
         stored(source.form, true_value(form, stored(form, Fraction(end), rounding)))
         for form in (source.form, source.form.replace("64", "32"))
         for rounding in ([round] if form == "ieee64" else [math.floor, math.ceil])
     ]
     source.field("v_1", [0, len(words)], iter(words).__next__)
-    check(source, f"--grid {len(words)} --range v={end}..{end}")
+    check(source, f"--grid {len(words)}")
 
 
 def random_code():
@@ -209,5 +250,7 @@ for layout in itertools.product(("big", "little"), (2, 4, 8), WIDTHS):
     for code in CODES + [random_code() for _ in range(8)]:
         check_code(layout, code)
         check_range_ends(layout, code)
+    for _ in range(20):
+        check_codes_near_whole_numbers(layout)
     for name in ("x", "y", "z", "bytes", "step"):
         check_name(layout, name)
