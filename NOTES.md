@@ -2,7 +2,6 @@
 
 ## Open questions
 
-- Should a code's 32-bit form match in a 64-bit file even when it's plausible? Today it does, so in `ibm64` the code 99999.99 also hides a real pressure of 100000, against rule 4. If it didn't, a model that wrote the code as a short constant would have its gaps converted as values.
 - Should a header that looks like steps bring a warning or a choice? Today, if a record is lost in the first half of a file, the steps before it become header, and the exit code is 0. In the second half, it's 4.
 - Should a file with no label between its repeats also be offered as a single step? Today one step of a pressure and four levels of temperature is converted as four time steps, with no choice. Offering both would make every unlabeled file of one quantity need a choice.
 - Should a failed conversion leave the old report alone? Today a mistyped `--out` or a full disk leaves a new report, with no NetCDF file or an older one. Saving both or neither would need a journal beside them.
@@ -15,11 +14,12 @@
 1. An interpretation fits only if the markers agree, and every value on my grids is missing or plausible.
 2. When more than one interpretation fits, I see them all, and nothing is converted until I choose.
 3. Every byte of my file is accounted for exactly once, as a marker, data or unexplained.
-4. A value that I declared missing stays missing, and no real value becomes missing.
+4. A value that I declared missing stays missing, and no real value becomes missing. README.md says which is which where a code's stored form could be either.
 5. Every other value is converted exactly, or else it's in the report.
 6. My source file is never changed, and I never get half of a converted file.
 7. When spare records could be either a header or a cut-short step, by the rule below, I see both readings, and nothing is converted until I choose.
 8. A layout is never rejected just because its format couldn't store a range's end exactly.
+9. A number that's kept although it may be my code always brings a warning.
 
 ## Other rules
 
@@ -40,7 +40,7 @@
 - A variable's name is its range's and the number of its first record, as in `temperature_3`. It's `field_3` if several ranges hold it.
 - A dimension is named for its axis and length, as in `z_19`. It's `z_19_axis` if a variable has that name.
 - Records are numbered from 1. Byte offsets, steps and cells are numbered from 0.
-- A code that a format can't hold exactly matches the nearest IEEE number, or the IBM number on either side. A 64-bit format also matches its 32-bit form. All codes become the same fill value.
+- A code that a format can't hold exactly matches the nearest IEEE number, or the IBM number on either side. A 64-bit format also matches its 32-bit form, which is missing unless README.md says that it's kept. The range that has to hold a kept number is the widened one. All codes become the same fill value.
 - A code also matches what a program that held it as a double would have stored, which is what `sample` writes. A code that's too large or too small for a double is refused.
 - An inexact value is rounded to the nearest double, and the range is tested on that double.
 - `sample` never replaces a file. `convert` replaces its outputs, the report first, so a failure between the two can leave a new report beside an older NetCDF file.

@@ -1,5 +1,6 @@
 // Reads the cells of a grid, and tells missing values from real ones.
 import ./codes { MissingCode }
+import ./hints { WideRange }
 import ./numbers { ByteOrder, Number, NumberFormat }
 
 pub type Cell =
@@ -21,24 +22,43 @@ pub type CellReader {
   missing_words: List<u64>,  // These are the long IBM numbers that no double equals.
 }
 
-// It reads this order and format, and a cell is missing just when one of the codes matches it.
+// A code's 32-bit form can be a round number that a model really wrote, as 100000 is for 99999.99.
+fn could_be_real(number: Number, ranges: [WideRange]) -> Bool {
+  :double(value) = number else return false
+  value == value.trunc() and value.abs() < 1e9 and ranges.any(range => range.interval.has(value))
+}
+
+// It reads this order and format. A cell is missing just when one of the codes matches it, unless
+// that's only by a 32-bit form that could be a real value.
 pub spec fn CellReader.is_for(
   self,
   order: ByteOrder,
   format: NumberFormat,
   codes: [MissingCode],
+  ranges: [WideRange],
 ) -> Bool {
   @order == order and @format == format and every word: u64 {
     if format.has_room_for(word) {
-      (@cell(word) is :missing) == any code in codes { code.matches(format, word) }
+      (@cell(word) is :missing) == any code in codes {
+        code.matches_in_full(format, word)
+          or (code.matches(format, word) and not could_be_real(format.number(word), ranges))
+      }
     }
   }
 }
 
-pub fn CellReader.new(order: ByteOrder, format: NumberFormat, codes: [MissingCode]) -> CellReader {
-  claim result.is_for(order, format, codes)
+pub fn CellReader.new(
+  order: ByteOrder,
+  format: NumberFormat,
+  codes: [MissingCode],
+  ranges: [WideRange],
+) -> CellReader {
+  claim result.is_for(order, format, codes, ranges)
 
-  forms = codes.flat_map(code => code.stored_forms(format))
+  forms = codes.flat_map(code => code.full_forms(format))
+    + codes
+      .flat_map(code => code.stored_forms(format))
+      .filter(form => not could_be_real(form, ranges))
   var reader = CellReader { order, format, missing_doubles: [], missing_words: [] }
   for done, form in forms {
     invariant every number: Number {
@@ -56,7 +76,7 @@ pub fn CellReader.new(order: ByteOrder, format: NumberFormat, codes: [MissingCod
   reader
 }
 
-inline fn CellReader.is_missing(self, number: Number) -> Bool {
+pub inline fn CellReader.is_missing(self, number: Number) -> Bool {
   match number {
     :double(value) =>
       @missing_doubles.any(form => form == value or (form.is_nan() and value.is_nan()))

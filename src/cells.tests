@@ -1,7 +1,8 @@
-import ./helpers { code_of }
+import ./helpers { code_of, ranges_of }
 
-fn cell_of(format: NumberFormat, word: u64, code: F64) -> Cell {
-  CellReader(:big, format, [code_of("{code}")]).cell(word)
+fn cell_of(format: NumberFormat, word: u64, code: F64, ranges: Str = "any=-1e300..1e300") -> Cell {
+  wide_ranges = ranges_of(ranges).map(range => range.widened(format))
+  CellReader(:big, format, [code_of("{code}")], wide_ranges).cell(word)
 }
 
 expect MissingCode.read("-999")?.value == -999.0
@@ -70,6 +71,27 @@ test "a short constant in a long field is missing" {
   expect cell_of(:ibm64, 0x5156_bc76_0000_0000, 1e20) is :missing
 }
 
+test "a short form is real if it's whole, has up to nine digits, and a range holds it" {
+  format = each(NumberFormat.ieee64, :ibm64)
+  (code, form, ranges, is_real) = each(
+    (99_999.999, 100_000.0, "t=180..330 p=5e4..11e4", true),
+    (99_999.999, 100_000.0, "p=5e4..99999.999", true),
+    (99_999.999, 100_000.0, "p=5e4..99999", false),
+    (-999_999_745.0, -999_999_744.0, "v=-2e9..2e9", true),
+    (999_999_999.0, 1e9, "v=-2e9..2e9", false),
+    (-999_999_999.0, -1e9, "v=-2e9..2e9", false),
+    (99_999.501, 99_999.5, "p=5e4..11e4", false),
+    (100_000.0, 100_000.0, "p=5e4..11e4", false),
+  )
+  word = format.encode(form) else panic("it fits")
+  expect cell_of(format, word, code, ranges) == if is_real { :exact(form) } else { :missing }
+}
+
+test "in a 32-bit file, a code's stored form is missing even if it could be real" {
+  format = each(NumberFormat.ieee32, :ibm32)
+  expect cell_of(format, format.encode(100_000.0) else panic("it fits"), 99_999.999) is :missing
+}
+
 test "a code that a format can't hold doesn't hide its zeros or infinities" {
   expect cell_of(each(NumberFormat.all), 0, 1e-100) == :exact(0.0)
   expect cell_of(:ieee32, 0x7f80_0000, 1e100) == :exact(F64.infinity())
@@ -81,7 +103,7 @@ test "a NaN is missing only if that's declared" {
 }
 
 test "cells are read in order" {
-  reader = CellReader(:little, :ibm32, [code_of("2")])
+  reader = CellReader(:little, :ibm32, [code_of("2")], [])
   bytes: List<u8> = [0, 0, 0x10, 0x41, 0, 0, 0x20, 0x41]
   expect reader.count(bytes) == 2
   expect reader.cell_at(bytes, 0) == :exact(1.0)

@@ -63,6 +63,30 @@ pub fn MissingCode.stored_forms(self, format: NumberFormat) -> List<Number> {
   [Number.double(@value)] + others
 }
 
+// The code matches, and not just by its 32-bit form in a 64-bit format.
+pub spec fn MissingCode.matches_in_full(self, format: NumberFormat, word: u64) -> Bool {
+  if format.width == 4 { return @matches(format, word) }
+
+  stored = format.decode(word)
+  (stored.is_exact and stored.value == @value)
+    or (stored.value.is_nan() and @value.is_nan())
+    or (format is :ibm64 and @ibm is some(constant) and constant.is_beside(ibm_number(word), 8))
+}
+
+pub fn MissingCode.full_forms(self, format: NumberFormat) -> List<Number> {
+  claim every word: u64 {
+    if format.has_room_for(word) {
+      result.any(form => form.is_same_as(format.number(word))) == @matches_in_full(format, word)
+    }
+  }
+
+  match format {
+    :ieee32 | :ibm32 => @stored_forms(format)
+    :ieee64 => [:double(@value)]
+    :ibm64 => [Number.double(@value)] + ibm_forms(@ibm, 8)
+  }
+}
+
 // A code that overflows or underflows in 32 bits mustn't hide the file's infinities or zeros.
 fn short_ieee_form(single: F32?) -> List<Number> {
   value = F64(single else return [])

@@ -310,6 +310,18 @@ test "that pressure is missing if it's declared too" with scenarios {
   })
 }
 
+test "kept numbers come last, lowest first, each with its first code" with scenarios {
+  source = field_of(long_ibm, [100_000.0, 100_000.0]) + field_of(long_ibm, [-1.0, -99.9])
+  codes = "--missing 99999.999 --missing 99999.99 --missing -0.99999999 --missing 9999.9999"
+  with_source(concat([source, "torn"]), () => {
+    expect_warnings("--grid 2x1 --range v=-1e6..1e6 {codes} --choose big-4-ibm64", [
+      "4 bytes after the last whole record",
+      "-1 is kept as a value, but may be the code -0.99999999",
+      "100000 is kept as a value, but may be the code 99999.999",
+    ])
+  })
+}
+
 const same_file_message =
   "oldmodel: the source, --out and --report have to be three different files\n"
 

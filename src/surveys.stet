@@ -3,11 +3,19 @@ import codec
 import sha256
 import ./hints { Hints }
 import ./interpretations { Interpretation }
+import ./kept_numbers { KeptNumber, find_kept_numbers }
 import ./ledger { Ledger, account, has_true_roles }
 import ./steps { is_grouping_of }
 import ./trials { Trial, are_findings_of, try_layouts }
 
-pub data Survey { file_name: Str, source: [u8], sha256: Text, hints: Hints, trials: List<Trial> }
+pub data Survey {
+  file_name: Str,
+  source: [u8],
+  sha256: Text,
+  hints: Hints,
+  trials: List<Trial>,
+  kept: List<KeptNumber>,
+}
 
 pub fn Survey.new(file_name: Str, source: [u8], hints: Hints) -> Survey {
   claim identical(result.trials, try_layouts(result.source, result.hints))
@@ -17,13 +25,9 @@ pub fn Survey.new(file_name: Str, source: [u8], hints: Hints) -> Survey {
     }
   }
 
-  Survey {
-    file_name,
-    source,
-    sha256: codec.hex(sha256.sha256(source)),
-    hints,
-    trials: try_layouts(source, hints),
-  }
+  trials = try_layouts(source, hints)
+  kept = trials.flat_map(trial => find_kept_numbers(source, trial, hints))
+  Survey { file_name, source, sha256: codec.hex(sha256.sha256(source)), hints, trials, kept }
 }
 
 // The interpretation's records, fields and steps are really in this source, under its layout.
@@ -85,6 +89,10 @@ pub fn Survey.warnings(self, interpretation: Interpretation) -> List<Text> {
 
   if rounded > 0 {
     warnings.push("{rounded.with_noun("value", "values")} that can't be converted exactly")
+  }
+
+  for number in @kept {
+    if number.layout == interpretation.layout { warnings.push(number.warning()) }
   }
 
   warnings

@@ -31,9 +31,14 @@ pub type Verdict =
 pub data Trial { layout: Layout, verdict: Verdict }
 
 pub fn reader_for(layout: Layout, hints: Hints) -> CellReader {
-  claim result.is_for(layout.framing.order, layout.format, hints.missing)
+  claim result.is_for(
+    layout.framing.order,
+    layout.format,
+    hints.missing,
+    hints.wide_ranges(layout.format),
+  )
 
-  CellReader(layout.framing.order, layout.format, hints.missing)
+  CellReader(layout.framing.order, layout.format, hints.missing, hints.wide_ranges(layout.format))
 }
 
 spec fn is_within(reader: CellReader, bytes: [u8], count: Int, interval: Interval) -> Bool {
