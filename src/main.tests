@@ -322,6 +322,38 @@ test "kept numbers come last, lowest first, each with its first code" with scena
   })
 }
 
+// The months have a title, and one of them has lost its second field.
+fn months_with_a_loss(count: Int, damaged: Int) -> List<u8> {
+  var file = label("RUN 7 TITLE")
+  for month in 1..=count {
+    file += label("MONTH {month.zero_pad(3)}") + temperature(1)
+    if month != damaged { file += cloud(1) }
+  }
+
+  file
+}
+
+test "months that a lost record turns into header bring a warning" with scenarios {
+  (count, damaged, group) = each((5, 2, "6+3"), (120, 41, "123+3"))
+  with_source(months_with_a_loss(count, damaged), () => {
+    options = monthly_hints + each("", " --group {group}")
+    expect_warnings(options, ["the header has a likely step at record 2"])
+    expect read_file("a.txt")?.contains("Only big-4-ibm32/2x1/{group} fits.\n") == true
+  })
+}
+
+test "a header field that other ranges hold isn't a likely step" with scenarios {
+  heights = field_of(ibm, [0.0, 1024.0])
+  with_source(
+    label("RUN 7 TITLE") + heights + [1, 1, 1].flat_map(month => temperature(month)),
+    () => {
+      options = "--grid 2x1 --range t=180..330 --range height=0..2000 --choose big-4-ibm32/2+1"
+      expect_warnings(options, [])
+      expect read_file("a.txt")?.contains("likely") == false
+    },
+  )
+}
+
 const same_file_message =
   "oldmodel: the source, --out and --report have to be three different files\n"
 
