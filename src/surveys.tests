@@ -1,0 +1,87 @@
+import ./helpers { code_of, field_of, hints_of, layout_of }
+import ./interpretations { interpret }
+import ./steps { Pattern }
+
+// `holders` has a bit for each range that holds the values. A label isn't the size of the grid.
+table Kind | values: List<F64> | holders: u8 {
+  label    | [1.0, 1.0, 1.0]   | 0
+  warm     | [288.0]           | 0b0001
+  wind     | [-20.0]           | 0b0010
+  cloud    | [0.5]             | 0b0110
+  missing  | [-999.0]          | 0b1111
+  pressure | [1e5]             | 0b1000
+}
+
+const ibm = layout_of("big-4-ibm32")
+
+const weather = Hints {
+  ..hints_of("1", "t=180..330 wind=-90..90 cloud=0..1 p=5e4..11e4"),
+  missing: [code_of("-999")],
+}
+
+fn file_of(kinds: [Kind]) -> List<u8> { kinds.flat_map(kind => field_of(ibm, kind.values)) }
+
+// The rule as README.md words it, by trying each stretch of the header in full.
+fn plain_likely_step(kinds: [Kind], header: Int, period: Int, steps: Int) -> Int? {
+  wanted = List.filled_by(period, position => {
+    var holders: u8 = 0b1111
+    for step in 0..steps { holders &= kinds[header + step * period + position].holders }
+    holders
+  })
+
+  for start in 0..=header - period {
+    is_alike = List.filled_by(period, position => {
+      kind = kinds[start + position]
+      kind.holders == wanted[position] or (kind is :missing and wanted[position] != 0)
+    })
+
+    if not is_alike.has(false) { return start + 1 }
+  }
+
+  none
+}
+
+type Kinds = List<Kind> where it.size <= 6
+
+test "under any group, the first warning gives the header's earliest likely step" (
+  opening: List<Kind>,
+  step: Kinds,
+  closing: Kinds,
+) {
+  kinds = opening.first_items(12) + step + closing + step + step + closing
+  source = file_of(kinds)
+  survey = Survey("a.dat", source, weather)
+  for header in 0..kinds.size {
+    for period in 1..=6 {
+      for one in interpret(survey.trials, weather, Pattern { header, period }) {
+        if one.layout != ibm { continue }
+
+        warnings = survey.warnings(one)
+        if plain_likely_step(kinds, header, period, one.grouping.steps) is some(number) {
+          expect warnings.first() == "the header has a likely step at record {number}"
+        } else {
+          expect not warnings.any(warning => warning.contains("header"))
+        }
+      }
+    }
+  }
+}
+
+type Fields = List<Kind> where 1 <= it.size <= 4 and it.all(kind => kind is not :label)
+
+test "wherever a record is lost, whole steps that are left out bring a warning" (fields: Fields) {
+  step = [Kind.label] + fields
+  whole = List.filled(7, step).join([])
+  for lost in step.size..whole.size - step.size {
+    source = file_of(whole[..lost] + whole[lost + 1..])
+    survey = Survey("a.dat", source, weather)
+    for one in interpret(survey.trials, weather, none) {
+      // The search may settle on other groups too, but these are the file's true steps.
+      if one.layout == ibm
+          and one.grouping.pattern.period == step.size
+          and one.findings[one.grouping.pattern.header].field is none {
+        expect (lost, survey.warnings(one).is_empty()) == (lost, false)
+      }
+    }
+  }
+}
