@@ -2,7 +2,6 @@
 
 ## Open questions
 
-- Should a header that looks like steps bring a warning or a choice? Today, if a record is lost in the first half of a file, the steps before it become header, and the exit code is 0. In the second half, it's 4.
 - Should a file with no label between its repeats also be offered as a single step? Today one step of a pressure and four levels of temperature is converted as four time steps, with no choice. Offering both would make every unlabeled file of one quantity need a choice.
 - Should a failed conversion leave the old report alone? Today a mistyped `--out` or a full disk leaves a new report, with no NetCDF file or an older one. Saving both or neither would need a journal beside them.
 - When equally many records repeat in two groups, should the shorter step win? Today both are listed, as rule 2 asks. Two steps of temperature and pressure, with the first pressure all missing, are such a file, and there the shorter step is the wrong one.
@@ -36,6 +35,7 @@
 - When the repeating records aren't a whole number of steps, the spare ones may be a last step that was cut short, or more header. Both readings are listed, the shorter header first. The second is left out only when its steps would begin with a field and the first's begin with a record that isn't one.
 - The records at one position in a group have one size, and one range holds them all. A field that's all missing is in every range. The search is made a second time, with fields alike only if the very same ranges hold them, or one is all missing.
 - Rival groups are separate interpretations. They arise from spare records, when ranges overlap, or when equally many records repeat in each. Multiples of a group aren't listed.
+- For a likely step in the header, a variable is held by the ranges that hold its values in every step. If it's all missing, that's every range.
 - Each record before or after the whole steps becomes a variable of its own. An empty record has none.
 - A variable's name is its range's and the number of its first record, as in `temperature_3`. It's `field_3` if several ranges hold it.
 - A dimension is named for its axis and length, as in `z_19`. It's `z_19_axis` if a variable has that name.

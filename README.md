@@ -28,6 +28,8 @@ When the repeating records aren't a whole number of steps, the spare ones may be
 
 Opening fields that look like a whole step, or like part of one in a file that's also cut short, can be grouped wrongly. So can a labeled opening field before steps that begin with no label, and the levels of a file that has just one step. `--group` is the remedy. It also skips the search, which can be very slow, and list thousands of groups, if much of a file is missing fields.
 
+A record that's lost early in a file turns the steps before it into header. So there's a warning, as in `the header has a likely step at record 2`, when the header has a stretch as long as a step in which each record has the size of the step's record at that position, and each field is all missing or is held by exactly the ranges that hold that position's variable. It gives the earliest such stretch, comes before the other warnings, and comes with `--group` too.
+
 A stored 0.2 may be just below 0.2. So under each layout, even a 64-bit one, a range's low end moves down, and its high end up, to the nearest 32-bit number of that layout's kind, binary or base-sixteen. An end stays if it's already such a number, or is too large or too small for one. The widened range counts for fitting, grouping and naming, but ranges are shown as you gave them.
 
 A 64-bit file may hold a code's 32-bit form, such as that of -99.9, and that's missing too. But a number that matches only in that way is kept as a real value if it's a whole number of up to nine digits, and some range holds it. Each such number in the fields brings one warning, as in `100000 is kept as a value, but may be the code 99999.99`, which names the first code that it matches. These come after the other warnings, lowest number first. Declare the number too, if it's a code. Apart from that, a real value that equals a code's stored form is taken for the code.
@@ -48,7 +50,7 @@ Each field becomes a variable of doubles, with NaN as its `_FillValue`. Records 
 | 1 | Nothing fits, or the choice doesn't. |
 | 2 | A bad command line, or a file that can't be read or written. |
 | 3 | Several interpretations fit, and one has to be chosen. |
-| 4 | Converted, but with a warning: records or bytes follow the last whole step, values were rounded, or a number that's kept may be a code. |
+| 4 | Converted, but with a warning: the header has a likely step, records or bytes follow the last whole step, values were rounded, or a number that's kept may be a code. |
 
 The source is held in memory. Converting 1 GB of large fields took about 7 seconds and 1 GB. A conversion that's killed can leave a hidden file beside its output, with a name that ends in `.saving~`.
 

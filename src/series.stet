@@ -94,7 +94,7 @@ pub fn list_series(interpretation: Interpretation, ranges: [Range]) -> List<Seri
   series
 }
 
-fn series_from(first: Size, interpretation: Interpretation, ranges: [Range]) -> Series {
+pub fn series_from(first: Size, interpretation: Interpretation, ranges: [Range]) -> Series {
   spec pattern = interpretation.grouping.pattern
   claim result.first_number == first + 1
   claim result.is_in_steps

@@ -1,6 +1,7 @@
 // A source file, together with the evidence about it.
 import codec
 import sha256
+import ./headers { find_likely_step }
 import ./hints { Hints }
 import ./interpretations { Interpretation }
 import ./kept_numbers { KeptNumber, find_kept_numbers }
@@ -79,6 +80,10 @@ pub fn Survey.warnings(self, interpretation: Interpretation) -> List<Text> {
   rounded = interpretation.findings.filter_map(finding => finding.field?.rounded).sum()
 
   var warnings = List<Text>()
+  if find_likely_step(interpretation, @hints) is some(index) {
+    warnings.push("the header has a likely step at record {index + 1}")
+  }
+
   if left_over > 0 {
     warnings.push("{left_over.with_noun("record", "records")} after the last whole step")
   }

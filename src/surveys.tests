@@ -85,3 +85,25 @@ test "wherever a record is lost, whole steps that are left out bring a warning" 
     }
   }
 }
+
+fn repeated(kinds: [Kind], times: Int) -> List<Kind> { List.filled(times, copy kinds).join([]) }
+
+// The time limit is what catches a slow search.
+test "a long header that's nearly a long step doesn't take quadratic time" {
+  unit: List<Kind> = each([Kind.warm], [Kind.warm, :wind, :missing])
+  long = repeated(unit, 30_000 / unit.size)
+  (header, step) =
+    each((long + long, long + [Kind.pressure]), (repeated(long[1..] + [Kind.label], 2), long))
+  source = file_of(header + step)
+  survey = Survey("a.dat", source, weather)
+  fitting = interpret(survey.trials, weather, Pattern { header: header.size, period: step.size })
+  expect fitting.first_where(one => one.layout == ibm).map(one => survey.warnings(one)) == []
+}
+
+test "a likely step is judged by the widened ranges" {
+  hints = hints_of("1", "ice=0.2..2 fraction=0..0.5")
+  source = [0.2, 0.25, 0.25].flat_map(value => field_of(ibm, [value]))
+  survey = Survey("a.dat", source, hints)
+  [one] = interpret(survey.trials, hints, Pattern { header: 1, period: 1 }) else panic("one fits")
+  expect survey.warnings(one) == ["the header has a likely step at record 1"]
+}
