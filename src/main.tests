@@ -354,6 +354,28 @@ test "a header field that other ranges hold isn't a likely step" with scenarios 
   )
 }
 
+test "of twelve interpretations, the first ten and the chosen one are described" with scenarios {
+  source = List.filled(7, temperature(1)).join([])
+    + cloud(1)
+    + List.filled(8, field_of(ibm, [0.0, 0.0])).join([])
+  with_source(source, () => {
+    run = run_command("identify a.dat {monthly_hints} --missing 0 --choose 0+8")
+    expect run.exit_code == 0
+    expect run.stdout.count("Interpretation ") == 12 and run.stdout.count("  byte order ") == 11
+    expect run.stdout.contains("""
+      all missing
+
+      Interpretation big-4-ibm32/2x1/2+7
+
+      Interpretation big-4-ibm32/2x1/0+8
+        byte order         big-endian
+      """)
+    expect run.stdout.ends_with(
+      "\n\n12 interpretations fit, and the user chose big-4-ibm32/2x1/0+8.\n"
+    )
+  })
+}
+
 const same_file_message =
   "oldmodel: the source, --out and --report have to be three different files\n"
 
