@@ -11,7 +11,7 @@
 ## Rules that must always hold
 
 1. An interpretation fits only if the markers agree, and every value on my grids is missing or plausible.
-2. When more than one interpretation fits, I see them all, and nothing is converted until I choose.
+2. When more than one interpretation fits, I see the name of each, and nothing is converted until I choose. I see the whole description of the one that's converted.
 3. Every byte of my file is accounted for exactly once, as a marker, data or unexplained.
 4. A value that I declared missing stays missing, and no real value becomes missing. README.md says which is which where a code's stored form could be either.
 5. Every other value is converted exactly, or else it's in the report.

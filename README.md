@@ -22,11 +22,11 @@ Build it with `stet release -o out/oldmodel`, and put out/ on your PATH.
     oldmodel convert old.dat $hints --grid 48x96 --out new.nc --report new.txt
     oldmodel convert old.dat $hints --grid 48x96 --out new.nc --report new.txt --choose 96x48
 
-An interpretation's name has its layout, its grids and its group. The group `1+3` means one header record, and then three records for each time step.
+An interpretation's name has its layout, its grids and its group. The group `1+3` means one header record, and then three records for each time step. Every interpretation that fits is named, but only the first ten and the chosen one are described in full. To see another, give it to `identify` with `--choose`.
 
 When the repeating records aren't a whole number of steps, the spare ones may be a last step that was cut short, or more header, such as a land mask. Both readings are listed, the shorter header first, and you choose. The second is left out only when its steps would begin with a field and the first's begin with a record that isn't one, such as a label. Groups in which equally many records repeat are all listed too.
 
-Opening fields that look like a whole step, or like part of one in a file that's also cut short, can be grouped wrongly. So can a labeled opening field before steps that begin with no label, and the levels of a file that has just one step. `--group` is the remedy. It also skips the search, which can be very slow, and list thousands of groups, if much of a file is missing fields.
+Opening fields that look like a whole step, or like part of one in a file that's also cut short, can be grouped wrongly. So can a labeled opening field before steps that begin with no label, and the levels of a file that has just one step. `--group` is the remedy. It also skips the search, whose time can grow with the square of the file, and which can list thousands of groups, if much of a file is missing fields or lies in several ranges. 6,000 such records took under a second.
 
 A record that's lost early in a file turns the steps before it into header. So there's a warning, as in `the header has a likely step at record 2`, when the header has a stretch as long as a step in which each record has the size of the step's record at that position, and each field is all missing or is held by exactly the ranges that hold that position's variable. It gives the earliest such stretch, comes before the other warnings, and comes with `--group` too.
 

@@ -9,10 +9,23 @@ import ./series { Series, list_series }
 import ./surveys { Survey }
 import ./trials { Trial, reader_for }
 
+// A description can have a row for each record, and thousands of interpretations may fit.
+const interpretations_described = 10
+
 pub fn summary(survey: Survey, fitting: [Interpretation], decision: Decision) -> Text {
-  sections = [inputs(survey), marker_evidence(survey.source), value_evidence(survey, fitting)]
-    + fitting.map(interpretation => description(survey, interpretation))
-    + [conclusion(survey, fitting, decision)]
+  var sections: List<Text> = [
+    inputs(survey),
+    marker_evidence(survey.source),
+    value_evidence(survey, fitting),
+  ]
+  for index, interpretation in fitting {
+    is_described = index < interpretations_described or decision == :settled(index)
+    sections.push(
+      if is_described { description(survey, interpretation) } else { heading(interpretation) }
+    )
+  }
+
+  sections.push(conclusion(survey, fitting, decision))
   sections.join("\n")
 }
 
@@ -83,6 +96,8 @@ fn first_values(survey: Survey, layout: Layout, record: Record) -> Text {
   }))
 }
 
+fn heading(interpretation: Interpretation) -> Text { "Interpretation {interpretation.name()}\n" }
+
 fn description(survey: Survey, interpretation: Interpretation) -> Text {
   layout = interpretation.layout
   pattern = interpretation.grouping.pattern
@@ -109,7 +124,7 @@ fn description(survey: Survey, interpretation: Interpretation) -> Text {
     rows.push(series_row(survey.source, series))
   }
 
-  "Interpretation {interpretation.name()}\n{indented_table(facts)}\n{indented_table(rows)}"
+  "{heading(interpretation)}{indented_table(facts)}\n{indented_table(rows)}"
 }
 
 fn series_row(source: [u8], series: Series) -> List<Text> {

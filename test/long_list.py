@@ -30,7 +30,8 @@ def check(temperatures, missing):
     assert lines[-len(names):] == [f"  --choose {name}" for name in names]
     assert len(lines) < 10 * (records + 20) + 3 * len(names), len(lines)
 
-    printed = run(f"convert old.dat --out new.nc --report new.txt --choose {names[-1]}", 4)
+    # The last group is two whole steps that end with the file, so it has no warning.
+    printed = run(f"convert old.dat --out new.nc --report new.txt --choose {names[-1]}", 0)
     assert f"Interpretation {names[-1]}\n  byte order" in printed
     assert Path("new.txt").read_text().startswith(printed)
 
