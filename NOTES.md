@@ -2,11 +2,7 @@
 
 ## Open questions
 
-- Should a file with no label between its repeats also be offered as a single step? Today one step of a pressure and four levels of temperature is converted as four time steps, with no choice. Offering both would make every unlabeled file of one quantity need a choice.
-- Should a failed conversion leave the old report alone? Today a mistyped `--out` or a full disk leaves a new report, with no NetCDF file or an older one. Saving both or neither would need a journal beside them.
-- When equally many records repeat in two groups, should the shorter step win? Today both are listed, as rule 2 asks. Two steps of temperature and pressure, with the first pressure all missing, are such a file, and there the shorter step is the wrong one.
-- Should a field that's all missing count as a repeat when groups are ranked? Today it does, so where such fields fill a third of a file or more, each period in turn may lead or tie. The search and the list then grow with the square of the file: 3,000 temperatures, one pressure and 3,005 missing fields give 5,999 interpretations, in 30 seconds and 3 GB. Fields that lie in several ranges can do the same. Counting only fields that have values should end most of this, but would change which group wins in some files.
-- Should a code match every `ibm64` number that prints as it? Up to nine do, since values are printed as doubles. Today it matches only as the rule below says, so that no real value becomes missing. But a code that a model set by its bits, and not in decimal, may then have to be given with up to 18 digits, which the evidence doesn't show.
+None.
 
 ## Rules that must always hold
 

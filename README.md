@@ -24,9 +24,9 @@ Build it with `stet release -o out/oldmodel`, and put out/ on your PATH.
 
 An interpretation's name has its layout, its grids and its group. The group `1+3` means one header record, and then three records for each time step. Every interpretation that fits is named, but only the first ten and the chosen one are described in full. To see another, give it to `identify` with `--choose`.
 
-When the repeating records aren't a whole number of steps, the spare ones may be a last step that was cut short, or more header, such as a land mask. Both readings are listed, the shorter header first, and you choose. The second is left out only when its steps would begin with a field and the first's begin with a record that isn't one, such as a label. Groups in which equally many records repeat are all listed too.
+When the repeating records aren't a whole number of steps, the spare ones may be a last step that was cut short, or more header, such as a land mask. Both readings are listed, the shorter header first, and you choose. The second is left out only when its steps would begin with a field and the first's begin with a record that isn't one, such as a label. Groups in which equally many records repeat are all listed too, and fields that are all missing count as repeats.
 
-Opening fields that look like a whole step, or like part of one in a file that's also cut short, can be grouped wrongly. So can a labeled opening field before steps that begin with no label, and the levels of a file that has just one step. `--group` is the remedy. It also skips the search, whose time can grow with the square of the file, and which can list thousands of groups, if much of a file is missing fields or lies in several ranges. 6,000 such records took under a second.
+Opening fields that look like a whole step, or like part of one in a file that's also cut short, can be grouped wrongly. So can a labeled opening field before steps that begin with no label, and the levels of a file that has just one step, which aren't offered as a single step. Without labels, a field that's always all missing can be taken for more steps of its neighbor. `--group` is the remedy. It also skips the search, whose time can grow with the square of the file, and which can list thousands of groups, if much of a file is missing fields or lies in several ranges. 6,000 such records took under a second.
 
 A record that's lost early in a file turns the steps before it into header. So there's a warning, as in `the header has a likely step at record 2`, when the header has a stretch as long as a step in which each record has the size of the step's record at that position, and each field is all missing or is held by exactly the ranges that hold that position's variable. It gives the earliest such stretch, comes before the other warnings, and comes with `--group` too.
 
@@ -52,7 +52,7 @@ Each field becomes a variable of doubles, with NaN as its `_FillValue`. Records 
 | 3 | Several interpretations fit, and one has to be chosen. |
 | 4 | Converted, but with a warning: the header has a likely step, records or bytes follow the last whole step, values were rounded, or a number that's kept may be a code. |
 
-The source is held in memory. Converting 1 GB of large fields took about 7 seconds and 1 GB. A conversion that's killed can leave a hidden file beside its output, with a name that ends in `.saving~`.
+The source is held in memory. Converting 1 GB of large fields took about 7 seconds and 1 GB. A conversion that fails may leave a new report, and one that's killed can leave a hidden file beside its output, with a name that ends in `.saving~`.
 
 ## What's proved, and where each proof stops
 
@@ -75,6 +75,6 @@ The proofs cover runs that don't panic or run out of memory. That each variable'
 
 ## How the rest is tested
 
-- The search for groups is compared with a plain one, which tries every stretch of records with every period. That's done on all small files of several kinds, and on longer random ones. Its speed is tested on long files with a stray record, or with a stretch of missing fields that the steps go on through. NOTES.md has a kind on which it's still slow.
+- The search for groups is compared with a plain one, which tries every stretch of records with every period. That's done on all small files of several kinds, and on longer random ones. Its speed is tested on long files with a stray record, or with a stretch of missing fields that the steps go on through. test/long_list.py runs the kind on which it's quadratic, at 6,000 records.
 - test/round_trip.py converts files in all 24 layouts, and checks each value, each byte's role and each reported line against exact fractions. They have fields in the header, cut-short steps, two grids, three axes, and the numbers around codes such as 1e20. Its NetCDF reader is our own: the files haven't been opened with the NetCDF library.
 - Links, crashes and failing disks are tried on a simulated machine.

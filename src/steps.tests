@@ -315,7 +315,7 @@ test "a long file whose steps change twice doesn't take quadratic time" (seed: u
     .all(is_alike => is_alike)
 
   // Unless the steps go on through the middle, each period in turn may lead or tie, which still
-  // takes quadratic time (see NOTES.md). So such a file is kept short.
+  // takes quadratic time (see README.md). So such a file is kept short.
   steps = (if goes_on { 20_000 } else { 600 }) / opening.size
   findings = findings_of([opening, middle, closing].map(step => step.repeat(steps)).join(""))
   groupings = find_groupings(findings, ranges)
