@@ -22,14 +22,7 @@ pub type CellReader {
   missing_words: List<u64>,  // These are the long IBM numbers that no double equals.
 }
 
-// A code's 32-bit form can be a round number that a model really wrote, as 100000 is for 99999.99.
-fn could_be_real(number: Number, ranges: [WideRange]) -> Bool {
-  :double(value) = number else return false
-  value == value.trunc() and value.abs() < 1e9 and ranges.any(range => range.interval.has(value))
-}
-
-// It reads this order and format. A cell is missing just when one of the codes matches it, unless
-// that's only by a 32-bit form that could be a real value.
+// It reads this order and format. A cell is missing just when one of the codes hides it.
 pub spec fn CellReader.is_for(
   self,
   order: ByteOrder,
@@ -39,10 +32,7 @@ pub spec fn CellReader.is_for(
 ) -> Bool {
   @order == order and @format == format and every word: u64 {
     if format.has_room_for(word) {
-      (@cell(word) is :missing) == any code in codes {
-        code.matches_in_full(format, word)
-          or (code.matches(format, word) and not could_be_real(format.number(word), ranges))
-      }
+      (@cell(word) is :missing) == any code in codes { code.hides(format, word, ranges) }
     }
   }
 }
@@ -55,10 +45,7 @@ pub fn CellReader.new(
 ) -> CellReader {
   claim result.is_for(order, format, codes, ranges)
 
-  forms = codes.flat_map(code => code.full_forms(format))
-    + codes
-      .flat_map(code => code.stored_forms(format))
-      .filter(form => not could_be_real(form, ranges))
+  forms = codes.flat_map(code => code.missing_forms(format, ranges))
   var reader = CellReader { order, format, missing_doubles: [], missing_words: [] }
   for done, form in forms {
     invariant every number: Number {

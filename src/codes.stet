@@ -1,4 +1,5 @@
 // Missing-value codes, and the stored numbers that each one matches.
+import ./hints { WideRange }
 import ./ibm_constants { IbmConstant }
 import ./numbers { Number, NumberFormat, ibm_number }
 
@@ -64,7 +65,7 @@ pub fn MissingCode.stored_forms(self, format: NumberFormat) -> List<Number> {
 }
 
 // The code matches, and not just by its 32-bit form in a 64-bit format.
-pub spec fn MissingCode.matches_in_full(self, format: NumberFormat, word: u64) -> Bool {
+spec fn MissingCode.matches_in_full(self, format: NumberFormat, word: u64) -> Bool {
   if format.width == 4 { return @matches(format, word) }
 
   stored = format.decode(word)
@@ -73,7 +74,7 @@ pub spec fn MissingCode.matches_in_full(self, format: NumberFormat, word: u64) -
     or (format is :ibm64 and @ibm is some(constant) and constant.is_beside(ibm_number(word), 8))
 }
 
-pub fn MissingCode.full_forms(self, format: NumberFormat) -> List<Number> {
+fn MissingCode.full_forms(self, format: NumberFormat) -> List<Number> {
   claim every word: u64 {
     if format.has_room_for(word) {
       result.any(form => form.is_same_as(format.number(word))) == @matches_in_full(format, word)
@@ -85,6 +86,47 @@ pub fn MissingCode.full_forms(self, format: NumberFormat) -> List<Number> {
     :ieee64 => [:double(@value)]
     :ibm64 => [Number.double(@value)] + ibm_forms(@ibm, 8)
   }
+}
+
+// A code's 32-bit form can be a round number that a model really wrote, as 100000 is for 99999.99.
+fn could_be_real(number: Number, ranges: [WideRange]) -> Bool {
+  :double(value) = number else return false
+  value == value.trunc() and value.abs() < 1e9 and ranges.any(range => range.interval.has(value))
+}
+
+// Numbers can be the same and yet have different bits, as 0 and -0 do.
+proof fn same_numbers_could_both_be_real(a: Number, b: Number, ranges: [WideRange]) {
+  claim if a.is_same_as(b) { could_be_real(a, ranges) == could_be_real(b, ranges) }
+
+  if a is :double(x) and b is :double(y) and x == y {
+    prove identical(x, y) or (x == 0.0 and y == 0.0)
+    prove (x == x.trunc()) == (y == y.trunc())
+    prove (x.abs() < 1e9) == (y.abs() < 1e9)
+  }
+}
+
+// The code makes this number missing.
+pub spec fn MissingCode.hides(self, format: NumberFormat, word: u64, ranges: [WideRange]) -> Bool {
+  @matches_in_full(format, word)
+    or (@matches(format, word) and not could_be_real(format.number(word), ranges))
+}
+
+pub fn MissingCode.missing_forms(self, format: NumberFormat, ranges: [WideRange]) -> List<Number> {
+  claim every word: u64 {
+    if format.has_room_for(word) {
+      result.any(form => form.is_same_as(format.number(word))) == @hides(format, word, ranges)
+    }
+  }
+
+  prove every a: Number {
+    every b: Number {
+      if a.is_same_as(b) { could_be_real(a, ranges) == could_be_real(b, ranges) }
+    }
+  } by {
+    same_numbers_could_both_be_real(a, b, ranges)
+  }
+
+  @full_forms(format) + @stored_forms(format).filter(form => not could_be_real(form, ranges))
 }
 
 // A code that overflows or underflows in 32 bits mustn't hide the file's infinities or zeros.
