@@ -61,20 +61,23 @@ The numbers are those of the rules in NOTES.md.
 | Rule | Proved | Only tested |
 |-|-|-|
 | 1. Records | Each record has its own length in both markers, and the records follow one another from the start of the file. None is overlooked before the markers disagree, apart from empty ones at the end. | Which of those empty ones are kept, and which are padding. |
-| 1. Layouts | A layout fits exactly when some record is the size of a grid, and in each such record, one range holds all of the values that aren't missing. | Reading the grids and ranges from the command line, and comparing a size with a grid or a value with a range. |
-| 2. Listing | All 24 layouts are tried before a conversion. Each one that fits is listed with every choice of grids and every group that was found. Every step of a group has records of the same sizes, in the same order. | Finding the choices of grids and the groups, which includes all of rule 7. Printing the list. |
+| 1. Layouts | A layout fits exactly when some record is the size of a grid, and in each such record, one widened range holds all of the values that aren't missing. | Reading the grids and ranges from the command line, widening the ranges, which is rule 8, and comparing a size with a grid or a value with a range. |
+| 2. Listing | All 24 layouts are tried before a conversion. Each one that fits is listed with every choice of grids and every group that was found. Every step of a group has records of the same sizes, in the same order. | Finding the choices of grids and the groups, which includes all of rule 7. Printing the list, and which interpretations it describes. |
 | 2. Choosing | An interpretation is settled on exactly when it's the only listed one that the choice leaves. `convert` saves nothing until then, and `identify` never saves anything. That interpretation is the one that's converted, and whose bytes and rounded values are listed. It fits the file that was read. | Which names a choice matches, and the exit codes. |
 | 3. Bytes | The ledger covers the whole source, with no gaps or overlaps, and its three totals add up to the source's size. A byte is called a marker just when it's in a marker, and data just when it's in a record that's the size of a grid. | Printing the ledger. |
-| 4. Codes | A cell is missing just when it's a declared code as a double, or one of that code's short IEEE forms or IBM neighbors that NOTES.md gives for the format. A missing cell becomes NaN, and a plausible value never does. | Turning a code's decimal text into the nearest IEEE numbers and the truncated IBM one, from which the proof starts. |
+| 4. Codes | A cell is missing just when it's a declared code as a double, or one of that code's short IEEE forms or IBM neighbors that NOTES.md gives for the format, apart from a 32-bit form in a 64-bit file that could be a real value. A missing cell becomes NaN, and a plausible value never does. | Turning a code's decimal text into the nearest IEEE numbers and the truncated IBM one, from which the proof starts. Whether a number could be real: that it's whole, has up to nine digits and is in a range. |
 | 5. Numbers | Each cell is read from its own bytes. An `ieee64` number keeps its bits, unless it's a NaN, and an `ibm32` number keeps its value. An `ibm64` number becomes the nearest double, and is called exact just when that's the same number. | That `ieee32` numbers keep their values, since the processor widens them. |
 | 5. Places | Each record that isn't empty goes to the variable for its position in the group, at its own step, or to a variable of its own if it's outside the steps. Each cell keeps its place. The encoder takes each variable's values once for each of its steps, in NetCDF's order. | The NetCDF encoding: names, shapes, attributes, offsets, padding, and passing the bytes to the file. Keeping the bytes after the last record. |
 | 5. Report | A line is made for each rounded value, with its variable, step and cell. The report is saved before the NetCDF file is begun. | The text of those lines, that they reach the file, and the rest of the report. |
 | 6. Files | `convert` saves a file only after the system has said that it isn't the source. Files are changed only by the library's whole-file saves, and `sample` has only the one that never replaces a file. | That the system's answer sees through hard and symbolic links. That a crash or a failing disk leaves the converted file whole or absent. |
+| 9. Kept numbers | The search of a layout's fields finds each value in them that a code matches. | That it finds no others, their order and their codes, and turning them into warnings. |
+| Likely steps | The search of a header gives the earliest stretch whose records are all like the step's, and gives none only if there's none. | Which records and variables it's given, whether a record is like a variable, and the warning. |
 
 The proofs cover runs that don't panic or run out of memory. That each variable's data has the size that the NetCDF header declares is checked on every run. Nothing guards against another program moving the source to an output's name during a conversion.
 
 ## How the rest is tested
 
 - The search for groups is compared with a plain one, which tries every stretch of records with every period. That's done on all small files of several kinds, and on longer random ones. Its speed is tested on long files with a stray record, or with a stretch of missing fields that the steps go on through. test/long_list.py runs the kind on which it's quadratic, at 6,000 records.
-- test/round_trip.py converts files in all 24 layouts, and checks each value, each byte's role and each reported line against exact fractions. They have fields in the header, cut-short steps, two grids, three axes, and the numbers around codes such as 1e20. Its NetCDF reader is our own: the files haven't been opened with the NetCDF library.
+- test/round_trip.py converts files in all 24 layouts, and checks each value, each byte's role and each reported line against exact fractions. They have fields in the header, cut-short steps, two grids, three axes, the numbers around codes such as 1e20, codes near whole numbers with their warnings, and the numbers that are stored for a range's ends. Its NetCDF reader is our own: the files haven't been opened with the NetCDF library.
+- A range's ends are drawn between 32-bit numbers in every layout. The warning about a header is compared with a plain version, under every short group of random files.
 - Links, crashes and failing disks are tried on a simulated machine.

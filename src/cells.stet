@@ -63,7 +63,7 @@ pub fn CellReader.new(
   reader
 }
 
-pub inline fn CellReader.is_missing(self, number: Number) -> Bool {
+inline fn CellReader.is_missing(self, number: Number) -> Bool {
   match number {
     :double(value) =>
       @missing_doubles.any(form => form == value or (form.is_nan() and value.is_nan()))
@@ -98,4 +98,20 @@ pub inline fn CellReader.cell_at(self, bytes: [u8], index: Size) -> Cell {
   claim identical(result, @cell(u64(word)))
 
   @cell(@order.load(bytes, index * @format.width, @format.width))
+}
+
+pub spec fn CellReader.some_cell_is(self, bytes: [u8], value: F64) -> Bool {
+  any index in 0..@count(bytes) { @cell_at(bytes, index) == :exact(value) }
+}
+
+pub fn CellReader.has_value(self, bytes: [u8], value: F64) -> Bool {
+  claim result == @some_cell_is(bytes, value)
+
+  if @is_missing(:double(value)) { return false }
+
+  for index in 0..@count(bytes) {
+    if @cell_at(bytes, index) == :exact(value) { return true }
+  }
+
+  false
 }

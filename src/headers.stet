@@ -29,6 +29,11 @@ fn Search.is_alike(self, start: Int, position: Int) -> Bool {
   @ranges.all(range => range.holds(values) == range.holds(series.values.extent))
 }
 
+spec fn Search.has_step_at(self, start: Int) -> Bool {
+  0 <= start <= @header.size - @step.size
+    and every position in 0..@step.size { @is_alike(start, position) }
+}
+
 fn Search.first_unlike(self, start: Int) -> Int? {
   for position in 0..@step.size {
     if not @is_alike(start, position) { return position }
@@ -48,8 +53,16 @@ fn Search.is_stopped_by(self, obstacle: Obstacle, start: Int) -> Bool {
 const obstacles_tried = 32
 
 fn Search.earliest(self) -> Int? {
+  claim if result is some(start) { @has_step_at(start) }
+  claim every start in 0..(result else @header.size) { not @has_step_at(start) }
+
   var obstacles = List<Obstacle>()
   for start in 0..=@header.size - @step.size {
+    invariant every earlier in 0..start { not @has_step_at(earlier) }
+    invariant every obstacle in obstacles {
+      0 <= obstacle.position < @step.size and obstacle.index < start + @step.size
+    }
+
     // One odd record, in the header or the step, stops many stretches, and walking up to it for
     // each would take quadratic time. So what stopped the latest ones is tried first.
     if obstacles.any(obstacle => @is_stopped_by(obstacle, start)) { continue }

@@ -3,7 +3,7 @@ import ./cells { CellReader }
 import ./codes { MissingCode }
 import ./hints { Hints }
 import ./layouts { Layout }
-import ./trials { Finding, Trial, reader_for }
+import ./trials { Finding, reader_for }
 
 pub data KeptNumber { layout: Layout, value: F64, code: MissingCode }
 
@@ -11,31 +11,83 @@ pub fn KeptNumber.warning(self) -> Text {
   "{@value} is kept as a value, but may be the code {@code}"
 }
 
-fn has_value(finding: Finding, source: [u8], reader: CellReader, value: F64) -> Bool {
-  if finding.field is none { return false }
-
-  bytes = finding.record.bytes_in(source)
-  for index in 0..reader.count(bytes) {
-    if reader.cell_at(bytes, index) == :exact(value) { return true }
+spec fn occurs(value: F64, findings: [Finding], source: [u8], reader: CellReader) -> Bool {
+  opaque
+  any finding in findings {
+    finding.field is not none and reader.some_cell_is(finding.record.bytes_in(source), value)
   }
+}
 
-  false
+fn is_in_fields(value: F64, findings: [Finding], source: [u8], reader: CellReader) -> Bool {
+  claim result == occurs(value, findings, source, reader)
+
+  findings.any(finding => {
+    finding.field is not none and reader.has_value(finding.record.bytes_in(source), value)
+  })
+}
+
+spec fn is_listed(value: F64, layout: Layout, kept: [KeptNumber]) -> Bool {
+  any one in kept { one.layout == layout and one.value == value }
 }
 
 // Lists each number once, lowest first, with the first code that it matches.
-pub fn find_kept_numbers(source: [u8], trial: Trial, hints: Hints) -> List<KeptNumber> {
-  :fits(findings) = trial.verdict else return []
-  reader = reader_for(trial.layout, hints)
-  var kept = List<KeptNumber>()
-  for code in hints.missing {
-    for form in code.stored_forms(trial.layout.format) {
-      :double(value) = form else continue
-      if reader.is_missing(form) or kept.any(one => one.value == value) { continue }
-      if findings.any(finding => has_value(finding, source, reader, value)) {
-        kept.push(KeptNumber { layout: trial.layout, value, code })
+pub fn find_kept_numbers(
+  source: [u8],
+  layout: Layout,
+  findings: [Finding],
+  hints: Hints,
+) -> List<KeptNumber> {
+  // No number that a code matches is a value in some field without being listed.
+  claim every code in hints.missing {
+    every word: u64 {
+      if code.matches(layout.format, word)
+          and layout.format.number(word) is :double(value)
+          and occurs(value, findings, source, reader_for(layout, hints)) {
+        is_listed(value, layout, result)
       }
     }
   }
 
-  kept.sorted_by(one => one.value)
+  reader = reader_for(layout, hints)
+  forms = hints.missing.flat_map(code => code.stored_forms(layout.format).map(form => (form, code)))
+  prove every a: F64 {
+    every b: F64 {
+      if occurs(a, findings, source, reader) {
+        a == a and (a != b or occurs(b, findings, source, reader))
+      }
+    }
+  }
+
+  var kept = List<KeptNumber>()
+  for done, (form, code) in forms {
+    invariant every one in kept { one.layout == layout }
+    invariant every pair in forms[..done] {
+      if pair.0 is :double(value) and occurs(value, findings, source, reader) {
+        is_listed(value, layout, kept)
+      }
+    }
+
+    :double(value) = form else continue
+    if kept.any(one => one.value == value) { continue }
+    if is_in_fields(value, findings, source, reader) {
+      kept.push(KeptNumber { layout, value, code })
+    }
+  }
+
+  prove every code in hints.missing {
+    every form in code.stored_forms(layout.format) {
+      any pair in forms { identical(pair.0, form) }
+    }
+  }
+
+  sorted = kept.sorted_by(one => one.value)
+  prove every code in hints.missing {
+    every form in code.stored_forms(layout.format) {
+      if form is :double(value) and occurs(value, findings, source, reader) {
+        is_listed(value, layout, sorted)
+      }
+    }
+  }
+
+  sorted
 }

@@ -27,7 +27,11 @@ pub fn Survey.new(file_name: Str, source: [u8], hints: Hints) -> Survey {
   }
 
   trials = try_layouts(source, hints)
-  kept = trials.flat_map(trial => find_kept_numbers(source, trial, hints))
+  kept = trials.flat_map(trial => {
+    :fits(findings) = trial.verdict else return []
+    find_kept_numbers(source, trial.layout, findings, hints)
+  })
+
   Survey { file_name, source, sha256: codec.hex(sha256.sha256(source)), hints, trials, kept }
 }
 
