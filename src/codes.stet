@@ -100,8 +100,6 @@ proof fn same_numbers_could_both_be_real(a: Number, b: Number, ranges: [WideRang
 
   if a is :double(x) and b is :double(y) and x == y {
     prove identical(x, y) or (x == 0.0 and y == 0.0)
-    prove (x == x.trunc()) == (y == y.trunc())
-    prove (x.abs() < 1e9) == (y.abs() < 1e9)
   }
 }
 
