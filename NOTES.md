@@ -2,7 +2,7 @@
 
 ## Open questions
 
-None.
+- Should two more kinds of lost record bring a warning? In 120 months of a label and two fields, 358 of the 360 records bring a warning or a choice when they're lost. But without the first month's last field, the rest of that month is a header that's shorter than a step. And without the 61st month's label, the file is two steps of 179 records. Both end with exit code 0, since the header has no stretch as long as a step.
 
 ## Rules that must always hold
 
@@ -37,6 +37,7 @@ None.
 - A dimension is named for its axis and length, as in `z_19`. It's `z_19_axis` if a variable has that name.
 - Records are numbered from 1. Byte offsets, steps and cells are numbered from 0.
 - A code that a format can't hold exactly matches the nearest IEEE number, or the IBM number on either side. A 64-bit format also matches its 32-bit form, which is missing unless README.md says that it's kept. The range that has to hold a kept number is the widened one. All codes become the same fill value.
+- A kept number is judged like any other value. So a layout is rejected if one range holds that number, but only another holds the rest of its field. The user can then declare the number.
 - A code also matches what a program that held it as a double would have stored, which is what `sample` writes. A code that's too large or too small for a double is refused.
 - An inexact value is rounded to the nearest double, and the range is tested on that double.
 - `sample` never replaces a file. `convert` replaces its outputs, the report first, so a failure between the two can leave a new report beside an older NetCDF file.

@@ -52,7 +52,7 @@ Each field becomes a variable of doubles, with NaN as its `_FillValue`. Records 
 | 3 | Several interpretations fit, and one has to be chosen. |
 | 4 | Converted, but with a warning: the header has a likely step, records or bytes follow the last whole step, values were rounded, or a number that's kept may be a code. |
 
-The source is held in memory. Converting 1 GB of large fields took about 7 seconds and 1 GB. A conversion that fails may leave a new report, and one that's killed can leave a hidden file beside its output, with a name that ends in `.saving~`.
+The source is held in memory. Converting 1 GB of large fields took about 7 seconds and 1 GB, and up to 3 seconds more to look for a kept number. A conversion that fails may leave a new report, and one that's killed can leave a hidden file beside its output, with a name that ends in `.saving~`.
 
 ## What's proved, and where each proof stops
 
