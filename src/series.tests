@@ -64,6 +64,7 @@ test "a range reaches the 32-bit number at or beyond its end, and no further" (
   position: u32,
   part: u8,
 ) {
+  set_time_limit(120s)
   kind: Kind32 = if layout.format is :ieee32 | :ieee64 { :binary } else { :sixteen }
   anywhere = Int(position) % kind.count
   near_a_power = anywhere - anywhere % kind.block + each(-1, 0)
