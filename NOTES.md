@@ -2,19 +2,22 @@
 
 ## Open questions
 
-- Should two more kinds of lost record bring a warning? In 120 months of a label and two fields, 358 of the 360 records bring a warning or a choice when they're lost. But without the first month's last field, the rest of that month is a header that's shorter than a step. And without the 61st month's label, the file is two steps of 179 records. Both end with exit code 0, since the header has no stretch as long as a step.
+None.
 
 ## Rules that must always hold
 
 1. An interpretation fits only if the markers agree, and every value on my grids is missing or plausible.
-2. When more than one interpretation fits, I see the name of each, and nothing is converted until I choose. I see the whole description of the one that's converted.
+2. When more than one interpretation fits, I see the name of each, and nothing is converted until I choose. I see all the evidence for the one that's converted.
 3. Every byte of my file is accounted for exactly once, as a marker, data or unexplained.
 4. A value that I declared missing stays missing, and no real value becomes missing. README.md says which is which where a code's stored form could be either.
 5. Every other value is converted exactly, or else it's in the report.
-6. My source file is never changed, and I never get half of a converted file.
+6. My source file and my description are never changed, and I never get half of a converted file.
 7. When spare records could be either a header or a cut-short step, by the rule below, I see both readings, and nothing is converted until I choose.
 8. A layout is never rejected just because its format couldn't store a range's end exactly.
 9. A number that's kept although it may be my code always brings a warning.
+10. Each value of a described field appears exactly once, under my name for it, at its own step, level and cell.
+11. A file that disagrees with my description is never converted, and I see why.
+12. A description never changes a value, or a byte's role.
 
 ## Other rules
 
@@ -33,12 +36,19 @@
 - Rival groups are separate interpretations. They arise from spare records, when ranges overlap, or when equally many records repeat in each. Multiples of a group aren't listed.
 - For a likely step in the header, a variable is held by the ranges that hold its values in every step. If it's all missing, that's every range.
 - Each record before or after the whole steps becomes a variable of its own. An empty record has none.
-- A variable's name is its range's and the number of its first record, as in `temperature_3`. It's `field_3` if several ranges hold it.
-- A dimension is named for its axis and length, as in `z_19`. It's `z_19_axis` if a variable has that name.
+- Unless it's described, a variable's name is its range's and the number of its first record, as in `temperature_3`. It's `field_3` if several ranges hold it.
+- Such a variable's dimensions are named for their axis and length, as in `z_19`. That's `z_19_axis` if the program gave a variable that name, but `z_19_` if the name is in the description.
 - Records are numbered from 1. Byte offsets, steps and cells are numbered from 0.
 - A code that a format can't hold exactly matches the nearest IEEE number, or the IBM number on either side. A 64-bit format also matches its 32-bit form, which is missing unless README.md says that it's kept. The range that has to hold a kept number is the widened one. All codes become the same fill value.
 - A kept number is judged like any other value. So a layout is rejected if one range holds that number, but only another holds the rest of its field. The user can then declare the number.
 - A code also matches what a program that held it as a double would have stored, which is what `sample` writes. A code that's too large or too small for a double is refused.
 - An inexact value is rounded to the nearest double, and the range is tested on that double.
 - `sample` never replaces a file. `convert` replaces its outputs, the report first, so a failure between the two can leave a new report beside an older NetCDF file.
-- NetCDF can't hold a field of 4 GiB for one step, or 2 GiB of unexplained bytes in one piece, so those are refused.
+- NetCDF can't hold a variable of 4 GiB for one step, with all its levels, or 2 GiB of unexplained bytes in one piece, so those are refused.
+- A description is UTF-8, apart from its comments, which may be indented. It may have a byte-order mark and CR LF. Its lines are numbered from 1, counting those that are skipped.
+- A description's numbers are read as the nearest doubles, and those have to rise or fall. Times are worked out in doubles too, with no warning if they round or overflow.
+- If several ranges have the name that a described variable gives, each of its fields has to lie in one of them.
+- A grid has to have just the axes' lengths, so `2x1` isn't the grid of one axis of length 2. A variable with one axis never has levels.
+- An axis that no variable uses isn't written, but its name still counts as one of the description's.
+- If nothing would fit even without the description, its section has only a heading.
+- An output that is the description is refused as one that is the source is: after the evidence, with exit code 2, and before anything is written.
