@@ -68,7 +68,7 @@ pub fn WideRange.holds(self, extent: Interval?) -> Bool {
 const name_characters = ascii_set_where(c => c is 'a'..='z' | 'A'..='Z' | '0'..='9' | '_')
 
 // A range's name goes into the names of NetCDF variables.
-fn is_name(text: Str) -> Bool {
+pub fn is_name(text: Str) -> Bool {
   not text.is_empty() and text[0].is_letter() and text.bytes.all(c => name_characters.has(c))
 }
 
