@@ -5,6 +5,7 @@ import io
 import ./appendices
 import ./codes { MissingCode }
 import ./conversion
+import ./descriptions { Description }
 import ./hints { Grid, Hints, Range }
 import ./interpretations { Interpretation, decide, interpret }
 import ./layouts { Layout }
@@ -29,6 +30,7 @@ data Inquiry {
   missing: List<MissingCode>,  // a number that means "no value", such as -999
   group: Pattern?,             // the records before the first step and in each step, such as 1+4
   choose: Text?,               // the interpretation to use, when several fit
+  describe: cli.File?,         // a file with the run's variables, axes and times
 } where grids.size > 0, "--grid is needed", ranges.size > 0, "--range is needed"
 
 data Outputs {
@@ -55,6 +57,7 @@ Inquiry is cli.Cli {
   missing as "--missing CODE"
   group as "--group PATTERN"
   choose as "--choose NAME"
+  describe as "--describe FILE"
 }
 
 Outputs is cli.Cli { out as "--out FILE", report as "--report FILE" }
@@ -75,6 +78,11 @@ table Outcome             | exit_code: u8 {
 }
 
 fn Inquiry.hints(self) -> Hints { Hints { grids: @grids, ranges: @ranges, missing: @missing } }
+
+fn Inquiry.read_description(self) -> Description? {
+  file = try @describe
+  Description.parse(file.text(), io.read(file.path()), @ranges)
+}
 
 // Prints the evidence, and goes on to convert the file if there are outputs.
 fn examine(file: cli.File, inquiry: Inquiry, outputs: Outputs?) -> Outcome {
@@ -97,10 +105,11 @@ fn examine(file: cli.File, inquiry: Inquiry, outputs: Outputs?) -> Outcome {
       }
   }
 
-  // Of all those that were listed, from a trial of every layout, it's the one that my choice
-  // settled on.
+  // Of all those that were listed, from a trial of every layout, it's the one that my description
+  // and my choice settled on.
   claim before convert(_, survey, chosen, _, _) {
-    any interpret(tried, known, group) returned fitting {
+    any interpret(tried, known, group) returned candidates {
+      fitting = candidates.filter(one => survey.trouble(one) is none)
       identical(tried, trials.try_layouts(survey.source, survey.hints)[..])
         and identical(known, survey.hints)
         and group == inquiry.group
@@ -109,18 +118,29 @@ fn examine(file: cli.File, inquiry: Inquiry, outputs: Outputs?) -> Outcome {
     }
   }
 
+  description = inquiry.read_description()
   source = io.read(file.path())
-  survey = Survey(file.text(), source, inquiry.hints())
-  fitting = interpret(survey.trials, survey.hints, inquiry.group)
+  survey = Survey(file.text(), source, inquiry.hints(), description)
+  candidates = interpret(survey.trials, survey.hints, inquiry.group)
+  fitting = candidates.filter(one => survey.trouble(one) is none)
   prove every one in fitting { survey.supports(one) } by { surveys.supports_what_fits(survey, one) }
   decision = decide(fitting, inquiry.choose)
-  summary = report.summary(survey, fitting, decision)
+  summary = report.summary(survey, candidates, fitting, decision)
   io.write_stdout(summary)
   match (decision, outputs) {
     (:nothing_fits | :choice_does_not_fit, _) => :no_fit
     (:needs_choice, _) => :needs_choice
     (:settled(_), none) => :done
-    (:settled(index), some(files)) => convert(file.path(), survey, fitting[index], summary, files)
+    (:settled(index), some(files)) => {
+      if inquiry.describe is some(input) { protect_description(input.path(), files) }
+      convert(file.path(), survey, fitting[index], summary, files)
+    }
+  }
+}
+
+fn protect_description(path: Path, outputs: Outputs) {
+  if io.is_same_file(path, outputs.out.path()) or io.is_same_file(path, outputs.report.path()) {
+    fail error.other("neither --out nor --report may be the description")
   }
 }
 

@@ -462,3 +462,177 @@ test "the same conversion can run twice at once" with scenarios {
   command = "{convert_sample} {tight_hints}"
   with_sample(() => check_concurrent(command, command))
 }
+
+const described = "{convert_sample} --describe run.txt"
+
+fn with_description(source: [u8], description: Str, scene: fn()) {
+  with_source(source, () => {
+    write_file("run.txt", description)
+    scene()
+  })
+}
+
+fn nothing_is_written() -> Bool {
+  read_file_bytes("a.nc") is none and read_file_bytes("a.txt") is none
+}
+
+fn ramp(first: F64, rise: F64) -> List<u8> {
+  field_of(ibm, List.filled_by(6, cell => first + rise * F64(cell)))
+}
+
+const control_run = concat([
+  label("CONTROL") + ramp(512.0, 256.0),
+  label("JAN") + ramp(65536.0, 256.0) + ramp(272.0, 1.0) + ramp(256.0, 1.0),
+  label("FEB") + ramp(69632.0, 256.0) + ramp(288.0, 1.0) + ramp(257.0, 1.0),
+])
+
+const control_hints = "--grid 3x2 --grid 2x3 --range temperature=180..330"
+  + " --range pressure=50000..110000 --range height=-500..9000"
+
+const control_description = """
+  # The control run
+  axis, lon, degrees_east, 0 120 240
+  axis, lat, degrees_north, 45 -45
+  axis, plev, hPa, 850 500
+
+  time, days since 1979-01-01, 360_day, 15, 30
+  once, orog, m, height, lon lat
+  step, ps, Pa, pressure, lon lat
+  step, ta, K, temperature, lon lat plev
+  """
+
+test "a description settles the format, the grid and the group" with scenarios {
+  with_description(control_run, control_description, () => {
+    plain = run_command("identify a.dat {control_hints}")
+    expect plain.exit_code == 3
+
+    run = run_command("{described} {control_hints}")
+    expect run.exit_code == 0
+    expect run.stdout.starts_with(
+      plain.stdout.cut_text("Interpretation ").0 + """
+        Description run.txt
+          big-4-ieee32/3x2/1+4  ruled out: no field is left for orog
+          big-4-ieee32/3x2/2+4  ruled out: record 4 is outside the range of ps
+          big-4-ieee32/2x3/1+4  ruled out: no field is left for orog
+          big-4-ieee32/2x3/2+4  ruled out: record 2 isn't on the axes of orog
+          big-4-ibm32/3x2/1+4   ruled out: no field is left for orog
+          big-4-ibm32/3x2/2+4   matches
+          big-4-ibm32/2x3/1+4   ruled out: no field is left for orog
+          big-4-ibm32/2x3/2+4   ruled out: record 2 isn't on the axes of orog
+
+        Interpretation big-4-ibm32/3x2/2+4
+        """
+    )
+    expect run.stdout.ends_with("Only big-4-ibm32/3x2/2+4 fits.\n")
+    expect run_command("identify a.dat --describe run.txt {control_hints}") == run
+  })
+}
+
+test "a choice can't bring back what a description rules out" with scenarios {
+  with_description(control_run, control_description, () => {
+    run = run_command("{described} {control_hints} --choose big-4-ibm32/2x3/2+4")
+    expect run.exit_code == 1 and nothing_is_written()
+    expect run.stdout.ends_with("that fit:\n  --choose big-4-ibm32/3x2/2+4\n")
+  })
+}
+
+test "the section has no rows if nothing would fit without the description" with scenarios {
+  with_description(control_run, control_description, () => {
+    run = run_command("{described} {control_hints} --group 0+99")
+    expect run.exit_code == 1
+    expect run.stdout.contains("\n\nDescription run.txt\n\nNo interpretation fits")
+  })
+}
+
+test "an output never replaces the description" with scenarios {
+  outputs = each("--out NAME --report a.txt", "--out a.nc --report NAME")
+    .replace("NAME", each("./run.txt", "link"))
+  with_description(control_run, control_description, () => {
+    file_details.make_symlink("run.txt", "link")
+    run = run_command("convert a.dat --describe run.txt {outputs} {control_hints}")
+    expect run.exit_code == 2 and nothing_is_written()
+    expect run.stderr == "oldmodel: neither --out nor --report may be the description\n"
+    expect read_file("run.txt") == control_description
+  })
+}
+
+const small_axes =
+  "axis, lon, degrees_east, 0 180\naxis, lat, degrees_north, 0\naxis, plev, hPa, 850 500\n"
+
+fn pair(first: F64, second: F64) -> List<u8> { field_of(ibm, [first, second]) }
+
+const winds = pair(1.0, 2.0) + pair(3.0, 4.0) + pair(2.0, 3.0) + pair(4.0, 5.0)
+const wind_hints = "--grid 2x1 --range wind=-120..120"
+
+fn expect_ruled_out(options: Str, rows: [Text]) {
+  run = run_command("{described} {options}")
+  expect run.exit_code == 1 and nothing_is_written()
+  expect run.stdout.contains("Description run.txt\n  {rows.join("\n  ")}\n\nNo interpretation fits")
+  expect run.stdout.contains("big-4-ibm32   fits, and begins")
+}
+
+test "a description doesn't change the search for groups, or choose among its matches"
+    with scenarios {
+  lines = "step, ua, m s-1, wind, lon lat\nstep, va, m s-1, wind, lon lat\n"
+  with_description(winds, small_axes + lines, () => {
+    expect_ruled_out(wind_hints, [
+      "big-4-ieee32/2x1/0+1  ruled out: no field is left for va",
+      "big-4-ibm32/2x1/0+1   ruled out: no field is left for va",
+    ])
+
+    run = run_command("{described} {wind_hints} --group 0+2")
+    expect run.exit_code == 3 and nothing_is_written()
+    expect run.stdout.contains("  big-4-ieee32/2x1/0+2  matches\n  big-4-ibm32/2x1/0+2   matches\n")
+    expect run.stdout.ends_with("  --choose big-4-ieee32/2x1/0+2\n  --choose big-4-ibm32/2x1/0+2\n")
+  })
+}
+
+test "one value in the last step's last level rules a file out" with scenarios {
+  source = concat([
+    label("JAN") + pair(256.0, 257.0) + pair(272.0, 273.0),
+    label("FEB") + pair(256.0, 257.0) + pair(272.0, 273.0),
+    label("MAR") + pair(256.0, 257.0) + pair(272.0, 512.0),
+  ])
+  with_description(source, small_axes + "step, ta, K, temperature, lon lat plev\n", () => {
+    expect_ruled_out(
+      "--grid 2x1 --range temperature=180..330 --range height=200..9000 --group 0+3",
+      ["big-4-ibm32/2x1/0+3  ruled out: record 9 is outside the range of ta"],
+    )
+  })
+}
+
+test "a description catches the two lost records that bring no warning" with scenarios {
+  (lost, row) = each(
+    (2, "2+3  ruled out: record 2 isn't described"),
+    (180, "1+179  ruled out: record 5 isn't described"),
+  )
+  month = [label("JAN"), pair(256.0, 257.0), pair(65536.0, 69632.0)]
+  var records = List.filled_by(360, index => month[index % 3])
+  _ = records.remove(lost)
+
+  hints = "--grid 2x1 --range temperature=180..330 --range pressure=50000..110000"
+  lines = "step, tas, K, temperature, lon lat\nstep, ps, Pa, pressure, lon lat\n"
+  with_description(records.join([]), small_axes + lines, () => {
+    expect_ruled_out(hints, ["big-4-ibm32/2x1/{row}"])
+    expect run_command("{convert_sample} {hints}").exit_code == 0
+  })
+}
+
+test "a description that's bad or absent brings no evidence" with scenarios {
+  description = """
+    # Winds
+
+    axis, lon, degrees_east, 0 180
+    axis, plev, hPa, 850 500 700
+    step, ua, m s-1, gale, lon plev
+    """
+  (name, message) = each(
+    ("run.txt", "line 4 of the description: an axis has to strictly rise or strictly fall"),
+    ("other.txt", "\"other.txt\": no such file or folder"),
+  )
+  with_description(winds, description, () => {
+    expect run_command("{convert_sample} {wind_hints} --describe {name}")
+      == CommandResult { exit_code: 2, stderr: "oldmodel: {message}\n" }
+    expect nothing_is_written()
+  })
+}

@@ -9,19 +9,31 @@ import ./series { Series, list_series }
 import ./surveys { Survey }
 import ./trials { Trial, reader_for }
 
-// A description can have a row for each record, and thousands of interpretations may fit.
+// An interpretation's evidence can have a row for each record, and thousands of them may fit.
 const interpretations_described = 10
 
-pub fn summary(survey: Survey, fitting: [Interpretation], decision: Decision) -> Text {
+// The candidates are the interpretations that would fit without a description.
+pub fn summary(
+  survey: Survey,
+  candidates: [Interpretation],
+  fitting: [Interpretation],
+  decision: Decision,
+) -> Text {
   var sections: List<Text> = [
     inputs(survey),
     marker_evidence(survey.source),
-    value_evidence(survey, fitting),
+    value_evidence(survey, candidates),
   ]
+  if description_evidence(survey, candidates) is some(section) { sections.push(section) }
+
   for index, interpretation in fitting {
     is_described = index < interpretations_described or decision == :settled(index)
     sections.push(
-      if is_described { description(survey, interpretation) } else { heading(interpretation) }
+      if is_described {
+        interpretation_evidence(survey, interpretation)
+      } else {
+        heading(interpretation)
+      }
     )
   }
 
@@ -96,9 +108,25 @@ fn first_values(survey: Survey, layout: Layout, record: Record) -> Text {
   }))
 }
 
+fn description_evidence(survey: Survey, candidates: [Interpretation]) -> Text? {
+  description = try survey.description
+  var rows = List<List<Text>>()
+  for candidate in candidates {
+    verdict: Text = if survey.trouble(candidate) is some(trouble) {
+      "ruled out: {trouble}"
+    } else {
+      "matches"
+    }
+
+    rows.push([candidate.name(), verdict])
+  }
+
+  "Description {printf.replace_control_chars(description.file_name)}\n" + indented_table(rows)
+}
+
 fn heading(interpretation: Interpretation) -> Text { "Interpretation {interpretation.name()}\n" }
 
-fn description(survey: Survey, interpretation: Interpretation) -> Text {
+fn interpretation_evidence(survey: Survey, interpretation: Interpretation) -> Text {
   layout = interpretation.layout
   pattern = interpretation.grouping.pattern
   steps = interpretation.grouping.steps

@@ -19,7 +19,7 @@ test "every name is listed in order, with the first ten and the chosen one descr
     for index, name in names {
       is_described = index < 10 or name == choice
       expected += if is_described {
-        description(survey, fitting[index])
+        interpretation_evidence(survey, fitting[index])
       } else {
         "Interpretation {name}\n"
       }
@@ -27,7 +27,7 @@ test "every name is listed in order, with the first ten and the chosen one descr
       expected += "\n"
     }
 
-    printed = summary(survey, fitting, decision)
+    printed = summary(survey, fitting, fitting, decision)
     first = printed.find_bytes("Interpretation ") else panic("one fits")
     expect printed[first..] == expected + conclusion(survey, fitting, decision)
   }

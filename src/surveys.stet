@@ -1,11 +1,13 @@
 // A source file, together with the evidence about it.
 import codec
 import sha256
+import ./descriptions { Description }
 import ./headers { find_likely_step }
 import ./hints { Hints }
 import ./interpretations { Interpretation }
 import ./kept_numbers { KeptNumber, find_kept_numbers }
 import ./ledger { Ledger, account, has_true_roles }
+import ./matching { Trouble, match_description }
 import ./steps { is_grouping_of }
 import ./trials { Trial, are_findings_of, try_layouts }
 
@@ -14,11 +16,17 @@ pub data Survey {
   source: [u8],
   sha256: Text,
   hints: Hints,
+  description: Description?,
   trials: List<Trial>,
   kept: List<KeptNumber>,
 }
 
-pub fn Survey.new(file_name: Str, source: [u8], hints: Hints) -> Survey {
+pub fn Survey.new(
+  file_name: Str,
+  source: [u8],
+  hints: Hints,
+  description: Description? = none,
+) -> Survey {
   claim identical(result.trials, try_layouts(result.source, result.hints))
   claim every trial in result.trials {
     if trial.verdict is :fits(findings) {
@@ -32,7 +40,21 @@ pub fn Survey.new(file_name: Str, source: [u8], hints: Hints) -> Survey {
     find_kept_numbers(source, trial.layout, findings, hints)
   })
 
-  Survey { file_name, source, sha256: codec.hex(sha256.sha256(source)), hints, trials, kept }
+  Survey {
+    file_name,
+    source,
+    sha256: codec.hex(sha256.sha256(source)),
+    hints,
+    description,
+    trials,
+    kept,
+  }
+}
+
+// Returns the reason, if the user's description rules the interpretation out.
+pub fn Survey.trouble(self, interpretation: Interpretation) -> Trouble? {
+  :ruled_out(trouble) = match_description(try @description, interpretation) else return none
+  trouble
 }
 
 // The interpretation's records, fields and steps are really in this source, under its layout.
