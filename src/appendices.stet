@@ -2,7 +2,8 @@
 import ./cells { CellReader }
 import ./interpretations { Interpretation }
 import ./records { Record }
-import ./series { Series, is_series_of, list_series }
+import ./series { Series, is_series_of }
+import ./stacks { Stack, list_stacks }
 import ./surveys { Survey }
 import ./trials { has_rounded_cell, reader_for }
 
@@ -28,24 +29,28 @@ spec fn is_exact_record(record: Record, survey: Survey, interpretation: Interpre
   not has_rounded_cell(reader, bytes, reader.count(bytes))
 }
 
-fn inexact_series(survey: Survey, interpretation: Interpretation) -> List<Series> {
-  // The report passes over a series only if none of its values is rounded.
+fn inexact_stacks(survey: Survey, interpretation: Interpretation) -> List<Stack> {
+  // The report passes over a stack only if none of its values is rounded.
   claim if survey.supports(interpretation) {
-    every series in list_series(interpretation, survey.hints.ranges) {
-      is_all_exact(series, survey, interpretation) or any one in result { identical(one, series) }
+    every stack in list_stacks(survey, interpretation) {
+      every series in stack.levels {
+        is_all_exact(series, survey, interpretation) or any one in result { identical(one, stack) }
+      }
     }
   }
 
-  all = list_series(interpretation, survey.hints.ranges)
-  prove every series in all {
-    if survey.supports(interpretation) and series.values.rounded == 0 {
-      is_all_exact(series, survey, interpretation)
+  all = list_stacks(survey, interpretation)
+  prove every stack in all {
+    every series in stack.levels {
+      if survey.supports(interpretation) and series.values.rounded == 0 {
+        is_all_exact(series, survey, interpretation)
+      }
     }
   } by {
     no_rounding_is_uncounted(series, survey, interpretation)
   }
 
-  all.filter(series => series.values.rounded > 0)
+  all.filter(stack => stack.levels.any(series => series.values.rounded > 0))
 }
 
 pub fn write_inexact_values<E>(
@@ -54,51 +59,59 @@ pub fn write_inexact_values<E>(
   add: fn([u8]) fails E,
 ) {
   claim if succeeds {
-    every series in inexact_series(survey, interpretation) {
-      write_inexact_lines(series, survey, interpretation, _) returned _
+    every stack in inexact_stacks(survey, interpretation) {
+      write_inexact_lines(stack, survey, interpretation, _) returned _
     }
   }
 
-  affected = inexact_series(survey, interpretation)
+  affected = inexact_stacks(survey, interpretation)
   if affected.is_empty() { return add("\nEvery value converts exactly.\n") }
 
   add("\nEvery inexact value (offset, variable, step, cell, source bits, value written)\n")
-  for series in affected { write_inexact_lines(series, survey, interpretation, add) }
+  for stack in affected { write_inexact_lines(stack, survey, interpretation, add) }
 }
 
 fn write_inexact_lines<E>(
-  series: Series,
+  stack: Stack,
   survey: Survey,
   interpretation: Interpretation,
   add: fn([u8]) fails E,
 ) {
   // Each rounded value gets a line, with its variable, step and cell.
   claim if succeeds {
-    every step, record in series.records {
-      has_lines(
-        series.name(),
-        step,
-        record,
-        survey.source,
-        reader_for(interpretation.layout, survey.hints),
-      )
+    every step in 0..stack.first().records.size {
+      every level, series in stack.levels {
+        series.records.get(step) is some(record)
+          and has_lines(
+            stack.name,
+            step,
+            level,
+            record,
+            survey.source,
+            reader_for(interpretation.layout, survey.hints),
+          )
+      }
     }
   }
 
   reader = reader_for(interpretation.layout, survey.hints)
   width = interpretation.layout.format.width
-  name = series.name()
-  for step, record in series.records {
-    bytes = record.bytes_in(survey.source)
-    for cell in 0..reader.count(bytes) {
-      invariant every done in 0..cell {
-        reader.cell_at(bytes, done) is not :rounded(_) or has_line(name, step, done)
-      }
+  for step in 0..stack.first().records.size {
+    for level, series in stack.levels {
+      record = series.records[step]
+      bytes = record.bytes_in(survey.source)
+      first_cell = level * reader.count(bytes)
+      for cell in 0..reader.count(bytes) {
+        invariant every done in 0..cell {
+          reader.cell_at(bytes, done) is not :rounded(_)
+            or has_line(stack.name, step, first_cell + done)
+        }
 
-      :rounded(value) = reader.cell_at(bytes, cell) else continue
-      offset = record.start + cell * width
-      word = interpretation.layout.framing.order.load(survey.source, offset, width)
-      add(inexact_line(offset, name, step, cell, word.hex(2 * width), value))
+        :rounded(value) = reader.cell_at(bytes, cell) else continue
+        offset = record.start + cell * width
+        word = interpretation.layout.framing.order.load(survey.source, offset, width)
+        add(inexact_line(offset, stack.name, step, first_cell + cell, word.hex(2 * width), value))
+      }
     }
   }
 }
@@ -111,9 +124,18 @@ spec fn has_line(name: Str, step: Int, cell: Int) -> Bool {
   any inexact_line(_, n, s, c, _, _) returned _ { n == name and s == step and c == cell }
 }
 
-spec fn has_lines(name: Str, step: Int, record: Record, source: [u8], reader: CellReader) -> Bool {
+// Cells are counted on through the levels.
+spec fn has_lines(
+  name: Str,
+  step: Int,
+  level: Int,
+  record: Record,
+  source: [u8],
+  reader: CellReader,
+) -> Bool {
   record.end <= source.size and every cell in 0..reader.count(source[record.start..record.end]) {
-    reader.cell_at(source[record.start..record.end], cell) is not :rounded(_)
-      or has_line(name, step, cell)
+    bytes = source[record.start..record.end]
+    reader.cell_at(bytes, cell) is not :rounded(_)
+      or has_line(name, step, level * reader.count(bytes) + cell)
   }
 }

@@ -4,7 +4,7 @@ import ./hints { Grid, Range, axis_names }
 import ./interpretations { Interpretation }
 import ./ledger { Role }
 import ./netcdf { Attributes, Dataset, Dimension, Variable }
-import ./series { Series, list_series }
+import ./stacks { Stack, list_stacks }
 import ./surveys { Survey }
 import ./trials { reader_for }
 
@@ -37,40 +37,58 @@ fn convert_field(reader: CellReader, bytes: [u8]) -> List<u8> {
   doubles
 }
 
-pub fn write_netcdf<E>(survey: Survey, interpretation: Interpretation, add: fn([u8]) fails E) {
-  spec all_series = list_series(interpretation, survey.hints.ranges)
+fn stack_values(stack: Stack, step: Size, source: [u8], reader: CellReader) -> List<u8> {
+  claim if stack.first().grid is none {
+    result == stack.first().records[step].bytes_in(source)
+  } else {
+    result == stack.levels.flat_map(
+      series => convert_field(reader, series.records[step].bytes_in(source))
+    )
+  }
 
-  // A variable's values for a step come from its own series' record for that step.
+  first = stack.first().records[step].bytes_in(source)
+  if stack.first().grid is none { return first }
+
+  var values = convert_field(reader, first)
+  for series in stack.levels[1..] {
+    values.extend(convert_field(reader, series.records[step].bytes_in(source)))
+  }
+
+  values
+}
+
+pub fn write_netcdf<E>(survey: Survey, interpretation: Interpretation, add: fn([u8]) fails E) {
+  spec stacks = list_stacks(survey, interpretation)
+
+  // A variable's values for a step come from its own stack's records for that step.
   claim before netcdf.Dataset.stored(dataset, index, step, values, _) {
     variable = dataset.variables[index]
     (variable.name == "unexplained_tail" and values == survey.tail(interpretation))
-      or any series in all_series {
-        variable.name == series.name()
-          and variable.is_per_step == series.is_in_steps
-          and series.records.get(step) is some(record)
-          and if series.grid is none {
-            values == record.bytes_in(survey.source)
-          } else {
-            values == convert_field(
-              reader_for(interpretation.layout, survey.hints),
-              record.bytes_in(survey.source),
-            )
-          }
+      or any stack in stacks {
+        variable.name == stack.name
+          and variable.is_per_step == stack.first().is_in_steps
+          and values == stack_values(
+            stack,
+            step,
+            survey.source,
+            reader_for(interpretation.layout, survey.hints),
+          )
       }
   }
 
-  // No step is left out, and no series unless it's empty.
+  // No step is left out, and no stack unless it's empty.
   claim if succeeds { netcdf.Dataset.write returned _ }
   claim before netcdf.Dataset.write(dataset, _, _) {
-    dataset.steps == interpretation.grouping.steps and every series in all_series {
-      series.record_size() == 0
-        or any variable in dataset.variables { variable.name == series.name() }
+    dataset.steps == interpretation.grouping.steps and every stack in stacks {
+      stack.first().record_size() == 0
+        or any variable in dataset.variables { variable.name == stack.name }
     }
   }
 
   // NetCDF has no empty arrays, and an empty record has nothing to keep.
-  kept = list_series(interpretation, survey.hints.ranges).filter(series => series.record_size() > 0)
-  var variables = kept.map(series => variable_for(series))
+  var kept = list_stacks(survey, interpretation)
+  kept.retain(stack => stack.first().record_size() > 0)
+  var variables = kept.map(stack => variable_for(stack))
   tail = survey.tail(interpretation)
   if not tail.is_empty() {
     variables.push(unexplained_variable("unexplained_tail", tail.size, is_per_step: false))
@@ -84,10 +102,7 @@ pub fn write_netcdf<E>(survey: Survey, interpretation: Interpretation, add: fn([
 
   reader = reader_for(interpretation.layout, survey.hints)
   dataset.write((index, step) => {
-    if index == kept.size { return tail }
-
-    bytes = kept[index].records[step].bytes_in(survey.source)
-    if kept[index].grid is none { bytes } else { convert_field(reader, bytes) }
+    if index == kept.size { tail } else { stack_values(kept[index], step, survey.source, reader) }
   }, add)
 }
 
@@ -119,39 +134,47 @@ fn provenance(survey: Survey, interpretation: Interpretation) -> Attributes {
   attributes
 }
 
-fn variable_for(series: Series) -> Variable {
-  claim result.name == series.name() and result.is_per_step == series.is_in_steps
+fn variable_for(stack: Stack) -> Variable {
+  claim result.name == stack.name and result.is_per_step == stack.first().is_in_steps
 
+  series = stack.first()
   var variable = if series.grid is some(grid) {
-    field_variable(series, grid)
+    field_variable(stack, stack.quantity?.axes else axes_of(grid))
   } else {
-    unexplained_variable(series.name(), series.record_size(), series.is_in_steps)
+    unexplained_variable(stack.name, series.record_size(), series.is_in_steps)
   }
 
   variable.attributes["source_first_record"] = count_value(series.first_number)
   variable
 }
 
-fn field_variable(series: Series, grid: Grid) -> Variable {
-  var dimensions = List<Dimension>()
-  for axis, length in reverse grid.sizes {
-    dimensions.push(Dimension { name: "{axis_names[axis]}_{length}", length })
+fn axes_of(grid: Grid) -> List<Dimension> {
+  var axes = List<Dimension>()
+  for axis, length in grid.sizes {
+    axes.push(Dimension { name: "{axis_names[axis]}_{length}", length })
   }
 
+  axes
+}
+
+// The first axis varies fastest.
+fn field_variable(stack: Stack, axes: [Dimension]) -> Variable {
+  values = stack.values()
   var attributes: Attributes = Map()
+  if stack.quantity is some(quantity) { attributes["units"] = :text(quantity.units) }
   attributes["_FillValue"] = :doubles([fill_value])
-  attributes["matching_ranges"] = :text(series.ranges.map(range => range.text()).join(" "))
-  attributes["missing_count"] = count_value(series.values.missing)
-  attributes["inexact_count"] = count_value(series.values.rounded)
-  if series.values.extent is some(extent) {
+  attributes["matching_ranges"] = :text(stack.ranges().map(range => range.text()).join(" "))
+  attributes["missing_count"] = count_value(values.missing)
+  attributes["inexact_count"] = count_value(values.rounded)
+  if values.extent is some(extent) {
     attributes["actual_range"] = :doubles([extent.low, extent.high])
   }
 
   Variable {
-    name: series.name(),
+    name: stack.name,
     element: :double,
-    is_per_step: series.is_in_steps,
-    dimensions,
+    is_per_step: stack.first().is_in_steps,
+    dimensions: axes.reversed(),
     attributes,
   }
 }

@@ -9,8 +9,10 @@ pub type Grid { pub readonly sizes: List<Size>, pub readonly cells: Size }
 
 pub const axis_names: List<Text> = ["x", "y", "z"]
 
+pub fn shape_text(sizes: [Size]) -> Text { sizes.map(size => "{size}").join("x") }
+
 pub Grid is Shown {
-  fn text(self) -> Text { @sizes.map(size => "{size}").join("x") }
+  fn text(self) -> Text { shape_text(@sizes) }
 }
 
 pub Grid is FromText {

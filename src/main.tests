@@ -523,7 +523,19 @@ test "a description settles the format, the grid and the group" with scenarios {
         Interpretation big-4-ibm32/3x2/2+4
         """
     )
-    expect run.stdout.ends_with("Only big-4-ibm32/3x2/2+4 fits.\n")
+    expect run.stdout.ends_with("""
+        bytes              80 marker + 168 data + 13 unexplained = 261
+
+        variable       occurs     shape    missing  inexact  ranges               contents
+        unexplained_1  once       7 bytes  -        -        -                    "CONTROL"
+        orog           once       3x2      0        0        height               512..1792
+        unexplained_3  each step  3 bytes  -        -        -                    "JAN"
+        ps             each step  3x2      0        0        pressure             65536..70912
+        ta             each step  3x2x2    0        0        temperature, height  256..293
+
+      Only big-4-ibm32/3x2/2+4 fits.
+
+      """)
     expect run_command("identify a.dat --describe run.txt {control_hints}") == run
   })
 }
@@ -634,5 +646,31 @@ test "a description that's bad or absent brings no evidence" with scenarios {
     expect run_command("{convert_sample} {wind_hints} --describe {name}")
       == CommandResult { exit_code: 2, stderr: "oldmodel: {message}\n" }
     expect nothing_is_written()
+  })
+}
+
+fn long_pair(first: u64, second: u64) -> List<u8> {
+  var record = List<u8>()
+  long_ibm.framing.put_record(edit record, concat([first.be_bytes(), second.be_bytes()]))
+  record
+}
+
+test "inexact values have my name, and their cells are counted on through the levels"
+    with scenarios {
+  code: u64 = 0x4427_0f00_0000_0000
+  inexact: u64 = 0x4120_0000_0000_0001
+  source = concat([
+    label("JAN") + long_pair(0x4110 << 48, code) + long_pair(0x4130 << 48, inexact),
+    label("FEB") + long_pair(inexact, 0x4140 << 48) + long_pair(code, code),
+  ])
+  with_description(source, small_axes + "step, ua, m s-1, wind, lon lat plev\n", () => {
+    expect_warnings("{wind_hints} --missing 9999 --describe run.txt", [
+      "2 values that can't be converted exactly",
+    ])
+    saved = read_file("a.txt") else panic("there's a report")
+    expect saved.contains("  ua             each step  2x1x2    3        2        wind    1..4\n")
+    expect saved.ends_with(
+      "written)\n  47 ua 0 3 4120000000000001 2\n  74 ua 1 0 4120000000000001 2\n"
+    )
   })
 }

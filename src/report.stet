@@ -1,11 +1,12 @@
 // Words the evidence for and against each interpretation.
 import printf
 import unicode
+import ./hints { shape_text }
 import ./interpretations { Decision, Interpretation }
 import ./layouts { Layout }
 import ./ledger { Role }
 import ./records { Record, framings }
-import ./series { Series, list_series }
+import ./stacks { Stack, list_stacks }
 import ./surveys { Survey }
 import ./trials { Trial, reader_for }
 
@@ -148,19 +149,18 @@ fn interpretation_evidence(survey: Survey, interpretation: Interpretation) -> Te
   var rows: List<List<Text>> = [
     ["variable", "occurs", "shape", "missing", "inexact", "ranges", "contents"],
   ]
-  for series in list_series(interpretation, survey.hints.ranges) {
-    rows.push(series_row(survey.source, series))
-  }
+  for stack in list_stacks(survey, interpretation) { rows.push(stack_row(survey.source, stack)) }
 
   "{heading(interpretation)}{indented_table(facts)}\n{indented_table(rows)}"
 }
 
-fn series_row(source: [u8], series: Series) -> List<Text> {
+fn stack_row(source: [u8], stack: Stack) -> List<Text> {
+  series = stack.first()
   occurs: Text = if series.is_in_steps { "each step" } else { "once" }
   grid = series.grid else {
     bytes = series.records[0].bytes_in(source)
     return [
-      series.name(),
+      stack.name,
       occurs,
       bytes.size.with_noun("byte", "bytes"),
       "-",
@@ -170,14 +170,14 @@ fn series_row(source: [u8], series: Series) -> List<Text> {
     ]
   }
 
-  values = series.values
+  values = stack.values()
   [
-    series.name(),
+    stack.name,
     occurs,
-    grid.text(),
+    shape_text(stack.quantity?.shape() else grid.sizes),
     "{values.missing}",
     "{values.rounded}",
-    listed(series.ranges.map(range => range.name)),
+    listed(stack.ranges().map(range => range.name)),
     values.extent?.text() else "all missing",
   ]
 }

@@ -1,4 +1,4 @@
-// Sorts a file's records into series, each of which becomes a variable.
+// Sorts a file's records into series, each of which becomes a variable or a level of one.
 import ./hints { Grid, Range }
 import ./interpretations { Interpretation }
 import ./records { Record }

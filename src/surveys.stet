@@ -7,7 +7,7 @@ import ./hints { Hints }
 import ./interpretations { Interpretation }
 import ./kept_numbers { KeptNumber, find_kept_numbers }
 import ./ledger { Ledger, account, has_true_roles }
-import ./matching { Trouble, match_description }
+import ./matching { Assignment, Trouble, match_description }
 import ./steps { is_grouping_of }
 import ./trials { Trial, are_findings_of, try_layouts }
 
@@ -55,6 +55,13 @@ pub fn Survey.new(
 pub fn Survey.trouble(self, interpretation: Interpretation) -> Trouble? {
   :ruled_out(trouble) = match_description(try @description, interpretation) else return none
   trouble
+}
+
+pub fn Survey.assignments(self, interpretation: Interpretation) -> List<Assignment> {
+  description = @description else return []
+  :matches(assignments) =
+    match_description(description, interpretation) else panic("it wasn't ruled out")
+  assignments
 }
 
 // The interpretation's records, fields and steps are really in this source, under its layout.
