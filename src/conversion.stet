@@ -3,6 +3,7 @@ import ./cells { Cell, CellReader }
 import ./hints { Grid, Range, axis_names }
 import ./interpretations { Interpretation }
 import ./ledger { Role }
+import ./names { TakenNames, unique_name }
 import ./netcdf { Attributes, Dataset, Dimension, Variable }
 import ./stacks { Stack, list_stacks }
 import ./surveys { Survey }
@@ -63,7 +64,7 @@ pub fn write_netcdf<E>(survey: Survey, interpretation: Interpretation, add: fn([
   // A variable's values for a step come from its own stack's records for that step.
   claim before netcdf.Dataset.stored(dataset, index, step, values, _) {
     variable = dataset.variables[index]
-    (variable.name == "unexplained_tail" and values == survey.tail(interpretation))
+    (variable.name == tail_name(survey) and values == survey.tail(interpretation))
       or any stack in stacks {
         variable.name == stack.name
           and variable.is_per_step == stack.first().is_in_steps
@@ -88,10 +89,11 @@ pub fn write_netcdf<E>(survey: Survey, interpretation: Interpretation, add: fn([
   // NetCDF has no empty arrays, and an empty record has nothing to keep.
   var kept = list_stacks(survey, interpretation)
   kept.retain(stack => stack.first().record_size() > 0)
-  var variables = kept.map(stack => variable_for(stack))
+  names = TakenNames(survey.given_names(), kept.map(stack => stack.name))
+  var variables = kept.map(stack => variable_for(stack, names))
   tail = survey.tail(interpretation)
   if not tail.is_empty() {
-    variables.push(unexplained_variable("unexplained_tail", tail.size, is_per_step: false))
+    variables.push(unexplained_variable(tail_name(survey), tail.size, names, is_per_step: false))
   }
 
   dataset = Dataset {
@@ -105,6 +107,8 @@ pub fn write_netcdf<E>(survey: Survey, interpretation: Interpretation, add: fn([
     if index == kept.size { tail } else { stack_values(kept[index], step, survey.source, reader) }
   }, add)
 }
+
+fn tail_name(survey: Survey) -> Text { unique_name("unexplained_tail", survey.given_names()) }
 
 // This version of NetCDF has no 64-bit integers, so a count is a double.
 fn count_value(count: Int) -> netcdf.Value { :doubles([F64(count)]) }
@@ -134,24 +138,24 @@ fn provenance(survey: Survey, interpretation: Interpretation) -> Attributes {
   attributes
 }
 
-fn variable_for(stack: Stack) -> Variable {
+fn variable_for(stack: Stack, names: TakenNames) -> Variable {
   claim result.name == stack.name and result.is_per_step == stack.first().is_in_steps
 
   series = stack.first()
   var variable = if series.grid is some(grid) {
-    field_variable(stack, stack.quantity?.axes else axes_of(grid))
+    field_variable(stack, stack.quantity?.axes else axes_of(grid, names))
   } else {
-    unexplained_variable(stack.name, series.record_size(), series.is_in_steps)
+    unexplained_variable(stack.name, series.record_size(), names, series.is_in_steps)
   }
 
   variable.attributes["source_first_record"] = count_value(series.first_number)
   variable
 }
 
-fn axes_of(grid: Grid) -> List<Dimension> {
+fn axes_of(grid: Grid, names: TakenNames) -> List<Dimension> {
   var axes = List<Dimension>()
   for axis, length in grid.sizes {
-    axes.push(Dimension { name: "{axis_names[axis]}_{length}", length })
+    axes.push(Dimension { name: names.dimension_name("{axis_names[axis]}_{length}"), length })
   }
 
   axes
@@ -179,10 +183,10 @@ fn field_variable(stack: Stack, axes: [Dimension]) -> Variable {
   }
 }
 
-fn unexplained_variable(name: Str, length: Size, is_per_step: Bool) -> Variable {
+fn unexplained_variable(name: Str, length: Size, names: TakenNames, is_per_step: Bool) -> Variable {
   var attributes: Attributes = Map()
   attributes["long_name"] = :text("unexplained bytes, copied from the source")
   attributes["_Unsigned"] = :text("true")
-  dimension = Dimension { name: "bytes_{length}", length }
+  dimension = Dimension { name: names.dimension_name("bytes_{length}"), length }
   Variable { name, element: :byte, is_per_step, dimensions: [dimension], attributes }
 }

@@ -674,3 +674,34 @@ test "inexact values have my name, and their cells are counted on through the le
     )
   })
 }
+
+test "labels between levels are passed over, and a left-over field gives up my name"
+    with scenarios {
+  source = concat([
+    field_of(ibm, [256.0, 257.0, 272.0, 273.0]),
+    label("U 850") + pair(1.0, 2.0) + label("U 500") + pair(3.0, 4.0),
+    field_of(ibm, [257.0, 258.0, 272.0, 273.0]),
+    label("U 850") + pair(1.0, 3.0) + label("U 500") + pair(3.0, 5.0),
+    field_of(ibm, [288.0, 289.0, 290.0, 291.0]),
+  ])
+  lines = "step, temperature_11, K, temperature, lon lat plev\nstep,ua,  m s-1 ,wind,lon lat plev\n"
+  options = "--grid 2x1 --grid 2x1x2 --range temperature=180..330 --range wind=-120..120"
+  with_description(source, small_axes + lines, () => {
+    run = run_command("{described} {options} --group 0+5")
+    expect run.exit_code == 4
+    expect run.stdout.contains("""
+        big-4-ibm32/2x1/2x1x2/0+5  matches
+        big-4-ibm64/2x1/0+5        ruled out: no field is left for temperature_11
+      """)
+    expect run.stdout.contains("""
+        warning            1 record after the last whole step
+
+        variable         occurs     shape    missing  inexact  ranges       contents
+        temperature_11   each step  2x1x2    0        0        temperature  256..273
+        unexplained_2    each step  5 bytes  -        -        -            "U 850"
+        ua               each step  2x1x2    0        0        wind         1..5
+        unexplained_4    each step  5 bytes  -        -        -            "U 500"
+        temperature_11_  once       2x1x2    0        0        temperature  288..291
+      """)
+  })
+}

@@ -163,11 +163,8 @@ fn Dataset.header(self, data_start: Size) -> List<u8> {
   put_list_start(edit out, dimensions_tag, ids.size + 1)
   put_text(edit out, step_dimension)
   put_number(edit out, 0)
-  variable_names = Set.of(@variables.map(variable => variable.name))
   for dimension, _ in ids {
-    // Readers take a variable that has a dimension's name for the coordinates along it.
-    suffix = if variable_names.has(dimension.name) { "_axis" } else { "" }
-    put_text(edit out, dimension.name + suffix)
+    put_text(edit out, dimension.name)
     put_number(edit out, dimension.length)
   }
 

@@ -3,6 +3,7 @@ import ./descriptions { Quantity }
 import ./hints { Range }
 import ./interpretations { Interpretation }
 import ./matching { Assignment }
+import ./names { unique_name }
 import ./series { Series, list_series, series_from }
 import ./surveys { Survey }
 import ./trials { Field }
@@ -27,10 +28,11 @@ pub fn list_stacks(survey: Survey, interpretation: Interpretation) -> List<Stack
   ranges = survey.hints.ranges
   assignments = survey.assignments(interpretation)
   taken = Set.of(assignments.flat_map(assignment => assignment.fields))
+  given = survey.given_names()
   var stacks = assignments.map(assignment => described_stack(assignment, interpretation, ranges))
   for series in list_series(interpretation, ranges) {
     if taken.has(series.first_number - 1) { continue }
-    stacks.push(Stack { name: series.name(), levels: [series], quantity: none })
+    stacks.push(Stack { name: unique_name(series.name(), given), levels: [series], quantity: none })
   }
 
   stacks.sort_by_int(stack => stack.first().first_number)

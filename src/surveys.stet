@@ -57,6 +57,8 @@ pub fn Survey.trouble(self, interpretation: Interpretation) -> Trouble? {
   trouble
 }
 
+pub fn Survey.given_names(self) -> Set<Text> { @description?.names else Set() }
+
 pub fn Survey.assignments(self, interpretation: Interpretation) -> List<Assignment> {
   description = @description else return []
   :matches(assignments) =
