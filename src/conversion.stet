@@ -1,5 +1,6 @@
 // Rewrites a file as NetCDF, under one interpretation of it.
 import ./cells { Cell, CellReader }
+import ./descriptions { Axis, Times }
 import ./hints { Grid, Range, axis_names }
 import ./interpretations { Interpretation }
 import ./ledger { Role }
@@ -58,57 +59,138 @@ fn stack_values(stack: Stack, step: Size, source: [u8], reader: CellReader) -> L
   values
 }
 
-pub fn write_netcdf<E>(survey: Survey, interpretation: Interpretation, add: fn([u8]) fails E) {
-  spec stacks = list_stacks(survey, interpretation)
+// What one variable of the converted file holds.
+type Content = axis(Axis) | times(Times) | stack(Stack) | tail
 
-  // A variable's values for a step come from its own stack's records for that step.
-  claim before netcdf.Dataset.stored(dataset, index, step, values, _) {
-    variable = dataset.variables[index]
-    (variable.name == tail_name(survey) and values == survey.tail(interpretation))
-      or any stack in stacks {
-        variable.name == stack.name
-          and variable.is_per_step == stack.first().is_in_steps
-          and values == stack_values(
-            stack,
-            step,
-            survey.source,
-            reader_for(interpretation.layout, survey.hints),
-          )
-      }
+fn list_contents(survey: Survey, interpretation: Interpretation) -> List<Content> {
+  // No stack is left out unless it's empty, and no other is added.
+  claim every stack in list_stacks(survey, interpretation) {
+    stack.first().record_size() == 0
+      or any content in result { content is :stack(one) and identical(one, stack) }
   }
 
-  // No step is left out, and no stack unless it's empty.
-  claim if succeeds { netcdf.Dataset.write returned _ }
-  claim before netcdf.Dataset.write(dataset, _, _) {
-    dataset.steps == interpretation.grouping.steps and every stack in stacks {
-      stack.first().record_size() == 0
-        or any variable in dataset.variables { variable.name == stack.name }
+  claim every content in result {
+    if content is :stack(one) {
+      any stack in list_stacks(survey, interpretation) { identical(one, stack) }
     }
   }
 
-  // NetCDF has no empty arrays, and an empty record has nothing to keep.
-  var kept = list_stacks(survey, interpretation)
-  kept.retain(stack => stack.first().record_size() > 0)
-  names = TakenNames(survey.given_names(), kept.map(stack => stack.name))
-  var variables = kept.map(stack => variable_for(stack, names))
-  tail = survey.tail(interpretation)
-  if not tail.is_empty() {
-    variables.push(unexplained_variable(tail_name(survey), tail.size, names, is_per_step: false))
+  var contents = List<Content>()
+  if survey.description is some(description) {
+    for axis in description.axes_in_use() { contents.push(:axis(axis)) }
+    if description.times is some(times) { contents.push(:times(times)) }
   }
 
+  // NetCDF has no empty arrays, and an empty record has nothing to keep.
+  for stack in list_stacks(survey, interpretation) {
+    if stack.first().record_size() > 0 { contents.push(:stack(stack)) }
+  }
+
+  if not survey.tail(interpretation).is_empty() { contents.push(:tail) }
+  contents
+}
+
+fn Content.name(self, survey: Survey) -> Text {
+  match self {
+    :axis(axis) => axis.name
+    :times(_) => "time"
+    :stack(stack) => stack.name
+    :tail => unique_name("unexplained_tail", survey.given_names())
+  }
+}
+
+fn Content.variable(
+  self,
+  survey: Survey,
+  interpretation: Interpretation,
+  names: TakenNames,
+) -> Variable {
+  claim result.name == @name(survey)
+  claim if self is :stack(stack) { result.is_per_step == stack.first().is_in_steps }
+
+  name = @name(survey)
+  match self {
+    :axis(axis) => Variable {
+      name,
+      element: :double,
+      is_per_step: false,
+      dimensions: [axis.dimension()],
+      attributes: Map.of_pairs([("units", :text(axis.units))]),
+    }
+    :times(times) => Variable {
+      name,
+      element: :double,
+      is_per_step: true,
+      dimensions: [],
+      attributes: Map.of_pairs([
+        ("units", :text(times.units)),
+        ("calendar", :text(times.calendar)),
+      ]),
+    }
+    :stack(stack) => variable_for(stack, names)
+    :tail => unexplained_variable(name, survey.tail(interpretation).size, names, is_per_step: false)
+  }
+}
+
+fn Content.values(
+  self,
+  step: Size,
+  survey: Survey,
+  interpretation: Interpretation,
+  reader: CellReader,
+) -> List<u8> {
+  claim if self is :stack(stack) { result == stack_values(stack, step, survey.source, reader) }
+  claim if self is :tail { result == survey.tail(interpretation) }
+
+  match self {
+    :axis(axis) => stored_doubles(axis.values)
+    :times(times) => stored_doubles([times.at(step)])
+    :stack(stack) => stack_values(stack, step, survey.source, reader)
+    :tail => survey.tail(interpretation)
+  }
+}
+
+fn stored_doubles(values: [F64]) -> List<u8> {
+  var bytes = List<u8>()
+  for value in values { bytes.put_be64(value.bits()) }
+  bytes
+}
+
+pub fn write_netcdf<E>(survey: Survey, interpretation: Interpretation, add: fn([u8]) fails E) {
+  spec listed = list_contents(survey, interpretation)
+
+  // A variable's values for a step are its own content's for that step.
+  claim before netcdf.Dataset.stored(dataset, index, step, values, _) {
+    variable = dataset.variables[index]
+    listed.get(index) is some(content)
+      and variable.name == content.name(survey)
+      and values == content.values(
+        step,
+        survey,
+        interpretation,
+        reader_for(interpretation.layout, survey.hints),
+      )
+      and if content is :stack(stack) { variable.is_per_step == stack.first().is_in_steps }
+  }
+
+  // No step or variable is left out.
+  claim if succeeds { netcdf.Dataset.write returned _ }
+  claim before netcdf.Dataset.write(dataset, _, _) {
+    dataset.steps == interpretation.grouping.steps and dataset.variables.size == listed.size
+  }
+
+  contents = list_contents(survey, interpretation)
+  names = TakenNames(survey.given_names(), contents.map(content => content.name(survey)))
   dataset = Dataset {
     steps: interpretation.grouping.steps,
-    variables,
+    variables: contents.map(content => content.variable(survey, interpretation, names)),
     attributes: provenance(survey, interpretation),
+    step_dimension: if survey.description?.times is none { "step" } else { "time" },
   }
 
   reader = reader_for(interpretation.layout, survey.hints)
-  dataset.write((index, step) => {
-    if index == kept.size { tail } else { stack_values(kept[index], step, survey.source, reader) }
-  }, add)
+  dataset.write((index, step) => contents[index].values(step, survey, interpretation, reader), add)
 }
-
-fn tail_name(survey: Survey) -> Text { unique_name("unexplained_tail", survey.given_names()) }
 
 // This version of NetCDF has no 64-bit integers, so a count is a double.
 fn count_value(count: Int) -> netcdf.Value { :doubles([F64(count)]) }

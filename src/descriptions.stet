@@ -8,6 +8,8 @@ pub fn Axis.dimension(self) -> Dimension { Dimension { name: @name, length: @val
 
 pub data Times { units: Text, calendar: Text, first: F64, interval: F64 }
 
+pub fn Times.at(self, step: Size) -> F64 { @first + F64(step) * @interval }
+
 // What a `once` or `step` line says about a variable.
 pub data Quantity {
   name: Text,
@@ -25,6 +27,11 @@ pub data Description {
   once: List<Quantity> = [],
   each_step: List<Quantity> = [],
   names: Set<Text> = Set(),  // These are the axes' and the quantities'.
+}
+
+pub fn Description.axes_in_use(self) -> List<Axis> {
+  used = Set.of((@once + @each_step).flat_map(quantity => quantity.axes))
+  @axes.filter(axis => used.has(axis.dimension()))
 }
 
 pub table Mistake | message: LogLine {

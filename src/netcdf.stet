@@ -20,7 +20,12 @@ pub data Variable {
   attributes: Attributes = Map(),
 }
 
-pub data Dataset { steps: Size, variables: List<Variable>, attributes: Attributes = Map() }
+pub data Dataset {
+  steps: Size,
+  variables: List<Variable>,
+  attributes: Attributes = Map(),
+  step_dimension: Text = "step",
+}
 
 pub type TooLarge {}
 
@@ -30,7 +35,6 @@ pub TooLarge is Shown {
   }
 }
 
-const step_dimension = "step"
 const dimensions_tag = 10
 const variables_tag = 11
 const attributes_tag = 12
@@ -161,7 +165,7 @@ fn Dataset.header(self, data_start: Size) -> List<u8> {
   var out: List<u8> = ['C', 'D', 'F', 2]
   put_number(edit out, @steps)
   put_list_start(edit out, dimensions_tag, ids.size + 1)
-  put_text(edit out, step_dimension)
+  put_text(edit out, @step_dimension)
   put_number(edit out, 0)
   for dimension, _ in ids {
     put_text(edit out, dimension.name)

@@ -10,7 +10,7 @@ def unpack(kind, raw):
     return list(struct.unpack(f">{len(raw) // 8}d", raw)) if kind == 6 else raw
 
 
-def read(data):
+def read(data, coordinates=()):
     """Returns the attributes and the variables. A variable's "values" has an item for each step."""
     stream = io.BytesIO(data)
 
@@ -34,17 +34,19 @@ def read(data):
         return unpack(kind, padded(number() * WIDTHS[kind]))
 
     def variable():
-        shape = [lengths[number()] for _ in range(number())]
+        axes = [names[number()] for _ in range(number())]
+        shape = [dimensions[axis] for axis in axes]
         attributes = named_list(12, attribute)
-        return dict(shape=shape, attributes=attributes, kind=number(), size=number(), at=number(8))
+        kind, size, at = number(), number(), number(8)
+        return dict(axes=axes, shape=shape, attributes=attributes, kind=kind, size=size, at=at)
 
     assert stream.read(4) == b"CDF\x02"
     steps = number()
     dimensions = named_list(10, number)
-    lengths = list(dimensions.values())
+    names = list(dimensions)
     attributes = named_list(12, attribute)
     variables = named_list(11, variable)
-    assert not dimensions.keys() & variables.keys(), "a variable would be taken for coordinates"
+    assert dimensions.keys() & variables.keys() == set(coordinates), "these are taken for coordinates"
     stride = sum(v["size"] for v in variables.values() if v["shape"][0] == 0)
     fixed = sum(v["size"] for v in variables.values() if v["shape"][0] != 0)
     assert stream.tell() + fixed + steps * stride == len(data)

@@ -31,6 +31,7 @@ class Source:
         self.missing = self.matched - set(self.kept)
         self.kept_in_fields = set()
         self.bytes, self.roles, self.variables = bytearray(), [], {}
+        self.coordinates = []
 
     def put(self, raw, role):
         self.bytes.extend(raw)
@@ -44,31 +45,38 @@ class Source:
 
     def variable(self, name, shape):
         """A shape begins with 0 if the variable has a value for each step."""
-        return self.variables.setdefault(name, dict(shape=shape, values=[], inexact=[]))
+        return self.variables.setdefault(name, dict(shape=shape, values=[], inexact=[], texts={}))
+
+    def coordinate(self, name, shape, values, **texts):
+        self.coordinates.append(name)
+        self.variable(name, shape).update(values=values, axes=[name], texts=texts)
 
     def label(self, name, shape):
         raw = rng.randbytes(shape[-1])
         self.variable(name, shape)["values"].append(raw)
         self.put_record(raw, "unexplained")
 
-    def field(self, name, shape, draw_word):
+    def field(self, name, shape, draw_word, level=0, levels=1):
         variable = self.variable(name, shape)
-        words = [draw_word() for _ in range(math.prod(length for length in shape if length))]
-        step, doubles = len(variable["values"]), []
-        for cell, word in enumerate(words):
+        cells = math.prod(length for length in shape if length) // levels
+        words = [draw_word() for _ in range(cells)]
+        if level == 0:
+            variable["values"].append([])
+        step, doubles = len(variable["values"]) - 1, variable["values"][-1]
+        for position, word in enumerate(words):
+            cell = len(doubles)
             value, double = true_value(self.form, word), nearest_double(self.form, word)
             doubles.append(math.nan if value in self.missing else double)
             if value in self.kept:
                 self.kept_in_fields.add(value)
             if value not in self.missing and value != double:
-                offset = len(self.bytes) + self.marker_width + cell * len(word)
+                offset = len(self.bytes) + self.marker_width + position * len(word)
                 variable["inexact"].append((f"{offset} {name} {step} {cell} {word.hex()}", double))
-        variable["values"].append(doubles)
         self.put_record(b"".join(w if self.order == "big" else w[::-1] for w in words), "data")
 
-    def tail(self, raw):
+    def tail(self, raw, name="unexplained_tail"):
         if raw:
-            self.variable("unexplained_tail", [len(raw)])["values"].append(raw)
+            self.variable(name, [len(raw)])["values"].append(raw)
             self.put(raw, "unexplained")
 
     def missing_word(self):
@@ -116,7 +124,7 @@ def check_kept_warnings(source, lines):
 
 
 def check_netcdf(source):
-    attributes, variables = netcdf_reader.read(Path("new.nc").read_bytes())
+    attributes, variables = netcdf_reader.read(Path("new.nc").read_bytes(), source.coordinates)
     for role in ("marker", "data", "unexplained"):
         assert attributes[f"source_{role}_bytes"] == [source.roles.count(role)]
     assert attributes["source_missing_codes"] == [float(code) for code in source.codes]
@@ -126,7 +134,11 @@ def check_netcdf(source):
         # As text, a NaN equals itself.
         assert repr(variables[name]["values"]) == repr(expected["values"]), name
         assert variables[name]["shape"] == expected["shape"], name
-        if not name.startswith("unexplained"):
+        if "axes" in expected:
+            assert variables[name]["axes"] == expected["axes"], name
+        for attribute, text in expected["texts"].items():
+            assert variables[name]["attributes"][attribute] == text.encode(), name
+        if name not in source.coordinates and not isinstance(expected["values"][0], bytes):
             check_field_attributes(variables[name]["attributes"], expected)
 
 
@@ -235,6 +247,64 @@ def check_range_ends(layout, end):
     check(source, f"--grid {len(words)}")
 
 
+def check_described_run(layout, has_times):
+    """Variables come whole or by levels, among labels. Some have names that the program makes."""
+    source = Source(layout, ["-999"], "t=180..330 p=5e4..11e4")
+    limits = {"t": (200, 300), "p": (60_000, 100_000)}
+    tricky = "x_3 x_3_ y_2 bytes_5 unexplained_1 unexplained_1_ unexplained_2 unexplained_tail a b"
+    x, y, z, unused, *quantities = mine = rng.sample(tricky.split(), 9)
+    levels = [850.0, 500.0, 0.1, -7.0][: rng.randint(1, 4)]
+    axes = {z: levels, unused: [1.0], x: [0.0, 120.0, 240.0], y: [45.5, -45.5]}
+    lines = [f"axis, {name}, {name} unit, {' '.join(map(str, axes[name]))}" for name in axes]
+
+    plans = {"once": [], "step": []}
+    for name, kind in zip(quantities, ["step"] + rng.choices(list(plans), k=4)):
+        used, holder = [x, y, z][: rng.randint(1, 3)], rng.choice("tp")
+        count = len(axes[used[-1]]) if len(used) > 1 and rng.random() < 0.7 else 1
+        plans[kind].append((name, used, holder, count, [rng.random() < 0.3 for _ in range(count)]))
+        lines.append(f"{kind}, {name}, °{name}, {holder}, {' '.join(used)}")
+
+    for name, values in axes.items():
+        if any(name in plan[1] for plan in plans["once"] + plans["step"]):
+            source.coordinate(name, [len(values)], [values], units=f"{name} unit")
+    if has_times:
+        lines.append("time, days since 1979-01-01, 360_day, -0.1, 30.4")
+        times = [[-0.1 + step * 30.4] for step in range(STEPS)]
+        source.coordinate("time", [0], times, units="days since 1979-01-01", calendar="360_day")
+
+    def made(name):
+        return made(name + "_") if name in mine else name
+
+    def put_records(kind, number, outer):
+        """Writes the header or a step, numbered from `number`, and returns the next number."""
+        for name, used, holder, count, labels in plans[kind]:
+            shape = [0] * len(outer) + [len(axes[axis]) for axis in reversed(used)]
+            for level, has_label in enumerate(labels):
+                if has_label:
+                    label = made(f"unexplained_{number}")
+                    source.label(label, [0] * len(outer) + [5])
+                    source.variables[label]["axes"] = outer + [made("bytes_5")]
+                source.field(name, shape, source.between(*limits[holder]), level, count)
+                number += 1 + has_label
+            source.variables[name].update(axes=outer + used[::-1], texts={"units": f"°{name}"})
+        return number
+
+    header = put_records("once", 1, []) - 1
+    for _ in range(STEPS):
+        period = put_records("step", header + 1, ["time" if has_times else "step"]) - header - 1
+
+    # This label isn't the size of a step's, so the field after it is left over.
+    end = header + STEPS * period
+    source.label(f"unexplained_{end + 1}", [7])
+    source.field(f"t_{end + 2}", [2, 3], lambda: stored(source.form, 288))
+    source.variables[f"t_{end + 2}"]["axes"] = [made("y_2"), made("x_3")]
+    source.tail(b"a torn record", made("unexplained_tail"))
+
+    Path("run.txt").write_text("\n".join(lines), encoding="utf-8")
+    grids = "--grid 3 --grid 3x2 --grid 3x2x2 --grid 3x2x3 --grid 3x2x4"
+    check(source, f"{grids} --group {header}+{period} --describe run.txt", has_left_overs=True)
+
+
 def random_code():
     digits = rng.randrange(10 ** rng.randrange(1, 22))
     return f"{rng.choice('+-')}{rng.randrange(1, 10)}.{digits}e{rng.randrange(-15, 35)}"
@@ -254,3 +324,5 @@ for layout in itertools.product(("big", "little"), (2, 4, 8), WIDTHS):
         check_codes_near_whole_numbers(layout)
     for name in ("x", "y", "z", "bytes", "step"):
         check_name(layout, name)
+    for has_times in (False, True) * 8:
+        check_described_run(layout, has_times)
