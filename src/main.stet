@@ -9,6 +9,7 @@ import ./descriptions { Description }
 import ./hints { Grid, Hints, Range }
 import ./interpretations { Interpretation, decide, interpret }
 import ./layouts { Layout }
+import ./matching
 import ./report
 import ./samples { Sample }
 import ./steps { Pattern }
@@ -94,6 +95,20 @@ fn examine(file: cli.File, inquiry: Inquiry, outputs: Outputs?) -> Outcome {
 
   // A file is only saved once the system has said that it isn't the source.
   claim before io.save_with(output, _, _) { io.is_same_file(file.path(), output) returned false }
+
+  // Nor is it the description.
+  claim before io.save_with(output, _, _) {
+    if inquiry.describe is some(input) { io.is_same_file(input.path(), output) returned false }
+  }
+
+  // If I gave a description, what's converted matches it.
+  claim before convert(_, survey, chosen, _, _) {
+    (survey.description is none) == (inquiry.describe is none)
+      and (any Inquiry.read_description(_) returned given { identical(survey.description, given) })
+      and if survey.description is some(given) {
+        matching.match_description(given, chosen) is :matches(_)
+      }
+  }
 
   // What's converted is the file that was read, with my hints, under an interpretation that fits
   // it.

@@ -7,7 +7,7 @@ import ./hints { Hints }
 import ./interpretations { Interpretation }
 import ./kept_numbers { KeptNumber, find_kept_numbers }
 import ./ledger { Ledger, account, has_true_roles }
-import ./matching { Assignment, Trouble, match_description }
+import ./matching { Assignment, Trouble, end_by_first_step, match_description }
 import ./steps { is_grouping_of }
 import ./trials { Trial, are_findings_of, try_layouts }
 
@@ -60,6 +60,8 @@ pub fn Survey.trouble(self, interpretation: Interpretation) -> Trouble? {
 pub fn Survey.given_names(self) -> Set<Text> { @description?.names else Set() }
 
 pub fn Survey.assignments(self, interpretation: Interpretation) -> List<Assignment> {
+  claim end_by_first_step(result, interpretation.grouping.pattern)
+
   description = @description else return []
   :matches(assignments) =
     match_description(description, interpretation) else panic("it wasn't ruled out")
