@@ -22,13 +22,15 @@ Build it with `stet release -o out/oldmodel`, and put out/ on your PATH.
     oldmodel convert old.dat $hints --grid 48x96 --out new.nc --report new.txt
     oldmodel convert old.dat $hints --grid 48x96 --out new.nc --report new.txt --choose 96x48
 
-An interpretation's name has its layout, its grids and its group. The group `1+3` means one header record, and then three records for each time step. Every interpretation that fits is named, but only the first ten and the chosen one are described in full. To see another, give it to `identify` with `--choose`.
+An interpretation's name has its layout, its grids and its group. The group `1+3` means one header record, and then three records for each time step. Every interpretation that fits is named, but only the first ten and the chosen one are shown in full. To see another, give it to `identify` with `--choose`.
 
 When the repeating records aren't a whole number of steps, the spare ones may be a last step that was cut short, or more header, such as a land mask. Both readings are listed, the shorter header first, and you choose. The second is left out only when its steps would begin with a field and the first's begin with a record that isn't one, such as a label. Groups in which equally many records repeat are all listed too, and fields that are all missing count as repeats.
 
 Opening fields that look like a whole step, or like part of one in a file that's also cut short, can be grouped wrongly. So can a labeled opening field before steps that begin with no label, and the levels of a file that has just one step, which aren't offered as a single step. Without labels, a field that's always all missing can be taken for more steps of its neighbor. `--group` is the remedy. It also skips the search, whose time can grow with the square of the file, and which can list thousands of groups, if much of a file is missing fields or lies in several ranges. 6,000 such records took under a second.
 
 A record that's lost early in a file turns the steps before it into header. So there's a warning, as in `the header has a likely step at record 2`, when the header has a stretch as long as a step in which each record has the size of the step's record at that position, and each field is all missing or is held by exactly the ranges that hold that position's variable. It gives the earliest such stretch, comes before the other warnings, and comes with `--group` too.
+
+Two kinds of lost record bring no warning, since they leave no such stretch. Take 120 months of a label and two fields. Without the first month's last field, the rest of that month becomes a header. Without the 61st month's label, the file becomes two steps of 179 records. Both convert with exit code 0, but a description catches both.
 
 A stored 0.2 may be just below 0.2. So under each layout, even a 64-bit one, a range's low end moves down, and its high end up, to the nearest 32-bit number of that layout's kind, binary or base-sixteen. An end stays if it's already such a number, or is too large or too small for one. The widened range counts for fitting, grouping and naming, but ranges are shown as you gave them.
 
@@ -41,18 +43,55 @@ A 64-bit file may hold a code's 32-bit form, such as that of -99.9, and that's m
 | `--missing CODE` | A missing-value code, which may be `nan` or `inf`. Can be repeated. |
 | `--choose NAME` | An interpretation's name, or enough of its parts to leave just one. |
 | `--group 1+3` | The group, if you know it. Without labels between steps, fields with the same size and range, such as two winds, look like successive steps of one. |
+| `--describe FILE` | The run's names, units, levels, coordinates and times. See below. |
 
-Each field becomes a variable of doubles, with NaN as its `_FillValue`. Records that aren't on a grid, such as labels, and any bytes after the last record, are unexplained, and are copied into byte variables. The report has the evidence, the role of every source byte, and a line for each value that had to be rounded. Only `ibm64` has such values, and then the report can be several times the size of the source.
+Each field becomes a variable of doubles, or a level of one, with NaN as its `_FillValue`. Records that aren't on a grid, such as labels, and any bytes after the last record, are unexplained, and are copied into byte variables. The report has the evidence, the role of every source byte, and a line for each value that had to be rounded. Only `ibm64` has such values, and then the report can be several times the size of the source.
 
 | Exit code | Meaning |
 |-|-|
 | 0 | Done. |
 | 1 | Nothing fits, or the choice doesn't. |
-| 2 | A bad command line, or a file that can't be read or written. |
+| 2 | A bad command line or description, or a file that can't be read or written. |
 | 3 | Several interpretations fit, and one has to be chosen. |
 | 4 | Converted, but with a warning: the header has a likely step, records or bytes follow the last whole step, values were rounded, or a number that's kept may be a code. |
 
 The source is held in memory. Converting 1 GB of large fields took about 7 seconds and 1 GB, and up to 3 seconds more to look for a kept number. A conversion that fails may leave a new report, and one that's killed can leave a hidden file beside its output, with a name that ends in `.saving~`.
+
+## Describing a run
+
+Give `identify` or `convert` a file like this one, with `--describe run.txt`:
+
+    axis, lon, degrees_east, 0 120 240
+    axis, lat, degrees_north, 45 -45
+    axis, plev, hPa, 850 500
+    time, days since 1979-01-01, 360_day, 15, 30
+    once, orog, m, height, lon lat
+    step, ta, K, temperature, lon lat plev
+
+| Line | Its other parts |
+|-|-|
+| `axis` | A name, units, and finite numbers that strictly rise or strictly fall. |
+| `time` | Units, a calendar, the first step's time and a positive interval, both finite. There's at most one such line. |
+| `once`, `step` | A variable's name, its units, a `--range` name, and one to three different axes from earlier lines, fastest first. |
+
+Parts are trimmed, and none is empty. Blank lines, and those that begin with `#`, are skipped. A name is a letter and then letters, digits or `_`. Names all differ, and aren't `time` or `step`. Anything else ends with exit code 2, no evidence, and the number of the first bad line. Neither output may be this file.
+
+In order, `once` variables take the header's fields, and `step` variables take each whole step's. Unexplained records are passed over. If the next field's grid is the lengths of a variable's axes, it takes that field. If it's the lengths of all but the last, it takes one field on that grid for each value of the last, as its levels. The variable's range, widened as usual, has to hold each field.
+
+The evidence gains a section, with a row for each interpretation that would fit without the description. It says `matches`, or gives the first trouble in file order, grid before range. One that's ruled out no longer fits, and can't be chosen.
+
+    ruled out: record 5 isn't on the axes of ta
+    ruled out: record 5 is outside the range of ta
+    ruled out: record 5 isn't described
+    ruled out: no field is left for ta
+
+The warnings and the search for groups don't change. So if unlabeled levels are taken for successive steps, no field is left for their variable, and you need `--group` too.
+
+A described variable has one row in the evidence, which covers all its levels, and the report counts its cells on through the levels. In the converted file it has your name and `units`, and your axes in reverse, as in `ta(time, plev, lat, lon)`. Each axis in use becomes a variable of doubles, with `units`. With a `time` line, the dimension `step` becomes `time`, and a variable `time`, with `units` and `calendar`, holds first + step × interval. Units and calendars are copied unchecked.
+
+Unexplained records, and all that follows the last whole step, are kept as they are without a description, and aren't checked against it. A name that the program makes for a variable or a dimension gains `_` until it's unique, if it's one of yours.
+
+One step of a variable is held in memory as doubles, with all its levels. 1 GB of nine-level steps took 7 seconds and 1 GB, and the same file as a single step of one variable took 11 seconds and 3 GB.
 
 ## What's proved, and where each proof stops
 
@@ -62,15 +101,18 @@ The numbers are those of the rules in NOTES.md.
 |-|-|-|
 | 1. Records | Each record has its own length in both markers, and the records follow one another from the start of the file. None is overlooked before the markers disagree, apart from empty ones at the end. | Which of those empty ones are kept, and which are padding. |
 | 1. Layouts | A layout fits exactly when some record is the size of a grid, and in each such record, one widened range holds all of the values that aren't missing. | Reading the grids and ranges from the command line, widening the ranges, which is rule 8, and comparing a size with a grid or a value with a range. |
-| 2. Listing | All 24 layouts are tried before a conversion. Each one that fits is listed with every choice of grids and every group that was found. Every step of a group has records of the same sizes, in the same order. | Finding the choices of grids and the groups, which includes all of rule 7. Printing the list, and which interpretations it describes. |
-| 2. Choosing | An interpretation is settled on exactly when it's the only listed one that the choice leaves. `convert` saves nothing until then, and `identify` never saves anything. That interpretation is the one that's converted, and whose bytes and rounded values are listed. It fits the file that was read. | Which names a choice matches, and the exit codes. |
+| 2. Listing | All 24 layouts are tried before a conversion. Each one that fits is listed with every choice of grids and every group that was found. Every step of a group has records of the same sizes, in the same order. | Finding the choices of grids and the groups, which includes all of rule 7. Printing the list, and which interpretations it shows in full. |
+| 2. Choosing | An interpretation is settled on exactly when it's the only listed one that the description and the choice leave. `convert` saves nothing until then, and `identify` never saves anything. That interpretation is the one that's converted, and whose bytes and rounded values are listed. It fits the file that was read. | Which names a choice matches, and the exit codes. |
 | 3. Bytes | The ledger covers the whole source, with no gaps or overlaps, and its three totals add up to the source's size. A byte is called a marker just when it's in a marker, and data just when it's in a record that's the size of a grid. | Printing the ledger. |
 | 4. Codes | A cell is missing just when it's a declared code as a double, or one of that code's short IEEE forms or IBM neighbors that NOTES.md gives for the format, apart from a 32-bit form in a 64-bit file that could be a real value. A missing cell becomes NaN, and a plausible value never does. | Turning a code's decimal text into the nearest IEEE numbers and the truncated IBM one, from which the proof starts. Whether a number could be real: that it's whole, has up to nine digits and is in a range. |
 | 5. Numbers | Each cell is read from its own bytes. An `ieee64` number keeps its bits, unless it's a NaN, and an `ibm32` number keeps its value. An `ibm64` number becomes the nearest double, and is called exact just when that's the same number. | That `ieee32` numbers keep their values, since the processor widens them. |
-| 5. Places | Each record that isn't empty goes to the variable for its position in the group, at its own step, or to a variable of its own if it's outside the steps. Each cell keeps its place. The encoder takes each variable's values once for each of its steps, in NetCDF's order. | The NetCDF encoding: names, shapes, attributes, offsets, padding, and passing the bytes to the file. Keeping the bytes after the last record. |
+| 5. Places | Each record that isn't empty goes to the variable or level for its position in the group, at its own step, or to one of its own if it's outside the steps. Each cell keeps its place. The encoder takes each variable's values once for each of its steps, in NetCDF's order. | The NetCDF encoding: names, shapes, attributes, offsets, padding, and passing the bytes to the file. Keeping the bytes after the last record. |
 | 5. Report | A line is made for each rounded value, with its variable, step and cell. The report is saved before the NetCDF file is begun. | The text of those lines, that they reach the file, and the rest of the report. |
-| 6. Files | `convert` saves a file only after the system has said that it isn't the source. Files are changed only by the library's whole-file saves, and `sample` has only the one that never replaces a file. | That the system's answer sees through hard and symbolic links. That a crash or a failing disk leaves the converted file whole or absent. |
+| 6. Files | `convert` saves a file only after the system has said that it isn't the source or the description. Files are changed only by the library's whole-file saves, and `sample` has only the one that never replaces a file. | That the system's answer sees through hard and symbolic links. That a crash or a failing disk leaves the converted file whole or absent. |
 | 9. Kept numbers | The search of a layout's fields finds each value in them that a code matches. | That it finds no others, their order and their codes, and turning them into warnings. |
+| 10. Described values | Each described variable has your name, and its levels are the fields that it took, in order. Its values for a step are those levels' cells at that step, one level after another. No field that it took is also under a name that the program made. | That no variable is listed twice, and that all names differ. Its dimensions, attributes and row in the evidence. The coordinates and the times. |
+| 11. Matching | If a description is given, what's converted matches it: in order, its variables take each field of the header and of the first step once, on their own axes, and each one's widened range holds the lowest and highest values that were measured for its fields, in every whole step. | Reading the description, and that those measurements are the fields' own. That a file which agrees isn't ruled out, that the trouble is the first one, and printing it. |
+| 12. No changes | The proofs of rules 3, 4 and 5 hold with any description. | What's only tested for those rules. |
 | Likely steps | The search of a header gives the earliest stretch whose records are all like the step's, and gives none only if there's none. | Which records and variables it's given, whether a record is like a variable, and the warning. |
 
 The proofs cover runs that don't panic or run out of memory. That each variable's data has the size that the NetCDF header declares is checked on every run. Nothing guards against another program moving the source to an output's name during a conversion.
@@ -78,6 +120,7 @@ The proofs cover runs that don't panic or run out of memory. That each variable'
 ## How the rest is tested
 
 - The search for groups is compared with a plain one, which tries every stretch of records with every period. That's done on all small files of several kinds, and on longer random ones. Its speed is tested on long files with a stray record, or with a stretch of missing fields that the steps go on through. test/long_list.py runs the kind on which it's quadratic, at 6,000 records.
-- test/round_trip.py converts files in all 24 layouts, and checks each value, each byte's role and each reported line against exact fractions. They have fields in the header, cut-short steps, two grids, three axes, the numbers around codes such as 1e20, codes near whole numbers with their warnings, and the numbers that are stored for a range's ends. Its NetCDF reader is our own: the files haven't been opened with the NetCDF library.
+- test/round_trip.py converts files in all 24 layouts, and checks each value, each byte's role and each reported line against exact fractions. They have fields in the header, cut-short steps, two grids, three axes, the numbers around codes such as 1e20, codes near whole numbers with their warnings, and the numbers that are stored for a range's ends. Some have random descriptions, with levels, times and names that clash with the program's. Its NetCDF reader is our own: the files haven't been opened with the NetCDF library.
 - A range's ends are drawn between 32-bit numbers in every layout. The warning about a header is compared with a plain version, under every short group of random files.
+- Matching a description is compared with a plain version, on all short headers and steps of several kinds.
 - Links, crashes and failing disks are tried on a simulated machine.
