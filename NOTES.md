@@ -2,7 +2,7 @@
 
 ## Open questions
 
-None.
+- Is it right to refuse a `--fill` that equals a real value? The ticket only asks for a finite number, but your programs would take that value for a missing one, against rule 4. So it counts as a fill that can't be used. Converting with a warning instead would need an exception to that rule.
 
 ## Rules that must always hold
 
@@ -18,6 +18,8 @@ None.
 10. Each value of a described field appears exactly once, under my name for it, at its own step, level and cell.
 11. A file that disagrees with my description is never converted, and I see why.
 12. A description never changes a value, or a byte's role.
+13. Every missing cell holds its variable's `_FillValue`.
+14. Without `--fill`, I get the same bytes as before there was such an option.
 
 ## Other rules
 
@@ -52,3 +54,6 @@ None.
 - An axis that no variable uses isn't written, but its name still counts as one of the description's.
 - If nothing would fit even without the description, its section has only a heading.
 - An output that is the description is refused as one that is the source is: after the evidence, with exit code 2, and before anything is written.
+- A fill is refused if any cell that isn't missing would be written as an equal double, under the interpretation that's converted. That includes a rounded value, a kept number, and a cell of a variable with none missing. 0 equals -0. Axes, times and unexplained bytes don't count, and nor does lying in a range.
+- That refusal comes after the evidence, and names the first variable that has such a cell.
+- A fill that's too large for a double is refused. One that's too small is read as zero, with its sign.
