@@ -1,0 +1,45 @@
+// The number that the user wants in missing cells, and the search for a real value that equals it.
+import ./cells { CellReader }
+import ./interpretations { Interpretation }
+import ./series { Series }
+import ./stacks { list_stacks }
+import ./surveys { Survey }
+import ./trials { reader_for }
+
+pub type Fill { pub readonly value: F64 }
+
+pub Fill is Shown {
+  fn text(self) -> Text { "{@value}" }
+}
+
+pub Fill is FromText {
+  misfit = "has to be a finite number, such as 1e20 or -999"
+
+  fn read(text: Str) -> Fill? { Fill { value: try text.to_float() } }
+}
+
+// A reader of the converted file compares doubles, so a rounded value counts, and 0 equals -0.
+fn Fill.is_in_field(self, bytes: [u8], reader: CellReader) -> Bool {
+  for index in 0..reader.count(bytes) {
+    if reader.cell_at(bytes, index).value() == @value { return true }
+  }
+
+  false
+}
+
+fn Fill.is_in_series(self, series: Series, source: [u8], reader: CellReader) -> Bool {
+  series.grid is not none
+    and series.records.any(record => @is_in_field(record.bytes_in(source), reader))
+}
+
+// Returns the name of the first variable in which a real value would be taken for a missing one.
+pub fn Fill.find_clash(self, survey: Survey, interpretation: Interpretation) -> Text? {
+  reader = reader_for(interpretation.layout, survey.hints)
+  for stack in list_stacks(survey, interpretation) {
+    if stack.levels.any(series => @is_in_series(series, survey.source, reader)) {
+      return stack.name
+    }
+  }
+
+  none
+}
