@@ -1,6 +1,7 @@
 // Rewrites a file as NetCDF, under one interpretation of it.
 import ./cells { Cell, CellReader }
 import ./descriptions { Axis, Times }
+import ./fills { Fill }
 import ./hints { Grid, Range, axis_names }
 import ./interpretations { Interpretation }
 import ./ledger { Role }
@@ -10,50 +11,59 @@ import ./stacks { Stack, list_stacks }
 import ./surveys { Survey }
 import ./trials { reader_for }
 
-// No range holds a NaN, so this can't collide with a real value.
-const fill_value = F64.nan()
+// No range holds a NaN, so only the user's fill can clash with a real value.
+fn fill_value(fill: Fill?) -> F64 { fill?.value else F64.nan() }
 
-fn output_value(cell: Cell) -> F64 {
-  claim if cell is :missing { result.is_nan() }
+fn output_value(cell: Cell, fill: Fill?) -> F64 {
+  claim if cell is :missing {
+    if fill is some(given) { identical(result, given.value) } else { result.is_nan() }
+  }
+
   claim if cell.value() is some(value) { identical(result, value) }
 
-  // A plausible value never comes out looking like a missing one.
+  // A plausible value never comes out as NaN.
   claim every range: Range {
     if cell.value() is some(value) and range.interval.has(value) { not result.is_nan() }
   }
 
-  cell.value() else fill_value
+  cell.value() else fill_value(fill)
 }
 
-fn convert_field(reader: CellReader, bytes: [u8]) -> List<u8> {
+fn convert_field(reader: CellReader, bytes: [u8], fill: Fill?) -> List<u8> {
   claim result.size == 8 * reader.count(bytes)
   claim every index in 0..reader.count(bytes) {
-    result.be64(8 * index) == output_value(reader.cell_at(bytes, index)).bits()
+    result.be64(8 * index) == output_value(reader.cell_at(bytes, index), fill).bits()
   }
 
   var doubles = List<u8>()
   for index in 0..reader.count(bytes) {
-    doubles.put_be64(output_value(reader.cell_at(bytes, index)).bits())
+    doubles.put_be64(output_value(reader.cell_at(bytes, index), fill).bits())
   }
 
   doubles
 }
 
-fn stack_values(stack: Stack, step: Size, source: [u8], reader: CellReader) -> List<u8> {
+fn stack_values(
+  stack: Stack,
+  step: Size,
+  source: [u8],
+  reader: CellReader,
+  fill: Fill?,
+) -> List<u8> {
   claim if stack.first().grid is none {
     result == stack.first().records[step].bytes_in(source)
   } else {
     result == stack.levels.flat_map(
-      series => convert_field(reader, series.records[step].bytes_in(source))
+      series => convert_field(reader, series.records[step].bytes_in(source), fill)
     )
   }
 
   first = stack.first().records[step].bytes_in(source)
   if stack.first().grid is none { return first }
 
-  var values = convert_field(reader, first)
+  var values = convert_field(reader, first, fill)
   for series in stack.levels[1..] {
-    values.extend(convert_field(reader, series.records[step].bytes_in(source)))
+    values.extend(convert_field(reader, series.records[step].bytes_in(source), fill))
   }
 
   values
@@ -104,6 +114,7 @@ fn Content.variable(
   survey: Survey,
   interpretation: Interpretation,
   names: TakenNames,
+  fill: Fill?,
 ) -> Variable {
   claim result.name == @name(survey)
   claim if self is :stack(stack) { result.is_per_step == stack.first().is_in_steps }
@@ -127,7 +138,7 @@ fn Content.variable(
         ("calendar", :text(times.calendar)),
       ]),
     }
-    :stack(stack) => variable_for(stack, names)
+    :stack(stack) => variable_for(stack, names, fill)
     :tail => unexplained_variable(name, survey.tail(interpretation).size, names, is_per_step: false)
   }
 }
@@ -138,14 +149,18 @@ fn Content.values(
   survey: Survey,
   interpretation: Interpretation,
   reader: CellReader,
+  fill: Fill?,
 ) -> List<u8> {
-  claim if self is :stack(stack) { result == stack_values(stack, step, survey.source, reader) }
+  claim if self is :stack(stack) {
+    result == stack_values(stack, step, survey.source, reader, fill)
+  }
+
   claim if self is :tail { result == survey.tail(interpretation) }
 
   match self {
     :axis(axis) => stored_doubles(axis.values)
     :times(times) => stored_doubles([times.at(step)])
-    :stack(stack) => stack_values(stack, step, survey.source, reader)
+    :stack(stack) => stack_values(stack, step, survey.source, reader, fill)
     :tail => survey.tail(interpretation)
   }
 }
@@ -156,7 +171,12 @@ fn stored_doubles(values: [F64]) -> List<u8> {
   bytes
 }
 
-pub fn write_netcdf<E>(survey: Survey, interpretation: Interpretation, add: fn([u8]) fails E) {
+pub fn write_netcdf<E>(
+  survey: Survey,
+  interpretation: Interpretation,
+  fill: Fill?,
+  add: fn([u8]) fails E,
+) {
   spec listed = list_contents(survey, interpretation)
 
   // A variable's values for a step are its own content's for that step.
@@ -169,6 +189,7 @@ pub fn write_netcdf<E>(survey: Survey, interpretation: Interpretation, add: fn([
         survey,
         interpretation,
         reader_for(interpretation.layout, survey.hints),
+        fill,
       )
       and if content is :stack(stack) { variable.is_per_step == stack.first().is_in_steps }
   }
@@ -183,13 +204,16 @@ pub fn write_netcdf<E>(survey: Survey, interpretation: Interpretation, add: fn([
   names = TakenNames(survey.given_names(), contents.map(content => content.name(survey)))
   dataset = Dataset {
     steps: interpretation.grouping.steps,
-    variables: contents.map(content => content.variable(survey, interpretation, names)),
+    variables: contents.map(content => content.variable(survey, interpretation, names, fill)),
     attributes: provenance(survey, interpretation),
     step_dimension: if survey.description?.times is none { "step" } else { "time" },
   }
 
   reader = reader_for(interpretation.layout, survey.hints)
-  dataset.write((index, step) => contents[index].values(step, survey, interpretation, reader), add)
+  dataset.write(
+    (index, step) => contents[index].values(step, survey, interpretation, reader, fill),
+    add,
+  )
 }
 
 // This version of NetCDF has no 64-bit integers, so a count is a double.
@@ -220,12 +244,12 @@ fn provenance(survey: Survey, interpretation: Interpretation) -> Attributes {
   attributes
 }
 
-fn variable_for(stack: Stack, names: TakenNames) -> Variable {
+fn variable_for(stack: Stack, names: TakenNames, fill: Fill?) -> Variable {
   claim result.name == stack.name and result.is_per_step == stack.first().is_in_steps
 
   series = stack.first()
   var variable = if series.grid is some(grid) {
-    field_variable(stack, stack.quantity?.axes else axes_of(grid, names))
+    field_variable(stack, stack.quantity?.axes else axes_of(grid, names), fill)
   } else {
     unexplained_variable(stack.name, series.record_size(), names, series.is_in_steps)
   }
@@ -244,11 +268,12 @@ fn axes_of(grid: Grid, names: TakenNames) -> List<Dimension> {
 }
 
 // The first axis varies fastest.
-fn field_variable(stack: Stack, axes: [Dimension]) -> Variable {
+fn field_variable(stack: Stack, axes: [Dimension], fill: Fill?) -> Variable {
   values = stack.values()
   var attributes: Attributes = Map()
   if stack.quantity is some(quantity) { attributes["units"] = :text(quantity.units) }
-  attributes["_FillValue"] = :doubles([fill_value])
+  attributes["_FillValue"] = :doubles([fill_value(fill)])
+  if fill is some(given) { attributes["missing_value"] = :doubles([given.value]) }
   attributes["matching_ranges"] = :text(stack.ranges().map(range => range.text()).join(" "))
   attributes["missing_count"] = count_value(values.missing)
   attributes["inexact_count"] = count_value(values.rounded)

@@ -10,7 +10,12 @@ fn converted(source: [u8]) -> List<u8> {
     Survey("a.dat", source, Hints { ..hints_of("2", "t=180..330"), missing: [code_of("1e20")] })
 
   var file = List<u8>()
-  write_netcdf(survey, interpret(survey.trials, survey.hints, none)[0], bytes => file.extend(bytes))
+  write_netcdf(
+    survey,
+    interpret(survey.trials, survey.hints, none)[0],
+    none,
+    bytes => file.extend(bytes),
+  )
   file
 }
 
@@ -23,7 +28,12 @@ test "a field isn't given the name of an axis" {
   source = field_of(ibm, [288.0, 289.0])
   survey = Survey("a.dat", source, hints_of("2x1x1", "z=180..330"))
   var file = List<u8>()
-  write_netcdf(survey, interpret(survey.trials, survey.hints, none)[0], bytes => file.extend(bytes))
+  write_netcdf(
+    survey,
+    interpret(survey.trials, survey.hints, none)[0],
+    none,
+    bytes => file.extend(bytes),
+  )
 
   // A name is stored after its length.
   name = "\0\0\0\u{3}z_1"

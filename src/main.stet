@@ -6,6 +6,7 @@ import ./appendices
 import ./codes { MissingCode }
 import ./conversion
 import ./descriptions { Description }
+import ./fills { Fill }
 import ./hints { Grid, Hints, Range }
 import ./interpretations { Interpretation, decide, interpret }
 import ./layouts { Layout }
@@ -37,6 +38,7 @@ data Inquiry {
 data Outputs {
   out: cli.File,     // the NetCDF file to write
   report: cli.File,  // the report to write
+  fill: Fill?,       // the number for missing cells in place of NaN, such as 1e20
 }
 
 data SampleOptions {
@@ -61,7 +63,9 @@ Inquiry is cli.Cli {
   describe as "--describe FILE"
 }
 
-Outputs is cli.Cli { out as "--out FILE", report as "--report FILE" }
+Outputs is cli.Cli {
+  out as "--out FILE", report as "--report FILE", fill as "--fill NUMBER"
+}
 
 SampleOptions is cli.Cli {
   layout as "--layout LAYOUT"
@@ -173,7 +177,7 @@ fn convert(
   outputs: Outputs,
 ) -> Outcome {
   // The NetCDF file and the report describe the same thing.
-  claim before conversion.write_netcdf(of, under, _) { identical((of, under), (survey, chosen)) }
+  claim before conversion.write_netcdf(of, under, _, _) { identical((of, under), (survey, chosen)) }
   claim before appendices.write_ledger(of, under, _) { identical((of, under), (survey, chosen)) }
   claim before appendices.write_inexact_values(of, under, _) {
     identical((of, under), (survey, chosen))
@@ -187,6 +191,9 @@ fn convert(
   require_different(source, outputs.out.path())
   require_different(source, outputs.report.path())
   require_different(outputs.out.path(), outputs.report.path())
+  if outputs.fill is some(fill) and fill.find_clash(survey, chosen) is some(name) {
+    fail error.other("--fill {fill.value} can't be used, since it's a real value in {name}")
+  }
 
   io.save_with(outputs.report.path(), add => {
     add(summary)
@@ -196,7 +203,10 @@ fn convert(
 
   // Two names for a new file can only be recognized now that it exists.
   require_different(outputs.out.path(), outputs.report.path())
-  io.save_with(outputs.out.path(), add => conversion.write_netcdf(survey, chosen, add))
+  io.save_with(
+    outputs.out.path(),
+    add => conversion.write_netcdf(survey, chosen, outputs.fill, add),
+  )
 
   warnings = survey.warnings(chosen)
   for warning in warnings { io.print_error("oldmodel: warning: {warning}") }
