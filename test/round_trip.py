@@ -16,7 +16,7 @@ from formats import (
 
 STEPS = 3
 ANY_VALUE = "v=-1.7976931348623157e308..1.7976931348623157e308"
-rng = random.Random(1)
+rng, fill_rng = random.Random(1), random.Random(2)
 
 
 class Source:
@@ -79,6 +79,10 @@ class Source:
             self.variable(name, [len(raw)])["values"].append(raw)
             self.put(raw, "unexplained")
 
+    def is_field(self, name):
+        first = self.variables[name]["values"][0]
+        return name not in self.coordinates and not isinstance(first, bytes)
+
     def missing_word(self):
         return stored(self.form, rng.choice(sorted(self.missing)))
 
@@ -95,6 +99,11 @@ class Source:
         return draw_word
 
 
+def run_program(arguments):
+    print(arguments)
+    return subprocess.run([os.environ["PROGRAM"], *arguments.split()], capture_output=True)
+
+
 def check(source, hints, choice="", has_left_overs=False):
     Path("old.dat").write_bytes(source.bytes)
     arguments = (
@@ -103,8 +112,7 @@ def check(source, hints, choice="", has_left_overs=False):
         + "".join(f" --missing {code}" for code in source.codes)
         + f" --choose {source.order}-{source.marker_width}-{source.form}{choice}"
     )
-    print(arguments)
-    run = subprocess.run([os.environ["PROGRAM"], *arguments.split()], capture_output=True)
+    run = run_program(arguments)
     inexact = [line for variable in source.variables.values() for line in variable["inexact"]]
     has_warning = inexact or has_left_overs or "unexplained_tail" in source.variables
     assert run.returncode == (4 if has_warning or source.kept_in_fields else 0), run
@@ -112,6 +120,36 @@ def check(source, hints, choice="", has_left_overs=False):
     assert Path("old.dat").read_bytes() == source.bytes
     check_netcdf(source)
     check_report(source, inexact)
+    if fill_rng.random() < 0.25:
+        check_fill(source, arguments, run)
+
+
+def check_fill(source, arguments, plain):
+    """Converts again, with a fill that's zero, a code, a real value or the double beside one."""
+    real = {
+        name: real_values(variable)
+        for name, variable in source.variables.items()
+        if source.is_field(name)
+    }
+    near = [fill_rng.choice(values) for values in real.values() if values]
+    fill = fill_rng.choice(
+        [0.0, -0.0, *map(float, source.codes), *near, *(math.nextafter(one, 0) for one in near)]
+    )
+    report = Path("new.txt").read_bytes()
+    Path("new.txt").unlink()
+    Path("new.nc").unlink()
+
+    run = run_program(f"{arguments} --fill {fill}")
+    clashes = [name for name, values in real.items() if fill in values]
+    assert run.stdout == plain.stdout
+    if clashes:
+        assert run.returncode == 2, run
+        assert re.fullmatch(f"oldmodel: --fill .* in {clashes[0]}\n", run.stderr.decode()), run
+        assert not Path("new.txt").exists() and not Path("new.nc").exists()
+    else:
+        assert (run.returncode, run.stderr) == (plain.returncode, plain.stderr), run
+        assert Path("new.txt").read_bytes() == report
+        check_netcdf(source, fill)
 
 
 def check_kept_warnings(source, lines):
@@ -123,7 +161,7 @@ def check_kept_warnings(source, lines):
     assert [(int(match[1]), float(match[2])) for match in found[others:]] == expected, lines
 
 
-def check_netcdf(source):
+def check_netcdf(source, fill=math.nan):
     attributes, variables = netcdf_reader.read(Path("new.nc").read_bytes(), source.coordinates)
     for role in ("marker", "data", "unexplained"):
         assert attributes[f"source_{role}_bytes"] == [source.roles.count(role)]
@@ -131,22 +169,31 @@ def check_netcdf(source):
 
     assert list(variables) == list(source.variables)
     for name, expected in source.variables.items():
+        values = expected["values"]
+        if source.is_field(name):
+            values = [[fill if math.isnan(value) else value for value in step] for step in values]
+            check_field_attributes(variables[name]["attributes"], expected, fill)
+        else:
+            assert not variables[name]["attributes"].keys() & {"_FillValue", "missing_value"}, name
+
         # As text, a NaN equals itself.
-        assert repr(variables[name]["values"]) == repr(expected["values"]), name
+        assert repr(variables[name]["values"]) == repr(values), name
         assert variables[name]["shape"] == expected["shape"], name
         if "axes" in expected:
             assert variables[name]["axes"] == expected["axes"], name
         for attribute, text in expected["texts"].items():
             assert variables[name]["attributes"][attribute] == text.encode(), name
-        if name not in source.coordinates and not isinstance(expected["values"][0], bytes):
-            check_field_attributes(variables[name]["attributes"], expected)
 
 
-def check_field_attributes(attributes, expected):
-    cells = [value for step in expected["values"] for value in step]
-    real = [value for value in cells if not math.isnan(value)]
-    assert math.isnan(attributes["_FillValue"][0])
-    assert attributes["missing_count"] == [len(cells) - len(real)]
+def real_values(variable):
+    return [value for step in variable["values"] for value in step if not math.isnan(value)]
+
+
+def check_field_attributes(attributes, expected, fill):
+    real = real_values(expected)
+    assert repr(attributes["_FillValue"]) == repr([fill])
+    assert repr(attributes.get("missing_value")) == repr(None if math.isnan(fill) else [fill])
+    assert attributes["missing_count"] == [sum(map(len, expected["values"])) - len(real)]
     assert attributes["inexact_count"] == [len(expected["inexact"])]
     assert attributes.get("actual_range") == ([min(real), max(real)] if real else None)
 
