@@ -35,6 +35,14 @@ fn convert_field(reader: CellReader, bytes: [u8], fill: Fill?) -> List<u8> {
     result.be64(8 * index) == output_value(reader.cell_at(bytes, index), fill).bits()
   }
 
+  // Unless the fill clashes, comparing with it finds the missing cells and no others.
+  claim if fill is some(given) and not given.clashes_with_field(bytes, reader) {
+    every index in 0..reader.count(bytes) {
+      cell = reader.cell_at(bytes, index)
+      (output_value(cell, fill) == given.value) == (cell is :missing)
+    }
+  }
+
   var doubles = List<u8>()
   for index in 0..reader.count(bytes) {
     doubles.put_be64(output_value(reader.cell_at(bytes, index), fill).bits())
@@ -109,6 +117,30 @@ fn Content.name(self, survey: Survey) -> Text {
   }
 }
 
+spec fn Content.is_from_fields(self) -> Bool {
+  self is :stack(stack) and stack.first().grid is not none
+}
+
+// A variable that's made from fields says what its missing cells hold, and no other does.
+spec fn declares_fill(variable: Variable, fill: Fill?, is_from_fields: Bool) -> Bool {
+  attributes = variable.attributes
+  if not is_from_fields {
+    return not attributes.has("_FillValue") and not attributes.has("missing_value")
+  }
+
+  written = output_value(:missing, fill)
+  has_double(attributes, "_FillValue", written)
+    and if fill is none {
+      not attributes.has("missing_value")
+    } else {
+      has_double(attributes, "missing_value", written)
+    }
+}
+
+spec fn has_double(attributes: Attributes, name: Str, value: F64) -> Bool {
+  attributes.get(name) is some(:doubles([only])) and identical(only, value)
+}
+
 fn Content.variable(
   self,
   survey: Survey,
@@ -118,6 +150,7 @@ fn Content.variable(
 ) -> Variable {
   claim result.name == @name(survey)
   claim if self is :stack(stack) { result.is_per_step == stack.first().is_in_steps }
+  claim declares_fill(result, fill, @is_from_fields())
 
   name = @name(survey)
   match self {
@@ -184,6 +217,7 @@ pub fn write_netcdf<E>(
     variable = dataset.variables[index]
     listed.get(index) is some(content)
       and variable.name == content.name(survey)
+      and declares_fill(variable, fill, content.is_from_fields())
       and values == content.values(
         step,
         survey,
@@ -246,6 +280,7 @@ fn provenance(survey: Survey, interpretation: Interpretation) -> Attributes {
 
 fn variable_for(stack: Stack, names: TakenNames, fill: Fill?) -> Variable {
   claim result.name == stack.name and result.is_per_step == stack.first().is_in_steps
+  claim declares_fill(result, fill, stack.first().grid is not none)
 
   series = stack.first()
   var variable = if series.grid is some(grid) {

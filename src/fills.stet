@@ -1,12 +1,13 @@
 // The number that the user wants in missing cells, and the search for a real value that equals it.
 import ./cells { CellReader }
 import ./interpretations { Interpretation }
+import ./layouts { Layout }
 import ./series { Series }
-import ./stacks { list_stacks }
+import ./stacks { Stack, list_stacks }
 import ./surveys { Survey }
 import ./trials { reader_for }
 
-pub type Fill { pub readonly value: F64 }
+pub type Fill { pub readonly value: F64 } where value.is_finite()
 
 pub Fill is Shown {
   fn text(self) -> Text { "{@value}" }
@@ -19,7 +20,23 @@ pub Fill is FromText {
 }
 
 // A reader of the converted file compares doubles, so a rounded value counts, and 0 equals -0.
+pub spec fn Fill.clashes_with_field(self, bytes: [u8], reader: CellReader) -> Bool {
+  any index in 0..reader.count(bytes) {
+    reader.cell_at(bytes, index) is :exact(value) | :rounded(value) and value == @value
+  }
+}
+
+pub spec fn Fill.clashes_with(self, stack: Stack, survey: Survey, layout: Layout) -> Bool {
+  any series in stack.levels {
+    series.grid is not none and any record in series.records {
+      @clashes_with_field(record.bytes_in(survey.source), reader_for(layout, survey.hints))
+    }
+  }
+}
+
 fn Fill.is_in_field(self, bytes: [u8], reader: CellReader) -> Bool {
+  claim result == @clashes_with_field(bytes, reader)
+
   for index in 0..reader.count(bytes) {
     if reader.cell_at(bytes, index).value() == @value { return true }
   }
@@ -34,6 +51,15 @@ fn Fill.is_in_series(self, series: Series, source: [u8], reader: CellReader) -> 
 
 // Returns the name of the first variable in which a real value would be taken for a missing one.
 pub fn Fill.find_clash(self, survey: Survey, interpretation: Interpretation) -> Text? {
+  spec all = list_stacks(survey, interpretation)
+  claim if result is some(name) {
+    any stack in all {
+      stack.name == name and @clashes_with(stack, survey, interpretation.layout)
+    }
+  } else {
+    every stack in all { not @clashes_with(stack, survey, interpretation.layout) }
+  }
+
   reader = reader_for(interpretation.layout, survey.hints)
   for stack in list_stacks(survey, interpretation) {
     if stack.levels.any(series => @is_in_series(series, survey.source, reader)) {

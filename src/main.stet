@@ -13,6 +13,7 @@ import ./layouts { Layout }
 import ./matching
 import ./report
 import ./samples { Sample }
+import ./stacks
 import ./steps { Pattern }
 import ./surveys { Survey }
 import ./trials
@@ -186,6 +187,16 @@ fn convert(
   // A rounded value is never saved without being reported.
   claim before conversion.write_netcdf {
     appendices.write_inexact_values returned _ and io.save_with(outputs.report.path()) returned _
+  }
+
+  // My fill is the one that's written, and nothing is saved if it would hide a real value.
+  claim before conversion.write_netcdf(_, _, fill, _) { identical(fill, outputs.fill) }
+  claim before io.save_with {
+    if outputs.fill is some(fill) {
+      every stack in stacks.list_stacks(survey, chosen) {
+        not fill.clashes_with(stack, survey, chosen.layout)
+      }
+    }
   }
 
   require_different(source, outputs.out.path())
