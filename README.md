@@ -44,18 +44,25 @@ A 64-bit file may hold a code's 32-bit form, such as that of -99.9, and that's m
 | `--choose NAME` | An interpretation's name, or enough of its parts to leave just one. |
 | `--group 1+3` | The group, if you know it. Without labels between steps, fields with the same size and range, such as two winds, look like successive steps of one. |
 | `--describe FILE` | The run's names, units, levels, coordinates and times. See below. |
+| `--fill NUMBER` | For `convert` only: a finite number to write in missing cells, in place of NaN. See below. |
 
-Each field becomes a variable of doubles, or a level of one, with NaN as its `_FillValue`. Records that aren't on a grid, such as labels, and any bytes after the last record, are unexplained, and are copied into byte variables. The report has the evidence, the role of every source byte, and a line for each value that had to be rounded. Only `ibm64` has such values, and then the report can be several times the size of the source.
+Each field becomes a variable of doubles, or a level of one, with NaN as its `_FillValue` unless you give `--fill`. Records that aren't on a grid, such as labels, and any bytes after the last record, are unexplained, and are copied into byte variables. The report has the evidence, the role of every source byte, and a line for each value that had to be rounded. Only `ibm64` has such values, and then the report can be several times the size of the source.
 
 | Exit code | Meaning |
 |-|-|
 | 0 | Done. |
 | 1 | Nothing fits, or the choice doesn't. |
-| 2 | A bad command line or description, or a file that can't be read or written. |
+| 2 | A bad command line or description, a fill that can't be used, or a file that can't be read or written. |
 | 3 | Several interpretations fit, and one has to be chosen. |
 | 4 | Converted, but with a warning: the header has a likely step, records or bytes follow the last whole step, values were rounded, or a number that's kept may be a code. |
 
 The source is held in memory. Converting 1 GB of large fields took about 7 seconds and 1 GB, and up to 3 seconds more to look for a kept number. A conversion that fails may leave a new report, and one that's killed can leave a hidden file beside its output, with a name that ends in `.saving~`.
+
+## A number in missing cells
+
+With `--fill 1e20` or `--fill -999`, each missing cell holds the nearest double to that number, whichever code it came from. Each variable that's made from fields has that double as its `_FillValue` and its `missing_value`. Axes, times and unexplained bytes have neither. `missing_count`, `actual_range`, the evidence and the report don't change.
+
+The fill may be one of your codes, and may lie in a range. But if a real value would be written as the same number, your programs would take it for a missing one. Then nothing is written, and `convert` ends with exit code 2 and a message such as `--fill 0 can't be used, since it's a real value in ice_3`. They're compared as doubles, so if your programs read 32-bit numbers, choose a fill that's far from your values. The check reads every cell once more, which made converting 1 GB about a third slower.
 
 ## Describing a run
 
@@ -104,15 +111,18 @@ The numbers are those of the rules in NOTES.md.
 | 2. Listing | All 24 layouts are tried before a conversion. Each one that fits is listed with every choice of grids and every group that was found. Every step of a group has records of the same sizes, in the same order. | Finding the choices of grids and the groups, which includes all of rule 7. Printing the list, and which interpretations it shows in full. |
 | 2. Choosing | An interpretation is settled on exactly when it's the only listed one that the description and the choice leave. `convert` saves nothing until then, and `identify` never saves anything. That interpretation is the one that's converted, and whose bytes and rounded values are listed. It fits the file that was read. | Which names a choice matches, and the exit codes. |
 | 3. Bytes | The ledger covers the whole source, with no gaps or overlaps, and its three totals add up to the source's size. A byte is called a marker just when it's in a marker, and data just when it's in a record that's the size of a grid. | Printing the ledger. |
-| 4. Codes | A cell is missing just when it's a declared code as a double, or one of that code's short IEEE forms or IBM neighbors that NOTES.md gives for the format, apart from a 32-bit form in a 64-bit file that could be a real value. A missing cell becomes NaN, and a plausible value never does. | Turning a code's decimal text into the nearest IEEE numbers and the truncated IBM one, from which the proof starts. Whether a number could be real: that it's whole, has up to nine digits and is in a range. |
+| 4. Codes | A cell is missing just when it's a declared code as a double, or one of that code's short IEEE forms or IBM neighbors that NOTES.md gives for the format, apart from a 32-bit form in a 64-bit file that could be a real value. A missing cell becomes your fill, or NaN if there's none. A plausible value never becomes NaN. | Turning a code's decimal text into the nearest IEEE numbers and the truncated IBM one, from which the proof starts. Whether a number could be real: that it's whole, has up to nine digits and is in a range. |
+| 4. Fills | The search names a variable with a real value that equals the fill, and names none only if there's none. `convert` saves nothing if there's such a value. Otherwise, a cell equals the fill just when it's missing. | Reading the fill, that any other fill is accepted, and the message and exit code. |
 | 5. Numbers | Each cell is read from its own bytes. An `ieee64` number keeps its bits, unless it's a NaN, and an `ibm32` number keeps its value. An `ibm64` number becomes the nearest double, and is called exact just when that's the same number. | That `ieee32` numbers keep their values, since the processor widens them. |
 | 5. Places | Each record that isn't empty goes to the variable or level for its position in the group, at its own step, or to one of its own if it's outside the steps. Each cell keeps its place. The encoder takes each variable's values once for each of its steps, in NetCDF's order. | The NetCDF encoding: names, shapes, attributes, offsets, padding, and passing the bytes to the file. Keeping the bytes after the last record. |
 | 5. Report | A line is made for each rounded value, with its variable, step and cell. The report is saved before the NetCDF file is begun. | The text of those lines, that they reach the file, and the rest of the report. |
 | 6. Files | `convert` saves a file only after the system has said that it isn't the source or the description. Files are changed only by the library's whole-file saves, and `sample` has only the one that never replaces a file. | That the system's answer sees through hard and symbolic links. That a crash or a failing disk leaves the converted file whole or absent. |
 | 9. Kept numbers | The search of a layout's fields finds each value in them that a code matches. | That it finds no others, their order and their codes, and turning them into warnings. |
-| 10. Described values | Each described variable has your name, and its levels are the fields that it took, in order. Its values for a step are those levels' cells at that step, one level after another. No field that it took is also under a name that the program made. | That no variable is listed twice, and that all names differ. Its dimensions, attributes and row in the evidence. The coordinates and the times. |
+| 10. Described values | Each described variable has your name, and its levels are the fields that it took, in order. Its values for a step are those levels' cells at that step, one level after another. No field that it took is also under a name that the program made. | That no variable is listed twice, and that all names differ. Its dimensions, its attributes apart from rule 13's, and its row in the evidence. The coordinates and the times. |
 | 11. Matching | If a description is given, what's converted matches it: in order, its variables take each field of the header and of the first step once, on their own axes, and each one's widened range holds the lowest and highest values that were measured for its fields, in every whole step. | Reading the description, and that those measurements are the fields' own. That a file which agrees isn't ruled out, that the trouble is the first one, and printing it. |
 | 12. No changes | The proofs of rules 3, 4 and 5 hold with any description. | What's only tested for those rules. |
+| 13. Missing cells | Each variable that's made from fields goes to the encoder with what its missing cells hold as its `_FillValue`. It has a `missing_value`, of the same double, just when there's a fill. No other variable has either. | Encoding those attributes. |
+| 14. No fill | Only what rules 4 and 13 say of it. | The values and attributes. The bytes were compared with the earlier build's once, by hand. |
 | Likely steps | The search of a header gives the earliest stretch whose records are all like the step's, and gives none only if there's none. | Which records and variables it's given, whether a record is like a variable, and the warning. |
 
 The proofs cover runs that don't panic or run out of memory. That each variable's data has the size that the NetCDF header declares is checked on every run. Nothing guards against another program moving the source to an output's name during a conversion.
@@ -120,7 +130,7 @@ The proofs cover runs that don't panic or run out of memory. That each variable'
 ## How the rest is tested
 
 - The search for groups is compared with a plain one, which tries every stretch of records with every period. That's done on all small files of several kinds, and on longer random ones. Its speed is tested on long files with a stray record, or with a stretch of missing fields that the steps go on through. test/long_list.py runs the kind on which it's quadratic, at 6,000 records.
-- test/round_trip.py converts files in all 24 layouts, and checks each value, each byte's role and each reported line against exact fractions. They have fields in the header, cut-short steps, two grids, three axes, the numbers around codes such as 1e20, codes near whole numbers with their warnings, and the numbers that are stored for a range's ends. Some have random descriptions, with levels, times and names that clash with the program's. Its NetCDF reader is our own: the files haven't been opened with the NetCDF library.
+- test/round_trip.py converts files in all 24 layouts, and checks each value, each byte's role and each reported line against exact fractions. They have fields in the header, cut-short steps, two grids, three axes, the numbers around codes such as 1e20, codes near whole numbers with their warnings, and the numbers that are stored for a range's ends. Some have random descriptions, with levels, times and names that clash with the program's. A quarter are converted again with a fill that's zero, a code, a real value or the double beside one. Its NetCDF reader is our own: the files haven't been opened with the NetCDF library.
 - A range's ends are drawn between 32-bit numbers in every layout. The warning about a header is compared with a plain version, under every short group of random files.
 - Matching a description is compared with a plain version, on all short headers and steps of several kinds.
 - Links, crashes and failing disks are tried on a simulated machine.
