@@ -2,6 +2,7 @@
 """Converts random files in every layout, and checks each value and byte with exact fractions."""
 import itertools
 import math
+import multiprocessing
 import os
 import random
 import re
@@ -16,7 +17,7 @@ from formats import (
 
 STEPS = 3
 ANY_VALUE = "v=-1.7976931348623157e308..1.7976931348623157e308"
-rng, fill_rng = random.Random(1), random.Random(2)
+rng, fill_rng = random.Random(), random.Random()
 
 
 class Source:
@@ -359,7 +360,15 @@ def random_code():
 
 CODES = ["-999", "1e20", "-999.9", "0.9", "0.99999999", "-9.99e33", "9.96921e36"]
 
-for layout in itertools.product(("big", "little"), (2, 4, 8), WIDTHS):
+
+def check_layout(top, layout):
+    """Layouts run side by side, so each has its own folder and seeds."""
+    folder = top / "-".join(map(str, layout))
+    folder.mkdir(exist_ok=True)
+    os.chdir(folder)
+    rng.seed(folder.name)
+    fill_rng.seed(f"{folder.name} fill")
+
     for tail in (b"", b"a torn record"):
         check_any_bits(layout, tail)
     for is_cut_short in (False, True):
@@ -373,3 +382,9 @@ for layout in itertools.product(("big", "little"), (2, 4, 8), WIDTHS):
         check_name(layout, name)
     for has_times in (False, True) * 8:
         check_described_run(layout, has_times)
+
+
+if __name__ == "__main__":
+    layouts = itertools.product(("big", "little"), (2, 4, 8), WIDTHS)
+    with multiprocessing.Pool(4) as pool:
+        pool.starmap(check_layout, [(Path.cwd(), layout) for layout in layouts])
