@@ -49,3 +49,45 @@ These follow README.md or NOTES.md, but could hurt. I ran each one. The worst co
 - 25 kinds of file with about 120,000 records, each in under a second. 4.5 GB with `--fill` took 24 seconds, and 500 MB of zero padding took 6.
 
 This machine has no NetCDF library, so I read the output with the project's own reader.
+
+## 2027-01-08, at dec39b4
+
+A second review of the same code, which looked where the first didn't. I found two more bugs. I saw no panic, no lost byte, and no wrongly converted number under a file's true layout. Files, options and months are as above, unless it says otherwise.
+
+### Bugs
+
+**1. A sound file's temperature, rain and cloud become one variable, called rain.**
+
+- Input: 12 unlabeled months of three fields: the temperatures 250, 290, the rain 0, 20, and the cloud 0.1, 0.9. In the sixth and seventh months, the rain is 0, 0.5. The ranges are `t=180..330`, `rain=0..500` and `cloud=0..1`.
+- Right answer: `0+3` is listed beside `0+1`, with exit code 3, as it is without the dry months. `--group 0+3` shows that it fits, and SPEC.md says that all interpretations that fit are listed.
+- What it did: `Only big-4-ieee32/2/0+1 fits.`, with exit code 0 and no warning. There's one variable, `rain_1`, with 36 steps and values of 0..290. `--choose 0+3` is refused, and with a correct description, nothing fits.
+- A label before every field doesn't help: that gives only `0+2`. With 365 unlabeled steps, each dry one time in ten, all of 200 random files converted with exit code 0, and none listed `0+3`.
+
+This follows the search that NOTES.md describes. But README.md only warns of fields with the same range, such as two winds, and each of these has its own.
+
+**2. A gap of zeros inside a file takes about a hundred times its size in memory.** This one is rarer, since the gap has to begin between records.
+
+- Input: 100 months, 64 MiB of zero bytes, and 20 more months, as a run that's continued after a crash might leave.
+- Right answer: readable evidence, in seconds and little memory, as the owner asked of the long list in a4d4d67. Without the last 20 months, it takes 0.6 seconds and 200 MB, and prints 1.4 KB.
+- What it did: took 24 seconds and 6 GB, printed 604 MB, and wrote a report of 937 MB, beside a NetCDF file of 20 KB. The exit code was 4. Gaps of 8 and 32 MiB cost in proportion. I tried none that was larger.
+
+### For the owner to decide
+
+None of these breaks a rule in README.md or NOTES.md, but each could hurt. I ran each one. The worst come first.
+
+1. **A sound file's early steps can become header, with no warning.** 40 months without a pressure and then 80 with one convert as `80+3`, with exit code 0. 24 months that end with their labels, from `TIME STEP 1` to `TIME STEP 24`, convert as `27+3`, since the label grows by a byte. A description rules both out, but `--group 0+3` gives the second only nine steps. Should a label's length be allowed to vary? With months' names as labels, 120 months become ten steps, `0+36`.
+2. **A lost level puts later values on the wrong levels.** Take 12 unlabeled steps of three levels, which hold 290, 250 and 210, and lose record 5. With `--group 0+3`, a description matches, and the last step holds 250, 210 and 290. The only warning is `2 records after the last whole step`, as for a file that's just cut short.
+3. **A file with one step can have different quantities merged.** A label, a temperature and a rain field, with bug 1's first two ranges, convert as two steps of `rain_2`, with exit code 0. README.md gives this limit only for levels.
+4. **Integers pass for tiny real numbers.** A land mask of the 32-bit integers 1, 0, with `--range mask=0..1`, converts as 1.4e-45, 0, with exit code 0. So does a label of integers that's the size of a grid, if a range includes zero. Should a field with only such numbers bring a warning?
+5. **A second `--choose` silently replaces the first.** On an `ibm32` field of 1, 100, 1001, with `--grid 3 --range rain=0..1000`, `--choose big-4-ibm32 --choose 3` converts as `ieee32`, with exit code 0. `--choose big-4-ibm32/3` is refused.
+6. **Staggered grids with equally many cells can't be converted correctly.** With one wind on `3x2` and the other on `2x3`, each interpretation puts both on one grid, and a correct description rules them all out.
+7. **Two conversions at once can leave one's report beside the other's NetCDF file.** With the same outputs and different sources, that happened in 117 of 200 tries, and both always ended with exit code 0.
+8. **One new name for both `--out` and `--report` is refused only after the report is saved.** So `new.nc` is left holding text, with exit code 2.
+
+### What else I tried
+
+- 4,800 random files, 200 in each of the 24 layouts, with their layouts and groups given. Their 3.4 million cells were mostly arbitrary bits, including unnormalized IBM numbers, NaNs and infinities. They had fills, levels, rows as records, clashing names and 2-byte markers near their limit. A reader of my own checked each cell, count and offset, the list of bytes and each inexact line, and all were right. There's still no NetCDF library here.
+- 26 long files with up to three million records, each in under four seconds. They had real calendars, rare overlaps, lost records, seasonal gaps and variables that begin late.
+- One field of 2.2 GB, which converted, and one that would be 4.3 GB as doubles, which was refused. A record split by negative markers became unexplained bytes, with a warning.
+- A limit on file size, which left the old output intact. Closed and full standard output, devices as outputs, and the source reached through standard input, `..` and a trailing slash. The source was never changed.
+- Files that mix 32-bit and 64-bit fields, and grids on which one width looks like the other.
