@@ -820,3 +820,61 @@ test "only convert takes a fill, and only a finite number" with scenarios {
     expect run.stderr.contains("--fill")
   })
 }
+
+const ieee = layout_of("big-4-ieee32")
+const rainy_hints = "--grid 2x1 --range t=180..330 --range rain=0..500 --range cloud=0..1"
+
+// Each month has a temperature, rain and cloud. The sixth and seventh are dry.
+fn rainy_year(each_label: [u8]) -> List<u8> {
+  var file = List<u8>()
+  for month in 1..=12 {
+    rain = if month is 6 | 7 { 0.5 } else { 12.0 }
+    for values in [[200.0, 250.0], [0.0, rain], [0.125, 0.75]] {
+      file += concat([each_label, field_of(ieee, values)])
+    }
+  }
+
+  file
+}
+
+fn choices(groups: [Str]) -> Text {
+  "{groups.size} interpretations fit, so conversion waits for a choice of one:\n"
+    + groups.map(group => "  --choose big-4-ieee32/2x1/{group}\n").join("")
+}
+
+test "dry months don't merge temperature, rain and cloud" with scenarios {
+  with_source(rainy_year(""), () => {
+    run = run_command("{convert_sample} {rainy_hints}")
+    expect run.exit_code == 3 and nothing_is_written()
+    expect run.stdout.ends_with("""
+        field_1   each step  2x1    0        0        t, rain      200..250
+        rain_2    each step  2x1    0        0        rain         0..12
+        field_3   each step  2x1    0        0        rain, cloud  0.125..0.75
+
+      {choices(["0+1", "0+3"])}
+      """)
+
+    given = run_command("identify a.dat {rainy_hints} --group 0+1")
+    expect given.stdout.ends_with("Only big-4-ieee32/2x1/0+1 fits.\n")
+  })
+}
+
+test "a description can settle on joined steps" with scenarios {
+  lines = "step, ta, K, t, lon lat\nstep, pr, mm, rain, lon lat\nstep, clt, 1, cloud, lon lat\n"
+  with_description(rainy_year(""), small_axes + lines, () => {
+    expect_warnings("{rainy_hints} --describe run.txt", [])
+    expect read_file("a.txt")?.contains("""
+        big-4-ieee32/2x1/0+1  ruled out: no field is left for pr
+        big-4-ieee32/2x1/0+3  matches
+      """)
+      == true
+  })
+}
+
+test "steps that a joining leaves over may be more header" with scenarios {
+  with_source(label("FIELD") + field_of(ieee, [0.0, 0.75]) + rainy_year(label("FIELD")), () => {
+    run = run_command("identify a.dat {rainy_hints}")
+    expect run.exit_code == 3
+    expect run.stdout.ends_with(choices(["0+2", "0+6", "2+6"]))
+  })
+}
