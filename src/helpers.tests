@@ -1,7 +1,9 @@
 // Shorthand that several modules' tests share.
 import ./codes { MissingCode }
-import ./hints { Grid, Hints, Range }
+import ./hints { Grid, Hints, Interval, Range, WideRange }
 import ./layouts { Layout }
+import ./records { Record }
+import ./trials { Field, Finding }
 
 pub fn code_of(text: Str) -> MissingCode { MissingCode.read(text) else panic("it's a code") }
 pub fn grid_of(text: Str) -> Grid { Grid.read(text) else panic("it's a grid") }
@@ -9,6 +11,10 @@ pub fn layout_of(text: Str) -> Layout { Layout.read(text) else panic("it's a lay
 
 pub fn ranges_of(text: Str) -> List<Range> {
   text.words().map(word => Range.read(word) else panic("it's a range"))
+}
+
+pub fn wide_ranges_of(text: Str) -> List<WideRange> {
+  ranges_of(text).map(range => range.widened(:ieee32))
 }
 
 pub fn hints_of(grids: Str, ranges: Str) -> Hints {
@@ -25,4 +31,34 @@ pub fn field_of(layout: Layout, values: [F64]) -> List<u8> {
 
   layout.framing.put_record(edit record, bytes)
   record
+}
+
+fn field_near(value: F64) -> Field { Field { extent: Interval { low: value, high: value } } }
+
+// A small letter is a field: temperature, pressure, wind, cloud, or one that's all missing.
+table field_for(letter: u8) -> Field? {
+  't'  => field_near(288.0)
+  'p'  => field_near(1e5)
+  'w'  => field_near(-20.0)
+  'c'  => field_near(0.5)
+  'm'  => Field { missing: 1 }
+  else => none
+}
+
+// Each capital is a label with a size of its own.
+pub fn findings_of(letters: Str) -> List<Finding> {
+  letters.replace(" ", "").bytes.map(letter => {
+    field = field_for(letter)
+    Finding { record: Record { start: 0, end: if field is none { letter } else { 400 } }, field }
+  })
+}
+
+// Cloud is like both wind and temperature here, and temperature is like both cloud and pressure.
+pub const chained = wide_ranges_of("low=-90..1 middle=0..330 high=180..11e4")
+
+// Returns every file of this many records that can be spelled with the alphabet.
+pub fn all_files(alphabet: Str, size: Int) -> List<Text> {
+  if size == 0 { return [""] }
+  all_files(alphabet, size - 1)
+    .flat_map(rest => alphabet.bytes.map(letter => "{Char(letter)}{rest}"))
 }

@@ -1,5 +1,5 @@
 // The search for groups as NOTES.md words it, by trying every stretch of records with every period.
-// It calls nothing in steps.stet, so that a slip there can't change both.
+// It calls none of the program's search, so that a slip there can't change both.
 import ./hints { WideRange }
 import ./trials { Finding }
 
@@ -105,4 +105,48 @@ pub fn plain_readings(findings: [Finding], ranges: [WideRange]) -> List<Reading>
   }
 
   if readings.is_empty() { [Reading { header: 0, period: file.size, steps: 1 }] } else { readings }
+}
+
+fn Entry.is_held(self, range: Int) -> Bool { @holders is some(bits) and (bits >> range) % 2 == 1 }
+
+fn Reading.has_variable_in(self, range: Int, file: [Entry]) -> Bool {
+  for position in 0..@period {
+    fields = List
+      .filled_by(@steps, step => file[@header + step * @period + position])
+      .filter(entry => entry.holders is not none)
+    if not fields.is_empty() and fields.all(entry => entry.is_held(range)) { return true }
+  }
+
+  false
+}
+
+fn Reading.joinings(self, range: Int, file: [Entry]) -> List<Reading> {
+  has_field = file[@header..@header + @steps * @period].any(entry => entry.is_held(range))
+  if not has_field or @has_variable_in(range, file) { return [] }
+
+  for count in 2..=@steps / 2 {
+    period = count * @period
+    if Reading { header: @header, period, steps: @steps / count }.has_variable_in(range, file) {
+      return [@header, @header + @steps % count * @period].map(
+        header => reading_from(header, period, file)
+      )
+    }
+  }
+
+  []
+}
+
+// Returns the readings that are listed after those that the search found.
+pub fn plain_joinings(found: [Reading], findings: [Finding], ranges: [WideRange]) -> List<Reading> {
+  file = findings.map(finding => entry_for(finding, ranges))
+  var joinings = List<Reading>()
+  for reading in found {
+    for range in 0..ranges.size {
+      for joining in reading.joinings(range, file) {
+        if not found.has(joining) { joinings.push_unique(joining) }
+      }
+    }
+  }
+
+  joinings.sorted_by(one => (one.period, one.header))
 }

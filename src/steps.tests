@@ -1,34 +1,8 @@
 import random
-import ./helpers { ranges_of }
+import ./helpers { all_files, chained, findings_of, wide_ranges_of }
 import ./plain_search { Reading, plain_readings }
-import ./records { Record }
-import ./trials { Field }
-
-fn wide_ranges_of(text: Str) -> List<WideRange> {
-  ranges_of(text).map(range => range.widened(:ieee32))
-}
 
 const weather = wide_ranges_of("temperature=180..330 pressure=5e4..11e4 wind=-90..90 cloud=0..1")
-
-fn field_near(value: F64) -> Field { Field { extent: Interval { low: value, high: value } } }
-
-// A small letter is a field: temperature, pressure, wind, cloud, or one that's all missing.
-table field_for(letter: u8) -> Field? {
-  't'  => field_near(288.0)
-  'p'  => field_near(1e5)
-  'w'  => field_near(-20.0)
-  'c'  => field_near(0.5)
-  'm'  => Field { missing: 1 }
-  else => none
-}
-
-// Each capital is a label with a size of its own.
-fn findings_of(letters: Str) -> List<Finding> {
-  letters.replace(" ", "").bytes.map(letter => {
-    field = field_for(letter)
-    Finding { record: Record { start: 0, end: if field is none { letter } else { 400 } }, field }
-  })
-}
 
 fn groupings_of(letters: Str) -> Text {
   find_groupings(findings_of(letters), weather)
@@ -204,13 +178,6 @@ test "any records with a field have a grouping" (before: List<Letter>, after: Li
   expect groupings_of(letters) != ""
 }
 
-// Returns every file of this many records that can be spelled with the alphabet.
-fn all_files(alphabet: Str, size: Int) -> List<Text> {
-  if size == 0 { return [""] }
-  all_files(alphabet, size - 1)
-    .flat_map(rest => alphabet.bytes.map(letter => "{Char(letter)}{rest}"))
-}
-
 test "no reading of a run is lost or moved when the lists are joined" {
   for letters in all_files("twc", 8) {
     findings = findings_of(letters)
@@ -260,9 +227,6 @@ test "the bound never cuts a run short" (letters: List<Letter>, likeness: Likene
     }
   }
 }
-
-// Cloud is like both wind and temperature here, and temperature is like both cloud and pressure.
-const chained = wide_ranges_of("low=-90..1 middle=0..330 high=180..11e4")
 
 fn expect_plain_readings(letters: Str, ranges: [WideRange]) {
   findings = findings_of(letters)
