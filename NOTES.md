@@ -2,7 +2,7 @@
 
 ## Open questions
 
-- Is it right to refuse a `--fill` that equals a real value? The ticket only asks for a finite number, but your programs would take that value for a missing one, against rule 4. So it counts as a fill that can't be used. Converting with a warning instead would need an exception to that rule.
+- Should a range that holds a field of the header, but no variable of the steps, still have the steps joined? I took "that group's variables" to be those of its steps, so it does. The other reading would let one opening field hide the true group.
 
 ## Rules that must always hold
 
@@ -20,6 +20,7 @@
 12. A description never changes a value, or a byte's role.
 13. Every missing cell holds its variable's `_FillValue`.
 14. Without `--fill`, I get the same bytes as before there was such an option.
+15. Joining steps only adds interpretations. Each one that's listed without it is still listed, and converts to the same values.
 
 ## Other rules
 
@@ -35,7 +36,8 @@
 - The repeating group is the one in which the most records repeat an earlier one, by size and range. It needs two whole steps and more than half of the fields. If there's none, the file is one step.
 - When the repeating records aren't a whole number of steps, the spare ones may be a last step that was cut short, or more header. Both readings are listed, the shorter header first. The second is left out only when its steps would begin with a field and the first's begin with a record that isn't one.
 - The records at one position in a group have one size, and one range holds them all. A field that's all missing is in every range. The search is made a second time, with fields alike only if the very same ranges hold them, or one is all missing.
-- Rival groups are separate interpretations. They arise from spare records, when ranges overlap, or when equally many records repeat in each. Multiples of a group aren't listed.
+- Rival groups are separate interpretations. They arise from spare records, when ranges overlap, when equally many records repeat in each, or from joining steps as README.md says. The search leaves out a multiple that repeats in the same way as its group, but where ranges overlap, one may still be listed.
+- A joining is judged on the found group's whole steps. Once it's listed, it's followed as far as it goes, as with `--group`.
 - For a likely step in the header, a variable is held by the ranges that hold its values in every step. If it's all missing, that's every range.
 - Each record before or after the whole steps becomes a variable of its own. An empty record has none.
 - Unless it's described, a variable's name is its range's and the number of its first record, as in `temperature_3`. It's `field_3` if several ranges hold it.

@@ -26,6 +26,8 @@ An interpretation's name has its layout, its grids and its group. The group `1+3
 
 When the repeating records aren't a whole number of steps, the spare ones may be a last step that was cut short, or more header, such as a land mask. Both readings are listed, the shorter header first, and you choose. The second is left out only when its steps would begin with a field and the first's begin with a record that isn't one, such as a label. Groups in which equally many records repeat are all listed too, and fields that are all missing count as repeats.
 
+A wide range, such as rain's, can hold several quantities and make them look like steps of one. So when a range holds a field in a found group's whole steps, but no variable of those steps, they're joined two at a time, then three, and so on, while that gives two whole steps. The first joining in which that range holds a variable is listed too. If steps are left over, it's also listed with that many more in the header. Fields and variables that are all missing don't count here. A layout's joinings follow its other groups, by step length and then header, and aren't joined again. Overlapping ranges can still merge quantities, as when each range that holds one of their fields holds them all.
+
 Opening fields that look like a whole step, or like part of one in a file that's also cut short, can be grouped wrongly. So can a labeled opening field before steps that begin with no label, and the levels of a file that has just one step, which aren't offered as a single step. Without labels, a field that's always all missing can be taken for more steps of its neighbor. `--group` is the remedy. It also skips the search, whose time can grow with the square of the file, and which can list thousands of groups, if much of a file is missing fields or lies in several ranges. 6,000 such records took under a second.
 
 A record that's lost early in a file turns the steps before it into header. So there's a warning, as in `the header has a likely step at record 2`, when the header has a stretch as long as a step in which each record has the size of the step's record at that position, and each field is all missing or is held by exactly the ranges that hold that position's variable. It gives the earliest such stretch, comes before the other warnings, and comes with `--group` too.
@@ -125,6 +127,7 @@ Two things are only tested, whatever the rule. One is that your command and its 
 | 12. No changes | The proofs of rules 3, 4 and 5 hold with any description. | What's only tested for those rules. |
 | 13. Missing cells | Each variable that's made from fields has a `_FillValue`, which is what its missing cells hold. It has a `missing_value`, of the same double, just when there's a fill. No other variable has either. | Writing those attributes to the file. |
 | 14. No fill | Without `--fill`, missing cells and `_FillValue` are NaN, and there's no `missing_value`. | That the rest of the file is as it was before there was a `--fill`. Tests check its values and attributes, but its bytes were compared only once, by hand. |
+| 15. Joinings | Each group that the search finds is listed, whatever joinings are added. | Finding the joinings, and their order. |
 | Likely steps | The search of a header gives the earliest stretch whose records are all like the step's, and gives none only if there's none. | Which records and variables it's given, whether a record is like a variable, and the warning. |
 
 The proofs cover runs that don't panic or run out of memory. That each variable's data has the size that the NetCDF header declares is checked on every run. Nothing guards against another program moving the source to an output's name during a conversion.
@@ -133,6 +136,7 @@ The proofs cover runs that don't panic or run out of memory. That each variable'
 
 - The search for groups is compared with a plain one, which tries every stretch of records with every period. That's done on all small files of several kinds, and on longer random ones. Its speed is tested on long files with a stray record, or with a stretch of missing fields that the steps go on through. test/long_list.py runs the kind on which it's quadratic, at 6,000 records.
 - test/round_trip.py converts files in all 24 layouts, and checks each value, each byte's role and each reported line against exact fractions. They have fields in the header, cut-short steps, two grids, three axes, the numbers around codes such as 1e20, codes near whole numbers with their warnings, and the numbers that are stored for a range's ends. Some have random descriptions, with levels, times and names that clash with the program's. A quarter are converted again with a fill that's zero, a code, a real value or the double beside one. Its NetCDF reader is our own: the files haven't been opened with the NetCDF library.
+- Joining steps is compared with a plain version too, on all small files of several kinds and on longer random ones.
 - A range's ends are drawn between 32-bit numbers in every layout. The warning about a header is compared with a plain version, under every short group of random files.
 - Matching a description is compared with a plain version, on all short headers and steps of several kinds.
 - Links, crashes and failing disks are tried on a simulated machine.

@@ -1,5 +1,6 @@
 // Lists every way to read a file, and decides whether one of them may be converted.
 import ./hints { Grid, Hints, WideRange }
+import ./joinings { find_joinings }
 import ./layouts { Layout }
 import ./records { Record }
 import ./steps { Grouping, Pattern, find_groupings, is_grouping_of }
@@ -88,8 +89,13 @@ fn groupings_for(findings: [Finding], ranges: [WideRange], given: Pattern?) -> L
     is_grouping_of(grouping, findings) and (given is none or given == grouping.pattern)
   }
 
-  pattern = given else return find_groupings(findings, ranges)
-  [pattern.follow(findings, ranges) else return []]
+  // Joining steps only adds to the list.
+  claim if given is none { find_groupings(findings, ranges).is_prefix_of(result) }
+
+  if given is some(pattern) { return [pattern.follow(findings, ranges) else return []] }
+
+  found = find_groupings(findings, ranges)
+  found + find_joinings(found, findings, ranges)
 }
 
 spec fn lists(
