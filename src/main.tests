@@ -878,3 +878,21 @@ test "steps that a joining leaves over may be more header" with scenarios {
     expect run.stdout.ends_with(choices(["0+2", "0+6", "2+6"]))
   })
 }
+
+const rain_hints = "--grid 3x1 --range rain=0..1000"
+const rain_with_a_code = field_of(ibm, [1.0, 100.0, 9999.0])
+
+test "one undeclared code doesn't silently leave only the wrong format" with scenarios {
+  with_source(rain_with_a_code + field_of(ibm, [9999.0, 0.0, 9999.0]), () => {
+    expect_warnings(rain_hints, ["big-4-ibm32 would fit if 9999 were missing"])
+    expect read_file("a.txt")?.contains("Only big-4-ieee32/3x1/0+1 fits.\n") == true
+    expect run_command("{convert_sample} {rain_hints} --choose big-4-ibm32").exit_code == 1
+    expect_warnings("{rain_hints} --missing 9999 --choose big-4-ibm32", [])
+  })
+}
+
+test "two different bad numbers bring no warning" with scenarios {
+  with_source(rain_with_a_code + field_of(ibm, [1024.0, 0.0, 1.0]), () => {
+    expect_warnings(rain_hints, [])
+  })
+}
