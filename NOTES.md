@@ -21,6 +21,7 @@
 13. Every missing cell holds its variable's `_FillValue`.
 14. Without `--fill`, I get the same bytes as before there was such an option.
 15. Joining steps only adds interpretations. Each one that's listed without it is still listed, and converts to the same values.
+16. A layout that's rejected over just one number always brings a warning, in every interpretation.
 
 ## Other rules
 
@@ -28,6 +29,7 @@
 - A range's end is read as the nearest double, and then widened as README.md says. It's too large or too small for a 32-bit number if storing it would overflow or underflow, or if it would move to zero or past the largest one. IBM numbers underflow below 16^-65.
 - `sample` keeps its values inside the ranges as they were given.
 - One implausible value rejects a layout, and `--choose` can't override that. The user can widen a range or declare a code.
+- For rule 16, 0 and -0 are one number. Two `ibm64` numbers are two even if they round to the same double, and a warning names a number by its nearest double. If nothing fits, there's no interpretation to have the warning.
 - "Samples" are both the files that `sample` makes and the first values that the evidence shows under each layout that fits.
 - The NetCDF file is in the classic format, with 64-bit offsets.
 - Records are read from the first byte until two markers disagree. All that follows is unexplained, even if it has good records. So are empty records at the end, which are usually padding. But the last record that isn't empty keeps as many as follow an earlier record of its size, since each step may end with some.

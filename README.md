@@ -36,7 +36,9 @@ Two kinds of lost record bring no warning, since they leave no such stretch. Tak
 
 A stored 0.2 may be just below 0.2. So under each layout, even a 64-bit one, a range's low end moves down, and its high end up, to the nearest 32-bit number of that layout's kind, binary or base-sixteen. An end stays if it's already such a number, or is too large or too small for one. The widened range counts for fitting, grouping and naming, but ranges are shown as you gave them.
 
-A 64-bit file may hold a code's 32-bit form, such as that of -99.9, and that's missing too. But a number that matches only in that way is kept as a real value if it's a whole number of up to nine digits, and some range holds it. Each such number in the fields brings one warning, as in `100000 is kept as a value, but may be the code 99999.99`, which names the first code that it matches. These come after the other warnings, lowest number first. Declare the number too, if it's a code. Apart from that, a real value that equals a code's stored form is taken for the code.
+A 64-bit file may hold a code's 32-bit form, such as that of -99.9, and that's missing too. But a number that matches only in that way is kept as a real value if it's a whole number of up to nine digits, and some range holds it. Each such number in the fields brings one warning, as in `100000 is kept as a value, but may be the code 99999.99`, which names the first code that it matches. These come lowest number first, after any about the header, left-overs or rounding. Declare the number too, if it's a code. Apart from that, a real value that equals a code's stored form is taken for the code.
+
+One undeclared code can reject a file's true format, and leave a wrong one. So the next warnings name each layout that your ranges reject, if it would fit, with some value left, were just one more number missing wherever it occurs: `big-4-ibm32 would fit if 9999 were missing`. That's the lowest such number, and NaN counts as one. Groups and descriptions play no part. Every interpretation has these warnings, in the evidence's order of layouts. The layout stays rejected until you declare the code or widen a range. Two different bad numbers can still leave only the wrong format, with no warning.
 
 | Option | Meaning |
 |-|-|
@@ -56,7 +58,7 @@ Each field becomes a variable of doubles, or a level of one, with NaN as its `_F
 | 1 | Nothing fits, or the choice doesn't. |
 | 2 | A bad command line or description, a fill that can't be used, or a file that can't be read or written. |
 | 3 | Several interpretations fit, and one has to be chosen. |
-| 4 | Converted, but with a warning: the header has a likely step, records or bytes follow the last whole step, values were rounded, or a number that's kept may be a code. |
+| 4 | Converted, but with a warning: the header has a likely step, records or bytes follow the last whole step, values were rounded, a number that's kept may be a code, or one number rejected another layout. |
 
 The source is held in memory. Converting 1 GB of large fields took about 7 seconds and 1 GB, and up to 3 seconds more to look for a kept number. A conversion that fails may leave a new report, and one that's killed can leave a hidden file beside its output, with a name that ends in `.saving~`.
 
@@ -137,6 +139,7 @@ The proofs cover runs that don't panic or run out of memory. That each variable'
 - The search for groups is compared with a plain one, which tries every stretch of records with every period. That's done on all small files of several kinds, and on longer random ones. Its speed is tested on long files with a stray record, or with a stretch of missing fields that the steps go on through. test/long_list.py runs the kind on which it's quadratic, at 6,000 records.
 - test/round_trip.py converts files in all 24 layouts, and checks each value, each byte's role and each reported line against exact fractions. They have fields in the header, cut-short steps, two grids, three axes, the numbers around codes such as 1e20, codes near whole numbers with their warnings, and the numbers that are stored for a range's ends. Some have random descriptions, with levels, times and names that clash with the program's. A quarter are converted again with a fill that's zero, a code, a real value or the double beside one. Its NetCDF reader is our own: the files haven't been opened with the NetCDF library.
 - Joining steps is compared with a plain version too, on all small files of several kinds and on longer random ones.
+- The warning about a layout that one number rejects is compared with plain versions that try every number, on drawn files and in the round trip.
 - A range's ends are drawn between 32-bit numbers in every layout. The warning about a header is compared with a plain version, under every short group of random files.
 - Matching a description is compared with a plain version, on all short headers and steps of several kinds.
 - Links, crashes and failing disks are tried on a simulated machine.

@@ -53,11 +53,17 @@ pub fn CellReader.new(
     }
 
     // Every cell is compared with each form, so none is kept twice.
-    if reader.is_missing(form) { continue }
-    match form {
-      :double(value) => reader.missing_doubles.push(value)
-      :long_ibm(word) => reader.missing_words.push(word)
-    }
+    if not reader.is_missing(form) { reader = reader.with_missing(form) }
+  }
+
+  reader
+}
+
+pub fn CellReader.with_missing(take self, number: Number) -> CellReader {
+  var reader = self
+  match number {
+    :double(value) => reader.missing_doubles.push(value)
+    :long_ibm(word) => reader.missing_words.push(word)
   }
 
   reader
@@ -98,6 +104,12 @@ pub inline fn CellReader.cell_at(self, bytes: [u8], index: Size) -> Cell {
   claim identical(result, @cell(u64(word)))
 
   @cell(@order.load(bytes, index * @format.width, @format.width))
+}
+
+pub fn CellReader.number_at(self, bytes: [u8], index: Size) -> Number {
+  require index < @count(bytes)
+
+  @format.number(@order.load(bytes, index * @format.width, @format.width))
 }
 
 pub spec fn CellReader.some_cell_is(self, bytes: [u8], value: F64) -> Bool {

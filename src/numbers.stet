@@ -117,6 +117,14 @@ pub fn NumberFormat.number(self, word: u64) -> Number {
   if decoded.is_exact { :double(decoded.value) } else { :long_ibm(word) }
 }
 
+// Returns the nearest double.
+pub fn Number.value(self) -> F64 {
+  match self {
+    :double(value) => value
+    :long_ibm(word) => decode_ibm64(word).value
+  }
+}
+
 pub spec fn Number.is_same_as(self, other: Number) -> Bool {
   self == other or (self is :double(a) and other is :double(b) and a.is_nan() and b.is_nan())
 }

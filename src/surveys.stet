@@ -8,6 +8,7 @@ import ./interpretations { Interpretation }
 import ./kept_numbers { KeptNumber, find_kept_numbers }
 import ./ledger { Ledger, account, has_true_roles }
 import ./matching { Assignment, Trouble, end_by_first_step, match_description }
+import ./near_misses { NearMiss, find_near_miss }
 import ./steps { is_grouping_of }
 import ./trials { Trial, are_findings_of, try_layouts }
 
@@ -19,6 +20,7 @@ pub data Survey {
   description: Description?,
   trials: List<Trial>,
   kept: List<KeptNumber>,
+  near_misses: List<NearMiss>,
 }
 
 pub fn Survey.new(
@@ -40,6 +42,7 @@ pub fn Survey.new(
     find_kept_numbers(source, trial.layout, findings, hints)
   })
 
+  near_misses = trials.filter_map(trial => find_near_miss(source, trial, hints))
   Survey {
     file_name,
     source,
@@ -48,6 +51,7 @@ pub fn Survey.new(
     description,
     trials,
     kept,
+    near_misses,
   }
 }
 
@@ -137,5 +141,6 @@ pub fn Survey.warnings(self, interpretation: Interpretation) -> List<Text> {
     if number.layout == interpretation.layout { warnings.push(number.warning()) }
   }
 
+  for near_miss in @near_misses { warnings.push(near_miss.warning()) }
   warnings
 }

@@ -78,7 +78,7 @@ fn measure(reader: CellReader, bytes: [u8]) -> Field {
   field
 }
 
-fn has_grid(record: Record, layout: Layout, hints: Hints) -> Bool {
+pub fn has_grid(record: Record, layout: Layout, hints: Hints) -> Bool {
   hints.grids.any(grid => layout.fills(grid, record))
 }
 

@@ -76,3 +76,26 @@ def kept_numbers(form, codes, ranges):
         if WIDTHS[form] == 8 and number.denominator == 1 and len(str(abs(number))) <= 9
         if any(widened(form, low, -1) <= number <= widened(form, high, 1) for low, high in ranges)
     }
+
+
+def near_miss(form, fields, codes, ranges):
+    """Returns the lowest number that alone keeps these lists of words from fitting."""
+    missing = set().union(*(matched_by(form, code) for code in codes))
+    missing -= set(kept_numbers(form, codes, ranges))
+    ends = [(widened(form, low, -1), widened(form, high, 1)) for low, high in ranges]
+
+    # A set only recognizes a NaN that's the very same object.
+    values = [(true_value(form, word) for word in field) for field in fields]
+    numbers = [{one if one == one else math.nan for one in field} - missing for field in values]
+    outside = [
+        [{one for one in field if not low <= float(one) <= high} for low, high in ends]
+        for field in numbers
+    ]
+
+    def fits_without(omitted):
+        return all(any(strays <= omitted for strays in field) for field in outside)
+
+    every = set().union(*numbers)
+    if fits_without(set()) or len(every) < 2:
+        return None
+    return min((float(one) for one in every if fits_without({one})), default=None)

@@ -12,7 +12,7 @@ from pathlib import Path
 
 import netcdf_reader
 from formats import (
-    WIDTHS, kept_numbers, matched_by, nearest_double, stored, true_value, words_around,
+    WIDTHS, kept_numbers, matched_by, near_miss, nearest_double, stored, true_value, words_around,
 )
 
 STEPS = 3
@@ -26,13 +26,13 @@ class Source:
     def __init__(self, layout, codes, ranges=ANY_VALUE):
         self.order, self.marker_width, self.form = layout
         self.codes, self.ranges = codes, ranges.split()
-        ends = [[float(end) for end in one.split("=")[1].split("..")] for one in self.ranges]
+        self.ends = [[float(end) for end in one.split("=")[1].split("..")] for one in self.ranges]
         self.matched = set().union(*(matched_by(self.form, code) for code in codes))
-        self.kept = kept_numbers(self.form, codes, ends)
+        self.kept = kept_numbers(self.form, codes, self.ends)
         self.missing = self.matched - set(self.kept)
         self.kept_in_fields = set()
         self.bytes, self.roles, self.variables = bytearray(), [], {}
-        self.coordinates = []
+        self.coordinates, self.records = [], []
 
     def put(self, raw, role):
         self.bytes.extend(raw)
@@ -43,6 +43,16 @@ class Source:
         self.put(marker, "marker")
         self.put(raw, role)
         self.put(marker, "marker")
+        self.records.append(raw)
+
+    def words_on(self, grids, form):
+        """Returns each field's words, as they'd be under any number format."""
+        width, direction = WIDTHS[form], 1 if self.order == "big" else -1
+        return [
+            [raw[at : at + width][::direction] for at in range(0, len(raw), width)]
+            for raw in self.records
+            if any(len(raw) == width * math.prod(map(int, grid.split("x"))) for grid in grids)
+        ]
 
     def variable(self, name, shape):
         """A shape begins with 0 if the variable has a value for each step."""
@@ -116,8 +126,10 @@ def check(source, hints, choice="", has_left_overs=False):
     run = run_program(arguments)
     inexact = [line for variable in source.variables.values() for line in variable["inexact"]]
     has_warning = inexact or has_left_overs or "unexplained_tail" in source.variables
-    assert run.returncode == (4 if has_warning or source.kept_in_fields else 0), run
-    check_kept_warnings(source, run.stderr.decode().splitlines())
+    lines = run.stderr.decode().splitlines()
+    near_misses = check_near_misses(source, re.findall(r"--grid (\S+)", hints), lines)
+    assert run.returncode == (4 if has_warning or source.kept_in_fields or near_misses else 0), run
+    check_kept_warnings(source, lines[: len(lines) - near_misses])
     assert Path("old.dat").read_bytes() == source.bytes
     check_netcdf(source)
     check_report(source, inexact)
@@ -151,6 +163,21 @@ def check_fill(source, arguments, plain):
         assert (run.returncode, run.stderr) == (plain.returncode, plain.stderr), run
         assert Path("new.txt").read_bytes() == report
         check_netcdf(source, fill)
+
+
+def check_near_misses(source, grids, lines):
+    """Returns how many of the last lines are about layouts that one number rejects."""
+    expected = []
+    for form in WIDTHS:
+        number = near_miss(form, source.words_on(grids, form), source.codes, source.ends)
+        if number is not None:
+            expected.append((f"{source.order}-{source.marker_width}-{form}", repr(number)))
+    wording = r"oldmodel: warning: (\S+) would fit if (\S+) were missing"
+    found = [re.fullmatch(wording, line) for line in lines]
+    others = len(lines) - len(expected)
+    assert others >= 0 and not any(found[:others]) and all(found[others:]), (lines, expected)
+    assert [(match[1], repr(float(match[2]))) for match in found[others:]] == expected, lines
+    return len(expected)
 
 
 def check_kept_warnings(source, lines):
