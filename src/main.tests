@@ -896,3 +896,34 @@ test "two different bad numbers bring no warning" with scenarios {
     expect_warnings(rain_hints, [])
   })
 }
+
+fn integers(values: [u32]) -> List<u8> {
+  var record = List<u8>()
+  ieee.framing.put_record(edit record, values.flat_map(value => value.be_bytes()))
+  record
+}
+
+test "a mask of integers brings a warning, and converts as before" with scenarios {
+  month = label("MONTH") + field_of(ieee, [200.0, 250.0])
+  source = concat([integers([1, 0]), integers([0, 0]), month, month, label("MONTH")])
+  with_source(source, () => {
+    expect_warnings("--grid 2x1 --range t=180..330 --range mask=0..1 --group 2+2", [
+      "1 record after the last whole step",
+      "mask_1 may hold integers",
+    ])
+    expect read_file_bytes("a.nc")?.contains(doubles([1.401298464324817e-45, 0.0, 0.0, 0.0]))
+      == true
+  })
+}
+
+test "the warning about integers comes last, with my name for the variable" with scenarios {
+  source = concat([integers([0, 0]), integers([0, 7]), field_of(ieee, [200.0, 0.0])])
+  lines = "once, soil, 1, v, lon lat plev\nstep, rain, mm, v, lon lat\n"
+  with_description(source, small_axes + lines, () => {
+    expect_warnings("--grid 2x1 --range v=0..330 --group 2+1 --describe run.txt", [
+      "the header has a likely step at record 1",
+      "big-4-ibm32 would fit if 1152 were missing",
+      "soil may hold integers",
+    ])
+  })
+}
