@@ -23,9 +23,15 @@ pub fn hints_of(grids: Str, ranges: Str) -> Hints {
 
 // Returns one record of numbers, with its markers.
 pub fn field_of(layout: Layout, values: [F64]) -> List<u8> {
+  words_of(
+    layout,
+    values.map(value => layout.format.encode(value) else panic("the format holds it")),
+  )
+}
+
+pub fn words_of(layout: Layout, words: [u64]) -> List<u8> {
   var bytes = List<u8>(), record = List<u8>()
-  for value in values {
-    word = layout.format.encode(value) else panic("the format holds it")
+  for word in words {
     layout.framing.order.put(edit bytes, word, layout.format.width)
   }
 

@@ -4,7 +4,7 @@ import server/scenarios {
   CommandResult, check_all_or_nothing, check_concurrent, read_file, read_file_bytes, remove_file,
   run_command, write_file,
 }
-import ./helpers { field_of, layout_of }
+import ./helpers { field_of, layout_of, words_of }
 
 fn with_tool(scene: fn()) { scenarios.run(main, autostart: false, scene) }
 
@@ -897,11 +897,7 @@ test "two different bad numbers bring no warning" with scenarios {
   })
 }
 
-fn integers(values: [u32]) -> List<u8> {
-  var record = List<u8>()
-  ieee.framing.put_record(edit record, values.flat_map(value => value.be_bytes()))
-  record
-}
+fn integers(values: [u64]) -> List<u8> { words_of(ieee, values) }
 
 test "a mask of integers brings a warning, and converts as before" with scenarios {
   month = label("MONTH") + field_of(ieee, [200.0, 250.0])

@@ -1,4 +1,4 @@
-import ./helpers { code_of, field_of, hints_of, layout_of }
+import ./helpers { code_of, field_of, hints_of, layout_of, words_of }
 import ./interpretations { interpret }
 import ./layouts { Layout }
 import ./numbers { NumberFormat }
@@ -173,16 +173,7 @@ test "each layout that's rejected over one number brings a warning, and no other
 
   // A field of the other width is all missing in IEEE, so that there's always an interpretation.
   other = Layout { ..layout, format: if layout.format.width == 4 { :ieee64 } else { :ieee32 } }
-  var source = field_of(other, [-999.0; 3])
-  for field in fields {
-    var bytes = List<u8>()
-    for word in field {
-      layout.framing.order.put(edit bytes, word, layout.format.width)
-    }
-
-    layout.framing.put_record(edit source, bytes)
-  }
-
+  source = field_of(other, [-999.0; 3]) + fields.flat_map(field => words_of(layout, field))
   expected = NumberFormat.all.filter_map(format => {
     if format.width != layout.format.width { return none }
     number = try plain_near_miss(fields, format, hints)
@@ -195,4 +186,42 @@ test "each layout that's rejected over one number brings a warning, and no other
   for one in listed {
     expect survey.warnings(one).filter(warning => warning.contains("would fit")) == expected
   }
+}
+
+// An integer is written as its own bits, and the rest in the layout's format.
+type Written = integer(u16) | missing | small | minus_small | limit | minus_limit
+
+fn Written.word(self, format: NumberFormat) -> u64 {
+  value = match self {
+    :integer(number) => return u64(number)
+    :missing => -999.0
+    :small => 0.99e-37
+    :minus_small => -0.99e-37
+    :limit => if format is :ieee64 { 1e-37 } else { 1.01e-37 }
+    :minus_limit => if format is :ieee64 { -1e-37 } else { -1.01e-37 }
+  }
+
+  format.encode(value) else panic("every format holds it")
+}
+
+test "each variable of integers or other tiny numbers brings a warning, and no other does" (
+  layout: Layout,
+  fields: [[Written; 2]; 6],
+) {
+  hints = Hints { ..hints_of("2", "v=-1..1"), missing: [code_of("-999")] }
+  source = fields.flat_map(field => words_of(layout, field.map(cell => cell.word(layout.format))))
+
+  // One field is the header, two steps have two each, and one is left over.
+  variables: List<List<Int>> = [[0], [1, 3], [2, 4], [5]]
+  expected = variables.filter_map(indexes => {
+    cells = indexes.flat_map(index => fields[index]).filter(cell => cell is not :missing)
+    is_tiny = cells.all(cell => cell is not :limit | :minus_limit)
+    if not is_tiny or cells.all(cell => cell is :integer(0)) { return none }
+    "v_{indexes[0] + 1} may hold integers"
+  })
+
+  survey = Survey("a.dat", source, hints)
+  listed = interpret(survey.trials, hints, Pattern { header: 1, period: 2 })
+  one = listed.first_where(one => one.layout == layout) else panic("it fits")
+  expect survey.warnings(one).filter(warning => warning.contains("integers")) == expected
 }
