@@ -40,6 +40,8 @@ A 64-bit file may hold a code's 32-bit form, such as that of -99.9, and that's m
 
 One undeclared code can reject a file's true format, and leave a wrong one. So the next warnings name each layout that your ranges reject, if it would fit, with some value left, were just one more number missing wherever it occurs: `big-4-ibm32 would fit if 9999 were missing`. That's the lowest such number, and NaN counts as one. Groups and descriptions play no part. Every interpretation has these warnings, in the evidence's order of layouts. The layout stays rejected until you declare the code or widen a range. Two different bad numbers can still leave only the wrong format, with no warning.
 
+Integers pass for tiny numbers, as a 32-bit 1 does for 1.4e-45. So the last warnings, such as `mask_1 may hold integers`, name each variable whose values are all smaller in size than 1e-37, and aren't all zero. Missing cells don't count. The names and their order are the evidence's. The values are still converted as floating point.
+
 | Option | Meaning |
 |-|-|
 | `--grid 96x48x19` | A candidate grid, with one to three sizes. The first varies fastest. Can be repeated. |
@@ -58,7 +60,7 @@ Each field becomes a variable of doubles, or a level of one, with NaN as its `_F
 | 1 | Nothing fits, or the choice doesn't. |
 | 2 | A bad command line or description, a fill that can't be used, or a file that can't be read or written. |
 | 3 | Several interpretations fit, and one has to be chosen. |
-| 4 | Converted, but with a warning: the header has a likely step, records or bytes follow the last whole step, values were rounded, a number that's kept may be a code, or one number rejected another layout. |
+| 4 | Converted, but with a warning: the header has a likely step, records or bytes follow the last whole step, values were rounded, a number that's kept may be a code, one number rejected another layout, or a variable may hold integers. |
 
 The source is held in memory. Converting 1 GB of large fields took about 7 seconds and 1 GB, and up to 3 seconds more to look for a kept number. A conversion that fails may leave a new report, and one that's killed can leave a hidden file beside its output, with a name that ends in `.saving~`.
 

@@ -24,6 +24,14 @@ pub fn Stack.ranges(self) -> List<Range> {
   @first().ranges.filter(range => @levels.all(level => level.ranges.has(range)))
 }
 
+// An integer's bits, read as floating point, are a number that's nearly zero.
+const integer_limit = 1e-37
+
+pub fn Stack.may_hold_integers(self) -> Bool {
+  extent = @values().extent else return false
+  0.0 < max(extent.low.abs(), extent.high.abs()) < integer_limit
+}
+
 // It has the quantity's name, and its levels begin with the quantity's fields, in order.
 spec fn is_stack_of(stack: Stack, assignment: Assignment) -> Bool {
   stack.name == assignment.quantity.name

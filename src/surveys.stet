@@ -9,6 +9,7 @@ import ./kept_numbers { KeptNumber, find_kept_numbers }
 import ./ledger { Ledger, account, has_true_roles }
 import ./matching { Assignment, Trouble, end_by_first_step, match_description }
 import ./near_misses { NearMiss, find_near_miss }
+import ./stacks { list_stacks }
 import ./steps { is_grouping_of }
 import ./trials { Trial, are_findings_of, try_layouts }
 
@@ -142,5 +143,9 @@ pub fn Survey.warnings(self, interpretation: Interpretation) -> List<Text> {
   }
 
   for near_miss in @near_misses { warnings.push(near_miss.warning()) }
+  for stack in list_stacks(self, interpretation) {
+    if stack.may_hold_integers() { warnings.push("{stack.name} may hold integers") }
+  }
+
   warnings
 }
