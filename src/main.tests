@@ -923,3 +923,36 @@ test "the warning about integers comes last, with my name for the variable" with
     ])
   })
 }
+
+test "consecutive empty records share a row, and a line in the list of bytes" with scenarios {
+  month = label("MONTH") + field_of(ieee, [200.0, 250.0]) + label("")
+  gap = List.filled(24, u8(0))
+  with_source(concat([month, month, month, gap, month, label("END")]), () => {
+    expect_warnings("--grid 2x1 --range t=180..330", ["7 records after the last whole step"])
+    saved = read_file("a.txt") else panic("there's a report")
+    expect saved.contains("""
+        unexplained_1   each step  5 bytes  -        -        -       "MONTH"
+        t_2             each step  2x1      0        0        t       200..250
+        unexplained_3   each step  0 bytes  -        -        -       ""
+        unexplained_10  once       0 bytes  -        -        -       3 empty records
+        unexplained_13  once       5 bytes  -        -        -       "MONTH"
+        t_14            once       2x1      0        0        t       200..250
+        unexplained_15  once       0 bytes  -        -        -       ""
+        unexplained_16  once       3 bytes  -        -        -       "END"
+      """)
+    expect saved.contains("  128 marker + 32 data + 23 unexplained = 183\n")
+    expect saved.contains("  62 4 marker\n  66 4 marker\n  70 4 marker\n  74 4 marker\n")
+    expect saved.contains("  99 4 marker\n  103 32 marker\n  135 4 marker\n")
+  })
+}
+
+test "empty records with a level between them don't share a row" with scenarios {
+  source = concat([pair(256.0, 257.0), label(""), pair(272.0, 273.0), label(""), label("END")])
+  with_description(source, small_axes + "step, ta, K, t, lon lat plev\n", () => {
+    expect run_command("{described} --grid 2x1 --range t=180..330 --group 0+5").stdout.contains("""
+        ta             each step  2x1x2    0        0        t       256..273
+        unexplained_2  each step  0 bytes  -        -        -       ""
+        unexplained_4  each step  0 bytes  -        -        -       ""
+      """)
+  })
+}
