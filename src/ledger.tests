@@ -27,3 +27,28 @@ test "a label, an empty record, a field and a damaged end" {
 
 expect account(9, big_4, []).spans == [Span { start: 0, end: 9, role: :unexplained }]
 expect account(0, big_4, []).spans == []
+
+test "consecutive empty records are one span, and no others share any" (
+  framing: Framing,
+  sizes: List<u8>,
+) {
+  // Most of the records are empty.
+  lengths = sizes.map(size => if size % 3 == 1 { Int(size) } else { 0 })
+  width = framing.marker_width
+  var findings = List<Finding>(), end = 0
+  for length in lengths {
+    findings.push(Finding {
+      record: Record { start: end + width, end: end + width + length },
+      field: none,
+    })
+
+    end += length + 2 * width
+  }
+
+  expected = lengths.chunks_by(length => length == 0).flat_map(run => {
+    if run is [0, 0, ..] { return [2 * width * run.size] }
+    run.flat_map(length => [width, length, width].filter(size => size > 0))
+  })
+
+  expect account(end, framing, findings).spans.map(span => span.end - span.start) == expected
+}

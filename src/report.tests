@@ -1,5 +1,6 @@
-import ./helpers { field_of, hints_of, layout_of }
+import ./helpers { all_files, field_of, hints_of, layout_of }
 import ./interpretations { decide, interpret }
+import ./steps { Pattern }
 
 // All of these have 12 cells, so each is an interpretation of its own.
 const rival_grids =
@@ -30,5 +31,52 @@ test "every name is listed in order, with the first ten and the chosen one descr
     printed = summary(survey, fitting, fitting, decision)
     first = printed.find_bytes("Interpretation ") else panic("one fits")
     expect printed[first..] == expected + conclusion(survey, fitting, decision)
+  }
+}
+
+// Returns the rows of variables, without the columns between their names and their contents.
+fn rows_for(survey: Survey, interpretation: Interpretation) -> List<Text> {
+  evidence = interpretation_evidence(survey, interpretation)
+  rows = evidence.cut_text(" contents\n").1 else panic("there's a heading")
+  rows.lines().map(row => {
+    columns = row.trim().split_text("  ").filter(column => not column.is_empty())
+    "{columns[0]} {columns[columns.size - 1].trim()}"
+  })
+}
+
+test "under any group, a row is shared just by consecutive empty records that occur alike" {
+  set_time_limit(120s)
+  layout = layout_of("big-4-ibm32")
+  for letters in all_files("et", each(0..8)).map(opening => opening + "t") {
+    source = letters.bytes.flat_map(
+      letter => field_of(layout, [288.0][..if letter == 't' { 1 } else { 0 }])
+    )
+    survey = Survey("a.dat", source, hints_of("1", "t=180..330"))
+    for header in 0..letters.size {
+      for period in 1..=letters.size - header {
+        for one in interpret(survey.trials, survey.hints, Pattern { header, period }) {
+          var expected = List<Text>()
+          for (start, end) in [
+            (0, header),
+            (header, header + period),
+            (one.grouping.end(), letters.size),
+          ] {
+            var number = start + 1
+            for run in letters.bytes[start..end].chunks_by(letter => letter) {
+              if run[0] == 't' {
+                for later in 0..run.size { expected.push("t_{number + later} 288..288") }
+              } else {
+                contents = if run.size == 1 { "\"\"" } else { "{run.size} empty records" }
+                expected.push("unexplained_{number} {contents}")
+              }
+
+              number += run.size
+            }
+          }
+
+          expect (one.name(), letters, rows_for(survey, one)) == (one.name(), letters, expected)
+        }
+      }
+    }
   }
 }
