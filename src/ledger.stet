@@ -60,7 +60,15 @@ pub spec fn has_true_roles(spans: [Span], framing: Framing, findings: [Finding])
   }
 }
 
-// A record that isn't on any grid is unexplained, and so is all that follows the last record.
+// This record and the one before it are both empty.
+fn continues_gap(index: Int, findings: [Finding]) -> Bool {
+  0 < index < findings.size
+    and findings[index].record.size() == 0
+    and findings[index - 1].record.size() == 0
+}
+
+// A record that isn't on any grid is unexplained, and so is all that follows the last record. The
+// markers of consecutive empty records are one span.
 pub fn account(source_size: Size, framing: Framing, findings: [Finding]) -> Ledger {
   claim result.size == source_size
   claim if is_chain(framing, findings.map(finding => finding.record)) {
@@ -80,8 +88,13 @@ pub fn account(source_size: Size, framing: Framing, findings: [Finding]) -> Ledg
       has_true_roles(ledger.spans, framing, findings[..index])
     }
 
-    ledger.extend_to(finding.record.start, :marker)
-    ledger.extend_to(finding.record.end, if finding.field is none { :unexplained } else { :data })
+    if continues_gap(index + 1, findings) { continue }
+
+    if not continues_gap(index, findings) {
+      ledger.extend_to(finding.record.start, :marker)
+      ledger.extend_to(finding.record.end, if finding.field is none { :unexplained } else { :data })
+    }
+
     ledger.extend_to(finding.record.end + framing.marker_width, :marker)
   }
 

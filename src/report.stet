@@ -149,16 +149,19 @@ fn interpretation_evidence(survey: Survey, interpretation: Interpretation) -> Te
   var rows: List<List<Text>> = [
     ["variable", "occurs", "shape", "missing", "inexact", "ranges", "contents"],
   ]
-  for stack in list_stacks(survey, interpretation) { rows.push(stack_row(survey.source, stack)) }
+  for stack in list_stacks(survey, interpretation) {
+    rows.push(stack_row(survey.source, stack, interpretation))
+  }
 
   "{heading(interpretation)}{indented_table(facts)}\n{indented_table(rows)}"
 }
 
-fn stack_row(source: [u8], stack: Stack) -> List<Text> {
+fn stack_row(source: [u8], stack: Stack, interpretation: Interpretation) -> List<Text> {
   series = stack.first()
   occurs: Text = if series.is_in_steps { "each step" } else { "once" }
   grid = series.grid else {
     bytes = series.records[0].bytes_in(source)
+    gap = series.gap_length(interpretation)
     return [
       stack.name,
       occurs,
@@ -166,7 +169,7 @@ fn stack_row(source: [u8], stack: Stack) -> List<Text> {
       "-",
       "-",
       "-",
-      preview(bytes),
+      if gap > 1 { gap.with_noun("empty record", "empty records") } else { preview(bytes) },
     ]
   }
 

@@ -2,7 +2,7 @@
 import ./hints { Grid, Range }
 import ./interpretations { Interpretation }
 import ./records { Record }
-import ./steps { Grouping }
+import ./steps { Grouping, Pattern }
 import ./trials { Field }
 
 part proofs/series
@@ -55,12 +55,34 @@ spec fn holds_in_place(series: Series, index: Int, interpretation: Interpretatio
     and series.records.get(step) == interpretation.findings.get(index)?.record
 }
 
+// A record is in its own series, at its own step, unless that series would be of empty records.
+spec fn is_placed(index: Int, all: [Series], interpretation: Interpretation) -> Bool {
+  (number, _) = place_of(index, interpretation.grouping)
+  interpretation.findings.get(number - 1)?.record.size() == 0
+    or any series in all { holds_in_place(series, index, interpretation) }
+}
+
+// A gap of zeros is millions of empty records. So only the first of several in a row has a series,
+// as long as they're all in the header, all in the first step or all left over.
+fn continues_gap(index: Size, interpretation: Interpretation) -> Bool {
+  Pattern { header, period } = interpretation.grouping.pattern
+  findings = interpretation.findings
+  0 < index < findings.size
+    and findings[index].record.size() == 0
+    and findings[index - 1].record.size() == 0
+    and not [header, header + period, interpretation.grouping.end()].has(index)
+}
+
+// Returns how many of the empty records in a row a series stands for.
+pub fn Series.gap_length(self, interpretation: Interpretation) -> Size {
+  var length: Size = 1
+  while continues_gap(@first_number - 1 + length, interpretation) { length += 1 }
+  length
+}
+
 pub fn list_series(interpretation: Interpretation, ranges: [Range]) -> List<Series> {
-  // Each record is in its own series, at its own step.
   claim if interpretation.grouping.steps >= 1 {
-    every index in 0..interpretation.findings.size {
-      any series in result { holds_in_place(series, index, interpretation) }
-    }
+    every index in 0..interpretation.findings.size { is_placed(index, result, interpretation) }
   }
 
   // No series has any other record, and none is listed twice.
@@ -79,14 +101,12 @@ pub fn list_series(interpretation: Interpretation, ranges: [Range]) -> List<Seri
   for first in 0..interpretation.findings.size {
     invariant every one in series { one.first_number <= first }
 
-    if second_step <= first < grouping.end() { continue }
+    if second_step <= first < grouping.end() or continues_gap(first, interpretation) { continue }
     series.push(series_from(first, interpretation, ranges))
   }
 
   prove every index in 0..interpretation.findings.size {
-    if grouping.steps >= 1 {
-      any one in series { holds_in_place(one, index, interpretation) }
-    }
+    if grouping.steps >= 1 { is_placed(index, series, interpretation) }
   } by {
     has_a_place(series, index, interpretation)
   }

@@ -1,6 +1,6 @@
 part of series
 
-// If each record outside the later steps begins a series, then no record is left out.
+// If each record outside the later steps is empty or begins a series, then none is left out.
 proof fn has_a_place(all: [Series], index: Int, interpretation: Interpretation) {
   spec grouping = interpretation.grouping
 
@@ -10,11 +10,13 @@ proof fn has_a_place(all: [Series], index: Int, interpretation: Interpretation) 
     grouping.pattern.period
         <= first - grouping.pattern.header
         < grouping.steps * grouping.pattern.period
+      or interpretation.findings[first].record.size() == 0
       or any series in all { series.first_number == first + 1 }
   }
 
-  claim any series in all { holds_in_place(series, index, interpretation) }
+  claim is_placed(index, all, interpretation)
 
   (number, step) = place_of(index, grouping)
-  prove any series in all { series.first_number == (number - 1) + 1 }
+  prove interpretation.findings[number - 1].record.size() == 0
+    or any series in all { series.first_number == (number - 1) + 1 }
 }
