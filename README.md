@@ -62,7 +62,7 @@ Each field becomes a variable of doubles, or a level of one, with NaN as its `_F
 | 3 | Several interpretations fit, and one has to be chosen. |
 | 4 | Converted, but with a warning: the header has a likely step, records or bytes follow the last whole step, values were rounded, a number that's kept may be a code, one number rejected another layout, or a variable may hold integers. |
 
-The source is held in memory. Converting 1 GB of large fields took about 7 seconds and 1 GB, and up to 3 seconds more to look for a kept number. A conversion that fails may leave a new report, and one that's killed can leave a hidden file beside its output, with a name that ends in `.saving~`.
+The source is held in memory. Converting 1 GB of large fields took about 7 seconds and 1 GB, and up to 3 seconds more to look for a kept number. Each record also takes memory, even an empty one, in each layout that fits. With 4-byte markers and one such layout, a gap of 64 MiB of zeros took 2 seconds and 0.7 GB, or 4 seconds and 1.1 GB at the start of the file. A conversion that fails may leave a new report, and one that's killed can leave a hidden file beside its output, with a name that ends in `.saving~`.
 
 ## A number in missing cells
 
@@ -143,5 +143,6 @@ The proofs cover runs that don't panic or run out of memory. That each variable'
 - Joining steps is compared with a plain version too, on all small files of several kinds and on longer random ones.
 - The warning about a layout that one number rejects is compared with plain versions that try every number, on drawn files and in the round trip.
 - A range's ends are drawn between 32-bit numbers in every layout. The warning about a header is compared with a plain version, under every short group of random files.
+- The rows that empty records share are checked on all small files under every group, and their lines on drawn ones. test/gap.py runs 64 MiB of zeros at four places in a file. Its memory was measured by hand.
 - Matching a description is compared with a plain version, on all short headers and steps of several kinds.
 - Links, crashes and failing disks are tried on a simulated machine.

@@ -204,23 +204,35 @@ fn Search.best_runs(self) -> List<Run> {
   // A run that qualifies has to pass through this field.
   middle = fields[(fields.size - 1) / 2]
   var standings = Standings {}
-  @try_periods(_ => middle, fields, edit standings)
+  @try_periods(middle, _ => middle, fields, edit standings)
 
   // That misses a run that ends less than a step after the middle field, in which fewer than
   // `middle` records repeat.
   if standings.most_repeated() < middle {
-    @try_periods(period => middle + 1 - period, fields, edit standings)
+    @try_periods(middle, period => middle + 1 - period, fields, edit standings)
   }
 
   standings.best
 }
 
-fn Search.try_periods(self, anchor_for: fn(Int) -> Int, fields: [Int], edit standings: Standings) {
+fn Search.is_field(self, index: Int) -> Bool { @findings.get(index)?.field is not none }
+
+fn Search.try_periods(
+  self,
+  middle: Int,
+  anchor_for: fn(Int) -> Int,
+  fields: [Int],
+  edit standings: Standings,
+) {
   var obstacles = List<Int>()
   for period in 1..=@findings.size / 2 {
     anchor = anchor_for(period)
     if anchor < 0 or anchor + period > @findings.size { break }
     if @findings.size - period < standings.most_repeated() { break }
+
+    // A run has two whole steps, so it has another field one period from the middle one. This rules
+    // out the millions of periods that end in a gap of zeros.
+    if not @is_field(middle + period) and not @is_field(middle - period) { continue }
 
     // One stray record stops the runs of many periods, and walking up to it for each would take
     // quadratic time. So the records that stopped the latest runs are tried first.
