@@ -956,3 +956,41 @@ test "empty records with a level between them don't share a row" with scenarios 
       """)
   })
 }
+
+test "a second --choose doesn't silently replace the first" with scenarios {
+  with_source(rain_with_a_code, () => {
+    options = "--grid 3 --range rain=0..1000 --choose big-4-ibm32 --choose 3"
+    expect run_command("{convert_sample} {options}")
+      == CommandResult { exit_code: 2, stderr: "oldmodel: --choose was given twice (see --help)\n" }
+    expect nothing_is_written()
+  })
+}
+
+test "in every command, only a flag or a repeatable option can be given twice" with scenarios {
+  inquiry =
+    "--grid 2x1, --range t=180..330, --missing -999, --group 0+1, --choose 2x1, --describe run.txt"
+  (command, options, repeatable) = each(
+    ("identify a.dat", inquiry, "--grid --range --missing"),
+    (
+      "convert a.dat",
+      "{inquiry}, --out a.nc, --report a.txt, --fill 1e20",
+      "--grid --range --missing",
+    ),
+    (
+      "sample a.nc",
+      "--layout big-4-ibm32, --grid 2, --range t=0..1, --missing -999, --steps 2, --no-labels",
+      "--range --no-labels",
+    ),
+  )
+  second = each(options.split_text(", ").list())
+  name = second.cut(' ').0
+  with_description(pair(256.0, 272.0), small_axes + "step, ta, K, t, lon lat\n", () => {
+    run = run_command("{command} {options.replace(",", "")} {second.replace(" ", each(" ", "="))}")
+    if repeatable.words().has(name) {
+      expect run.exit_code == 0
+    } else {
+      message = "oldmodel: {name} was given twice (see --help)\n"
+      expect run == CommandResult { exit_code: 2, stderr: message } and nothing_is_written()
+    }
+  })
+}
