@@ -52,6 +52,8 @@ Integers pass for tiny numbers, as a 32-bit 1 does for 1.4e-45. So the last warn
 | `--describe FILE` | The run's names, units, levels, coordinates and times. See below. |
 | `--fill NUMBER` | For `convert` only: a finite number to write in missing cells, in place of NaN. See below. |
 
+An option that takes one value, and is given twice, is a bad command line, even if the values are the same. In `sample`, that includes `--grid` and `--missing`.
+
 Each field becomes a variable of doubles, or a level of one, with NaN as its `_FillValue` unless you give `--fill`. Records that aren't on a grid, such as labels, and any bytes after the last record, are unexplained, and are copied into byte variables. Consecutive empty records, as in a gap of zeros, share the first one's row in the evidence, if they're all `once` or all `each step`. Its contents are their count, as in `8,388,608 empty records`. In the report's list of bytes, the markers of any consecutive empty records are one line. The report has the evidence, the role of every source byte, and a line for each value that had to be rounded. Only `ibm64` has such values, and then the report can be several times the size of the source.
 
 | Exit code | Meaning |

@@ -248,7 +248,7 @@ fn run(command: Command) -> Outcome {
 }
 
 fn main() -> u8 {
-  command = cli.read<Command>("oldmodel") catch e { return cli.report(e) }
+  command = cli.read<Command>("oldmodel", reject_repeats: true) catch e { return cli.report(e) }
   outcome = run(command) catch e { return io.report(Outcome.failed.exit_code, "oldmodel: {e}") }
   outcome.exit_code
 }
