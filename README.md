@@ -32,7 +32,7 @@ Opening fields that look like a whole step, or like part of one in a file that's
 
 A record that's lost early in a file turns the steps before it into header. So there's a warning, as in `the header has a likely step at record 2`, when the header has a stretch as long as a step in which each record has the size of the step's record at that position, and each field is all missing or is held by exactly the ranges that hold that position's variable. It gives the earliest such stretch, comes before the other warnings, and comes with `--group` too.
 
-Two kinds of lost record bring no warning, since they leave no such stretch. Take 120 months of a label and two fields. Without the first month's last field, the rest of that month becomes a header. Without the 61st month's label, the file becomes two steps of 179 records. Both convert with exit code 0, but a description catches both.
+A lost record that leaves no such stretch can bring no warning. For example, take 120 months of a label and two fields. Without the first month's last field, the rest of that month becomes a header. Without the 61st month's label, the file becomes two steps of 179 records. Both convert with exit code 0, but a description catches both. They're only examples: other losses can be silent too, as when ranges overlap, the file is short, or several records are lost.
 
 A stored 0.2 may be just below 0.2. So under each layout, even a 64-bit one, a range's low end moves down, and its high end up, to the nearest 32-bit number of that layout's kind, binary or base-sixteen. An end stays if it's already such a number, or is too large or too small for one. The widened range counts for fitting, grouping and naming, but ranges are shown as you gave them.
 
