@@ -60,6 +60,11 @@ pub spec fn has_true_roles(spans: [Span], framing: Framing, findings: [Finding])
   }
 }
 
+// Returns how many bytes the first records take up, with their markers.
+spec fn framed_size(count: Int, framing: Framing, findings: [Finding]) -> Int {
+  if findings.get(count - 1) is some(last) { last.record.end + framing.marker_width } else { 0 }
+}
+
 // This record and the one before it are both empty.
 fn continues_gap(index: Int, findings: [Finding]) -> Bool {
   0 < index < findings.size
@@ -75,18 +80,26 @@ pub fn account(source_size: Size, framing: Framing, findings: [Finding]) -> Ledg
     has_true_roles(result.spans, framing, findings)
   }
 
+  spec is_chained = is_chain(framing, findings.map(finding => finding.record))
   var ledger = Ledger {}
   for index, finding in findings {
-    invariant ledger.size
-      == if index == 0 { 0 } else { findings[index - 1].record.end + framing.marker_width }
-    invariant every done in findings[..index] {
-      done.record.end + framing.marker_width <= ledger.size
+    invariant ledger.size <= framed_size(index, framing, findings) or not is_chained
+    invariant continues_gap(index, findings) or ledger.size == framed_size(index, framing, findings)
+    invariant if is_chained {
+      every done in findings[..index] {
+        done.record.end + framing.marker_width <= framed_size(index, framing, findings)
+      }
+    }
+
+    // The markers of a gap wait for its last record.
+    invariant if is_chained {
+      every at in ledger.size..framed_size(index, framing, findings) {
+        is_marker(at, framing, findings[..index]) and not is_data(at, findings[..index])
+      }
     }
 
     invariant every span in ledger.spans { span.end <= ledger.size }
-    invariant if is_chain(framing, findings.map(one => one.record)) {
-      has_true_roles(ledger.spans, framing, findings[..index])
-    }
+    invariant if is_chained { has_true_roles(ledger.spans, framing, findings[..index]) }
 
     if continues_gap(index + 1, findings) { continue }
 
