@@ -134,6 +134,7 @@ Two things are only tested, whatever the rule. One is that your command and its 
 | 13. Missing cells | Each variable that's made from fields has a `_FillValue`, which is what its missing cells hold. It has a `missing_value`, of the same double, just when there's a fill. No other variable has either. | Writing those attributes to the file. |
 | 14. No fill | Without `--fill`, missing cells and `_FillValue` are NaN, and there's no `missing_value`. | That the rest of the file is as it was before there was a `--fill`. Tests check its values and attributes, but its bytes were compared only once, by hand. |
 | 15. Joinings | Each group that the search finds is listed, whatever joinings are added. | Finding the joinings, and their order. |
+| 16. One bad number | A layout that your ranges reject is named just when one more missing number would make it fit, with some value left. The number that's named would do that. Each such layout is in every interpretation's list of warnings. | That the number is the lowest. The warnings' words and order, and that they're shown and saved. |
 | Likely steps | The search of a header gives the earliest stretch whose records are all like the step's, and gives none only if there's none. | Which records and variables it's given, whether a record is like a variable, and the warning. |
 
 The proofs cover runs that don't panic or run out of memory. That each variable's data has the size that the NetCDF header declares is checked on every run. Nothing guards against another program moving the source to an output's name during a conversion.
@@ -144,6 +145,7 @@ The proofs cover runs that don't panic or run out of memory. That each variable'
 - test/round_trip.py converts files in all 24 layouts, and checks each value, each byte's role and each reported line against exact fractions. They have fields in the header, cut-short steps, two grids, three axes, the numbers around codes such as 1e20, codes near whole numbers with their warnings, and the numbers that are stored for a range's ends. Some have random descriptions, with levels, times and names that clash with the program's. A quarter are converted again with a fill that's zero, a code, a real value or the double beside one. Its NetCDF reader is our own: the files haven't been opened with the NetCDF library.
 - Joining steps is compared with a plain version too, on all small files of several kinds and on longer random ones.
 - The warning about a layout that one number rejects is compared with plain versions that try every number, on drawn files and in the round trip.
+- The warning about integers is checked on drawn variables in every layout, with the numbers on both sides of 1e-37. Each option is given twice in each command.
 - A range's ends are drawn between 32-bit numbers in every layout. The warning about a header is compared with a plain version, under every short group of random files.
 - The rows that empty records share are checked on all small files under every group, and their lines on drawn ones. test/gap.py runs 64 MiB of zeros at four places in a file. Its memory was measured by hand.
 - Matching a description is compared with a plain version, on all short headers and steps of several kinds.

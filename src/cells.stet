@@ -53,17 +53,11 @@ pub fn CellReader.new(
     }
 
     // Every cell is compared with each form, so none is kept twice.
-    if not reader.is_missing(form) { reader = reader.with_missing(form) }
-  }
-
-  reader
-}
-
-pub fn CellReader.with_missing(take self, number: Number) -> CellReader {
-  var reader = self
-  match number {
-    :double(value) => reader.missing_doubles.push(value)
-    :long_ibm(word) => reader.missing_words.push(word)
+    if reader.is_missing(form) { continue }
+    match form {
+      :double(value) => reader.missing_doubles.push(value)
+      :long_ibm(word) => reader.missing_words.push(word)
+    }
   }
 
   reader

@@ -37,6 +37,12 @@ pub fn Survey.new(
     }
   }
 
+  claim every trial in result.trials {
+    if find_near_miss(source, trial, hints) is some(found) {
+      any one in result.near_misses { identical(one, found) }
+    }
+  }
+
   trials = try_layouts(source, hints)
   kept = trials.flat_map(trial => {
     :fits(findings) = trial.verdict else return []
@@ -117,6 +123,8 @@ pub fn Survey.tail(self, interpretation: Interpretation) -> [u8] {
 
 // Lists what a user should know before they rely on a conversion.
 pub fn Survey.warnings(self, interpretation: Interpretation) -> List<Text> {
+  claim every near_miss in @near_misses { result.has(near_miss.warning()) }
+
   left_over = interpretation.findings.size - interpretation.grouping.end()
   unframed = @tail(interpretation).size
   rounded = interpretation.findings.filter_map(finding => finding.field?.rounded).sum()

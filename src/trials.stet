@@ -41,7 +41,7 @@ pub fn reader_for(layout: Layout, hints: Hints) -> CellReader {
   CellReader(layout.framing.order, layout.format, hints.missing, hints.wide_ranges(layout.format))
 }
 
-spec fn is_within(reader: CellReader, bytes: [u8], count: Int, interval: Interval) -> Bool {
+pub spec fn is_within(reader: CellReader, bytes: [u8], count: Int, interval: Interval) -> Bool {
   every index in 0..min(count, reader.count(bytes)) {
     if reader.cell_at(bytes, index).value() is some(value) { interval.has(value) }
   }
@@ -82,7 +82,7 @@ pub fn has_grid(record: Record, layout: Layout, hints: Hints) -> Bool {
   hints.grids.any(grid => layout.fills(grid, record))
 }
 
-spec fn is_plausible(reader: CellReader, bytes: [u8], ranges: [WideRange]) -> Bool {
+pub spec fn is_plausible(reader: CellReader, bytes: [u8], ranges: [WideRange]) -> Bool {
   any range in ranges {
     is_within(reader, bytes, reader.count(bytes), range.interval)
   }
@@ -122,6 +122,18 @@ spec fn is_implausible_field(record: Record, source: [u8], layout: Layout, hints
     )
 }
 
+// The verdict names one of the source's fields, and no range holds that field.
+pub spec fn is_true_rejection(
+  verdict: Verdict,
+  source: [u8],
+  layout: Layout,
+  hints: Hints,
+) -> Bool {
+  verdict is :implausible(index, finding)
+    and layout.framing.scan(source).get(index) == finding.record
+    and is_implausible_field(finding.record, source, layout, hints)
+}
+
 fn judge(source: [u8], layout: Layout, hints: Hints) -> Verdict {
   spec found = layout.framing.scan(source)
   claim if result is :fits(findings) { are_findings_of(findings, source, layout, hints) }
@@ -130,10 +142,7 @@ fn judge(source: [u8], layout: Layout, hints: Hints) -> Verdict {
   // A layout is only rejected for a reason that's true.
   claim if result is :no_records { found.is_empty() }
   claim if result is :no_grid { not found.any(record => has_grid(record, layout, hints)) }
-  claim if result is :implausible(index, finding) {
-    found.get(index) == finding.record
-      and is_implausible_field(finding.record, source, layout, hints)
-  }
+  claim if result is :implausible(_, _) { is_true_rejection(result, source, layout, hints) }
 
   records = layout.framing.scan(source)
   if records.is_empty() { return :no_records }
