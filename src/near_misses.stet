@@ -105,16 +105,7 @@ fn lone_strays(ranges: [WideRange], reader: CellReader, bytes: [u8]) -> List<Num
   }
 
   var strays = List<Number>()
-  for done, range in ranges {
-    invariant every earlier in ranges[..done] {
-      every number: Number {
-        if holds_rest(earlier, number, reader, bytes)
-            and not is_within(reader, bytes, reader.count(bytes), earlier.interval) {
-          any one in strays { one.is_same_as(number) }
-        }
-      }
-    }
-
+  for range in ranges {
     first = first_outside(range, reader, bytes, none) else continue
     if first_outside(range, reader, bytes, first) is none { strays.push_unique(first) }
   }

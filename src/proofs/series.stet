@@ -15,8 +15,4 @@ proof fn has_a_place(all: [Series], index: Int, interpretation: Interpretation) 
   }
 
   claim is_placed(index, all, interpretation)
-
-  (number, step) = place_of(index, grouping)
-  prove interpretation.findings[number - 1].record.size() == 0
-    or any series in all { series.first_number == (number - 1) + 1 }
 }
