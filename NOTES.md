@@ -3,6 +3,7 @@
 ## Open questions
 
 - Should a range that holds a field of the header, but no variable of the steps, still have the steps joined? I took "that group's variables" to be those of its steps, so it does. The other reading would let one opening field hide the true group.
+- Does rule 14 allow newer warnings in a converted file? I took it to mean that leaving out `--fill` changes nothing, and you asked for the warnings about one bad number and about integers to go wherever the others do. So a file that has one differs from an older conversion in its `warnings` attribute.
 
 ## Rules that must always hold
 

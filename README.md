@@ -132,9 +132,9 @@ Two things are only tested, whatever the rule. One is that your command and its 
 | 11. Matching | If a description is given, what's converted matches it. In order, its variables take each field of the header and of the first step once, on their own axes. Each one's widened range holds the lowest and highest values that were measured for its fields, in every whole step. | Reading the description, and that those measurements are the fields' own. That a file which agrees isn't ruled out, that the trouble is the first one, and printing it. |
 | 12. No changes | The proofs of rules 3, 4 and 5 hold with any description. | What's only tested for those rules. |
 | 13. Missing cells | Each variable that's made from fields has a `_FillValue`, which is what its missing cells hold. It has a `missing_value`, of the same double, just when there's a fill. No other variable has either. | Writing those attributes to the file. |
-| 14. No fill | Without `--fill`, missing cells and `_FillValue` are NaN, and there's no `missing_value`. | That the rest of the file is as it was before there was a `--fill`. Tests check its values and attributes, but its bytes were compared only once, by hand. |
+| 14. No fill | Without `--fill`, missing cells and `_FillValue` are NaN, and there's no `missing_value`. | That the rest of the file is as it was before there was a `--fill`, apart from newer warnings. Tests check its values and attributes, but its bytes were compared only once, by hand. |
 | 15. Joinings | Each group that the search finds is listed, whatever joinings are added. | Finding the joinings, and their order. |
-| 16. One bad number | A layout that your ranges reject is named just when one more missing number would make it fit, with some value left. The number that's named would do that. Each such layout is in every interpretation's list of warnings. | That the number is the lowest. The warnings' words and order, and that they're shown and saved. |
+| 16. One bad number | For a layout that your ranges reject, a number is found just when one more missing number would make it fit, with some value left, and the one that's found does that. Each is in every interpretation's list of warnings. | That the number is the lowest, and that no other layout is warned of. The warnings' words and order, and that they're shown and saved. |
 | Likely steps | The search of a header gives the earliest stretch whose records are all like the step's, and gives none only if there's none. | Which records and variables it's given, whether a record is like a variable, and the warning. |
 
 The proofs cover runs that don't panic or run out of memory. That each variable's data has the size that the NetCDF header declares is checked on every run. Nothing guards against another program moving the source to an output's name during a conversion.
