@@ -1,28 +1,17 @@
 # Notes
 
-## Open questions
-
-- Should a range that holds a field of the header, but no variable of the steps, still have the steps joined? I took "that group's variables" to be those of its steps, so it does. The other reading would let one opening field hide the true group.
-- Does rule 14 allow newer warnings in a converted file? I took it to mean that leaving out `--fill` changes nothing, and you asked for the warnings about one bad number and about integers to go wherever the others do. So a file that has one differs from an older conversion in its `warnings` attribute.
-
 ## Rules that must always hold
 
-1. An interpretation fits only if the markers agree, and every value on my grids is missing or plausible.
-2. When more than one interpretation fits, I see the name of each, and nothing is converted until I choose. I see all the evidence for the one that's converted.
+1. An interpretation fits only if the markers agree, and every value on my grids is missing or plausible. A layout is never rejected just because its format couldn't store a range's end exactly.
+2. When more than one interpretation fits, I see the name of each, and nothing is converted until I choose. That includes both readings of spare records that, by the rule below, could be a header or a cut-short step. Joining steps only adds interpretations, and changes none of the others. I see all the evidence for the one that's converted.
 3. Every byte of my file is accounted for exactly once, as a marker, data or unexplained.
-4. A value that I declared missing stays missing, and no real value becomes missing. README.md says which is which where a code's stored form could be either.
+4. A value that I declared missing stays missing, and no real value becomes missing. Where a code's stored form could be either, the rules for codes say which it is, and a number that's kept although it may be my code always brings a warning.
 5. Every other value is converted exactly, or else it's in the report.
 6. My source file and my description are never changed, and I never get half of a converted file.
-7. When spare records could be either a header or a cut-short step, by the rule below, I see both readings, and nothing is converted until I choose.
-8. A layout is never rejected just because its format couldn't store a range's end exactly.
-9. A number that's kept although it may be my code always brings a warning.
-10. Each value of a described field appears exactly once, under my name for it, at its own step, level and cell.
-11. A file that disagrees with my description is never converted, and I see why.
-12. A description never changes a value, or a byte's role.
-13. Every missing cell holds its variable's `_FillValue`.
-14. Without `--fill`, I get the same bytes as before there was such an option.
-15. Joining steps only adds interpretations. Each one that's listed without it is still listed, and converts to the same values.
-16. A layout that's rejected over just one number always brings a warning, in every interpretation.
+7. Each value of a described field appears exactly once, under my name for it, at its own step, level and cell. A description never changes a value, or a byte's role.
+8. A file that disagrees with my description is never converted, and I see why.
+9. Every missing cell holds its variable's `_FillValue`, which is NaN without `--fill`.
+10. A layout that's rejected over just one number always brings a warning, in every interpretation.
 
 ## Other rules
 
@@ -30,7 +19,7 @@
 - A range's end is read as the nearest double, and then widened as README.md says. It's too large or too small for a 32-bit number if storing it would overflow or underflow, or if it would move to zero or past the largest one. IBM numbers underflow below 16^-65.
 - `sample` keeps its values inside the ranges as they were given.
 - One implausible value rejects a layout, and `--choose` can't override that. The user can widen a range or declare a code.
-- For rule 16, 0 and -0 are one number. Two `ibm64` numbers are two even if they round to the same double, and a warning names a number by its nearest double. If nothing fits, there's no interpretation to have the warning.
+- For rule 10, 0 and -0 are one number. Two `ibm64` numbers are two even if they round to the same double, and a warning names a number by its nearest double. If nothing fits, there's no interpretation to have the warning.
 - "Samples" are both the files that `sample` makes and the first values that the evidence shows under each layout that fits.
 - The NetCDF file is in the classic format, with 64-bit offsets.
 - Records are read from the first byte until two markers disagree. All that follows is unexplained, even if it has good records. So are empty records at the end, which are usually padding. But the last record that isn't empty keeps as many as follow an earlier record of its size, since each step may end with some.

@@ -117,24 +117,23 @@ Two things are only tested, whatever the rule. One is that your command and its 
 | Rule | Proved | Only tested |
 |-|-|-|
 | 1. Records | Each record has its own length in both markers, and the records follow one another from the start of the file. None is overlooked before the markers disagree, apart from empty ones at the end. | Which of those empty ones are kept, and which are padding. |
-| 1. Layouts | A layout fits exactly when some record is the size of a grid, and in each such record, one widened range holds all of the values that aren't missing. | Widening the ranges, which is rule 8, and comparing a size with a grid or a value with a range. |
-| 2. Listing | All 24 layouts are tried before a conversion. Each one that fits is listed with every choice of grids and every group that was found. Every step of a group has records of the same sizes, in the same order. | Finding the choices of grids and the groups, which includes all of rule 7. Printing the list, and which interpretations it shows in full. |
+| 1. Layouts | A layout fits exactly when some record is the size of a grid, and in each such record, one widened range holds all of the values that aren't missing. | Widening the ranges, and comparing a size with a grid or a value with a range. |
+| 2. Listing | All 24 layouts are tried before a conversion. Each one that fits is listed with every choice of grids and every group that was found. Every step of a group has records of the same sizes, in the same order. | Finding the choices of grids and the groups, including both readings of spare records. Printing the list, and which interpretations it shows in full. |
+| 2. Joinings | Each group that the search finds is listed, whatever joinings are added. | Finding the joinings, and their order. |
 | 2. Choosing | An interpretation is settled on exactly when it's the only listed one that the description and the choice leave. `convert` saves nothing until then, and `identify` never saves anything. That interpretation is the one that's converted, and whose bytes and rounded values are listed. It fits the file that was read. | Which names a choice matches, and the exit codes. |
 | 3. Bytes | The report's list of bytes covers the whole source, with no gaps or overlaps, and its three totals add up to the source's size. A byte is called a marker just when it's in a marker, and data just when it's in a record that's the size of a grid. | Printing that list. |
 | 4. Codes | A cell is missing just when it holds one of your codes, in a stored form that NOTES.md gives for the format. The exception is a code's 32-bit form in a 64-bit file, which is kept if it could be a real value. A missing cell becomes your fill, or NaN if there's none. A plausible value never becomes NaN. | Turning the code that you typed into IEEE and IBM numbers. Whether a number could be real: that it's whole, has up to nine digits and is in a range. |
+| 4. Kept numbers | In the fields that are searched, each kept number that may be a code is found. | That all of your file's fields are searched, and that each number found brings a warning. That no others are found, their order and their codes. |
 | 4. Fills | `convert` saves nothing if a real value equals the fill. Otherwise, a cell equals the fill just when it's missing. | That any other fill is accepted, and the message and exit code. |
 | 5. Numbers | Each cell is read from its own bytes. An `ieee64` number keeps its bits, unless it's a NaN, and an `ibm32` number keeps its value. An `ibm64` number becomes the nearest double, and is called exact just when that's the same number. | That `ieee32` numbers keep their values, since the processor widens them. |
 | 5. Places | Each record that isn't empty goes to the variable or level for its position in the group, at its own step, or to one of its own if it's outside the steps. Each cell keeps its place. Each variable's values are passed on for writing once for each of its steps, in NetCDF's order. | The NetCDF encoding: names, shapes, attributes, offsets, padding, and passing the bytes to the file. Keeping the bytes after the last record. |
 | 5. Report | A line is made for each rounded value, with its variable, step and cell. The report is saved before the NetCDF file is begun. | The text of those lines, that they reach the file, and the rest of the report. |
 | 6. Files | `convert` saves a file only after the system has said that it isn't the source or the description. Files are only ever saved whole, by Stet's library, and `sample` uses the save that never replaces one. | That the system's answer sees through hard and symbolic links. That a crash or a failing disk leaves the converted file whole or absent. |
-| 9. Kept numbers | In the fields that are searched, each kept number that may be a code is found. | That all of your file's fields are searched, and that each number found brings a warning. That no others are found, their order and their codes. |
-| 10. Described values | Given a list of which fields each described variable took, each variable on it has your name, and those fields as its levels, in order. Its values for a step are those levels' cells at that step, one level after another. None of those fields is also under a name that the program made. | That this list is the one from rule 11's match, and so has all of your variables, each with its own fields. That no variable is listed twice, and that all names differ. Its dimensions, its attributes apart from rule 13's, and its row in the evidence. The coordinates and the times. |
-| 11. Matching | If a description is given, what's converted matches it. In order, its variables take each field of the header and of the first step once, on their own axes. Each one's widened range holds the lowest and highest values that were measured for its fields, in every whole step. | Reading the description, and that those measurements are the fields' own. That a file which agrees isn't ruled out, that the trouble is the first one, and printing it. |
-| 12. No changes | The proofs of rules 3, 4 and 5 hold with any description. | What's only tested for those rules. |
-| 13. Missing cells | Each variable that's made from fields has a `_FillValue`, which is what its missing cells hold. It has a `missing_value`, of the same double, just when there's a fill. No other variable has either. | Writing those attributes to the file. |
-| 14. No fill | Without `--fill`, missing cells and `_FillValue` are NaN, and there's no `missing_value`. | That the rest of the file is as it was before there was a `--fill`, apart from newer warnings. Tests check its values and attributes, but its bytes were compared only once, by hand. |
-| 15. Joinings | Each group that the search finds is listed, whatever joinings are added. | Finding the joinings, and their order. |
-| 16. One bad number | For a layout that your ranges reject, a number is found just when one more missing number would make it fit, with some value left, and the one that's found does that. Each is in every interpretation's list of warnings. | That the number is the lowest, and that no other layout is warned of. The warnings' words and order, and that they're shown and saved. |
+| 7. Described values | Given a list of which fields each described variable took, each variable on it has your name, and those fields as its levels, in order. Its values for a step are those levels' cells at that step, one level after another. None of those fields is also under a name that the program made. | That this list is the one from rule 8's match, and so has all of your variables, each with its own fields. That no variable is listed twice, and that all names differ. Its dimensions, its attributes apart from rule 9's, and its row in the evidence. The coordinates and the times. |
+| 7. No changes | The proofs of rules 3, 4 and 5 hold with any description. | What's only tested for those rules. |
+| 8. Matching | If a description is given, what's converted matches it. In order, its variables take each field of the header and of the first step once, on their own axes. Each one's widened range holds the lowest and highest values that were measured for its fields, in every whole step. | Reading the description, and that those measurements are the fields' own. That a file which agrees isn't ruled out, that the trouble is the first one, and printing it. |
+| 9. Missing cells | Each variable that's made from fields has a `_FillValue`, which is what its missing cells hold: NaN without `--fill`. It has a `missing_value`, of the same double, just when there's a fill. No other variable has either. | Writing those attributes to the file. |
+| 10. One bad number | For a layout that your ranges reject, a number is found just when one more missing number would make it fit, with some value left, and the one that's found does that. Each is in every interpretation's list of warnings. | That the number is the lowest, and that no other layout is warned of. The warnings' words and order, and that they're shown and saved. |
 | Likely steps | The search of a header gives the earliest stretch whose records are all like the step's, and gives none only if there's none. | Which records and variables it's given, whether a record is like a variable, and the warning. |
 
 The proofs cover runs that don't panic or run out of memory. That each variable's data has the size that the NetCDF header declares is checked on every run. Nothing guards against another program moving the source to an output's name during a conversion.
