@@ -9,6 +9,11 @@ pub fn code_of(text: Str) -> MissingCode { MissingCode.read(text) else panic("it
 pub fn grid_of(text: Str) -> Grid { Grid.read(text) else panic("it's a grid") }
 pub fn layout_of(text: Str) -> Layout { Layout.read(text) else panic("it's a layout") }
 
+// Most tests' files are big-endian, with 4-byte markers.
+pub const ibm32 = layout_of("big-4-ibm32")
+pub const ibm64 = layout_of("big-4-ibm64")
+pub const ieee32 = layout_of("big-4-ieee32")
+
 pub fn ranges_of(text: Str) -> List<Range> {
   text.words().map(word => Range.read(word) else panic("it's a range"))
 }
@@ -17,8 +22,19 @@ pub fn wide_ranges_of(text: Str) -> List<WideRange> {
   ranges_of(text).map(range => range.widened(:ieee32))
 }
 
-pub fn hints_of(grids: Str, ranges: Str) -> Hints {
-  Hints { grids: grids.words().map(word => grid_of(word)), ranges: ranges_of(ranges) }
+pub fn hints_of(grids: Str, ranges: Str, codes: Str = "") -> Hints {
+  Hints {
+    grids: grids.words().map(word => grid_of(word)),
+    ranges: ranges_of(ranges),
+    missing: codes.words().map(word => code_of(word)),
+  }
+}
+
+// Returns one record, with its markers.
+pub fn record_of(layout: Layout, contents: [u8]) -> List<u8> {
+  var record = List<u8>()
+  layout.framing.put_record(edit record, contents)
+  record
 }
 
 // Returns one record of numbers, with its markers.
@@ -30,13 +46,12 @@ pub fn field_of(layout: Layout, values: [F64]) -> List<u8> {
 }
 
 pub fn words_of(layout: Layout, words: [u64]) -> List<u8> {
-  var bytes = List<u8>(), record = List<u8>()
+  var bytes = List<u8>()
   for word in words {
     layout.framing.order.put(edit bytes, word, layout.format.width)
   }
 
-  layout.framing.put_record(edit record, bytes)
-  record
+  record_of(layout, bytes)
 }
 
 fn field_near(value: F64) -> Field { Field { extent: Interval { low: value, high: value } } }

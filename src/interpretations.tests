@@ -1,12 +1,10 @@
 import random
 import ./helpers {
-  all_files, chained, field_of, findings_of, grid_of, hints_of, layout_of, wide_ranges_of,
+  all_files, chained, field_of, findings_of, grid_of, hints_of, ibm32, wide_ranges_of,
 }
 import ./plain_search { Reading, plain_joinings }
 import ./samples { Sample }
 import ./trials { try_layouts }
-
-const ibm = layout_of("big-4-ibm32")
 
 fn names_for(source: [u8], hints: Hints, given: Pattern? = none) -> List<Text> {
   trials = try_layouts(source, hints)
@@ -25,7 +23,7 @@ test "a sample in any layout is identified" (layout: Layout, has_labels: Bool) {
 }
 
 test "every format and grid that fits is listed once" {
-  expect names_for(field_of(ibm, [288.0; 6]), hints_of("3x2 2x3 3x2 5", "t=100..400")) == [
+  expect names_for(field_of(ibm32, [288.0; 6]), hints_of("3x2 2x3 3x2 5", "t=100..400")) == [
     "big-4-ieee32/3x2/0+1",
     "big-4-ieee32/2x3/0+1",
     "big-4-ibm32/3x2/0+1",
@@ -34,19 +32,19 @@ test "every format and grid that fits is listed once" {
 }
 
 test "a marker that reads the same both ways leaves the byte order open" {
-  source = field_of(ibm, List.filled(0x0404 / 4 * 256, 0.0))
+  source = field_of(ibm32, List.filled(0x0404 / 4 * 256, 0.0))
   expect names_for(source, hints_of("257x256", "ice=0..1")).map(name => Text(name.cut('/').0))
     == ["big-4-ieee32", "big-4-ibm32", "little-4-ieee32", "little-4-ibm32"]
 }
 
 test "a file may use several grids" {
-  step = field_of(ibm, [288.0; 6]) + field_of(ibm, [288.0; 30])
+  step = field_of(ibm32, [288.0; 6]) + field_of(ibm32, [288.0; 30])
   expect names_for(step + step, hints_of("3x2 3x2x5", "t=180..330"))
     == ["big-4-ibm32/3x2/3x2x5/0+2"]
 }
 
 test "rival grids for two sizes of field are listed in every combination" {
-  step = field_of(ibm, [288.0; 6]) + field_of(ibm, [288.0; 30])
+  step = field_of(ibm32, [288.0; 6]) + field_of(ibm32, [288.0; 30])
   expect names_for(step + step, hints_of("3x2 3x2x5 2x3 6x5", "t=180..330"))
     == ["3x2/3x2x5", "3x2/6x5", "2x3/3x2x5", "2x3/6x5"].map(grids => "big-4-ibm32/{grids}/0+2")
 }
@@ -82,7 +80,7 @@ test "every step that was written is found, whatever pads the file" (history: Hi
 }
 
 test "a given pattern replaces the search" {
-  field = field_of(ibm, [288.0])
+  field = field_of(ibm32, [288.0])
   hints = hints_of("1", "t=180..330")
   expect names_for(field + field, hints, Pattern { header: 0, period: 2 }) == ["big-4-ibm32/1/0+2"]
   expect names_for(field + field, hints, Pattern { header: 0, period: 3 }) == []
@@ -90,7 +88,7 @@ test "a given pattern replaces the search" {
 
 test "a choice has to leave exactly one" {
   hints = hints_of("3x2 2x3", "t=100..400")
-  trials = try_layouts(field_of(ibm, [288.0; 6]), hints)
+  trials = try_layouts(field_of(ibm32, [288.0; 6]), hints)
   fitting = interpret(trials, hints, none)
   expect decide(fitting, none) == :needs_choice
   expect decide(fitting, "big-4-ibm32") == :needs_choice

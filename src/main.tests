@@ -4,7 +4,7 @@ import server/scenarios {
   CommandResult, check_all_or_nothing, check_concurrent, read_file, read_file_bytes, remove_file,
   run_command, write_file,
 }
-import ./helpers { field_of, layout_of, words_of }
+import ./helpers { field_of, ibm32, ibm64, ieee32, record_of, words_of }
 
 fn with_tool(scene: fn()) { scenarios.run(main, autostart: false, scene) }
 
@@ -127,25 +127,19 @@ test "a file that's cut short is converted with warnings" with scenarios {
   })
 }
 
-const ibm = layout_of("big-4-ibm32")
-
-fn label(text: Str) -> List<u8> {
-  var record = List<u8>()
-  ibm.framing.put_record(edit record, text)
-  record
-}
+fn label(text: Str) -> List<u8> { record_of(ibm32, text) }
 
 fn temperature(month: Int) -> List<u8> {
-  field_of(ibm, [256.0 + 16.0 * F64(month), 272.0 + 16.0 * F64(month)])
+  field_of(ibm32, [256.0 + 16.0 * F64(month), 272.0 + 16.0 * F64(month)])
 }
 
-fn cloud(month: Int) -> List<u8> { field_of(ibm, [0.125 * F64(month), 0.25]) }
+fn cloud(month: Int) -> List<u8> { field_of(ibm32, [0.125 * F64(month), 0.25]) }
 
 fn labeled_month(month: Int) -> List<u8> {
   label("TEMP {month}") + temperature(month) + label("CLOUD{month}") + cloud(month)
 }
 
-const labeled_mask = label("MASK 0") + field_of(ibm, [0.0, 1.0])
+const labeled_mask = label("MASK 0") + field_of(ibm32, [0.0, 1.0])
 const two_labeled_months = labeled_month(1) + labeled_month(2)
 const monthly_hints = "--grid 2x1 --range t=180..330 --range fraction=0..1"
 
@@ -247,7 +241,7 @@ test "an inexact value is reported" with scenarios {
 }
 
 test "a value at a range's end doesn't reject the true layout" with scenarios {
-  with_source(field_of(ibm, [0.2, 1.0, 2.0]), () => {
+  with_source(field_of(ibm32, [0.2, 1.0, 2.0]), () => {
     run = run_command("{convert_sample} --grid 3x1 --range ice=0.2..10")
     expect run.exit_code == 3
     expect run.stdout.contains("  plausible ranges  ice=0.2..10\n")
@@ -257,7 +251,7 @@ test "a value at a range's end doesn't reject the true layout" with scenarios {
 }
 
 test "the next number beyond a widened end rejects a layout" with scenarios {
-  with_source(field_of(ibm, [0.19999992847442627, 1.0, 2.0]), () => {
+  with_source(field_of(ibm32, [0.19999992847442627, 1.0, 2.0]), () => {
     run = run_command("identify a.dat --grid 3x1 --range ice=0.2..2")
     expect run.exit_code == 1
     expect run.stdout.contains("no range holds record 1, with values 0.19999992847442627..2\n")
@@ -265,7 +259,7 @@ test "the next number beyond a widened end rejects a layout" with scenarios {
 }
 
 test "both ends are widened, and the range is saved as it was given" with scenarios {
-  with_source(field_of(layout_of("big-4-ieee32"), [0.7, 32.02]), () => {
+  with_source(field_of(ieee32, [0.7, 32.02]), () => {
     run = run_command("{convert_sample} --grid 2x1 --range wind=0.7..32.02")
     expect run.exit_code == 0
     expect run.stdout.ends_with("""
@@ -278,7 +272,6 @@ test "both ends are widened, and the range is saved as it was given" with scenar
   })
 }
 
-const long_ibm = layout_of("big-4-ibm64")
 const pressure_hints = "--grid 2x1 --range p=5e4..11e4 --missing 99999.99"
 
 // Converts a.dat, and expects just these warnings in each place where warnings go.
@@ -297,21 +290,21 @@ fn expect_warnings(options: Str, warnings: [Text]) {
 }
 
 test "a real pressure is kept, though it's a code's 32-bit form" with scenarios {
-  with_source(field_of(long_ibm, [100_000.0, 100_096.0]), () => {
+  with_source(field_of(ibm64, [100_000.0, 100_096.0]), () => {
     expect_warnings(pressure_hints, ["100000 is kept as a value, but may be the code 99999.99"])
     expect read_file("a.txt")?.contains("2x1    0        0        p       100000..100096\n") == true
   })
 }
 
 test "that pressure is missing if it's declared too" with scenarios {
-  with_source(field_of(long_ibm, [100_000.0, 100_096.0]), () => {
+  with_source(field_of(ibm64, [100_000.0, 100_096.0]), () => {
     expect_warnings("{pressure_hints} --missing 100000", [])
     expect read_file("a.txt")?.contains("2x1    1        0        p       100096..100096\n") == true
   })
 }
 
 test "kept numbers come last, lowest first, each with its first code" with scenarios {
-  source = field_of(long_ibm, [100_000.0, 100_000.0]) + field_of(long_ibm, [-1.0, -99.9])
+  source = field_of(ibm64, [100_000.0, 100_000.0]) + field_of(ibm64, [-1.0, -99.9])
   codes = "--missing 99999.999 --missing 99999.99 --missing -0.99999999 --missing 9999.9999"
   with_source(concat([source, "torn"]), () => {
     expect_warnings("--grid 2x1 --range v=-1e6..1e6 {codes} --choose big-4-ibm64", [
@@ -343,7 +336,7 @@ test "months that a lost record turns into header bring a warning" with scenario
 }
 
 test "a header field that other ranges hold isn't a likely step" with scenarios {
-  heights = field_of(ibm, [0.0, 1024.0])
+  heights = field_of(ibm32, [0.0, 1024.0])
   with_source(
     label("RUN 7 TITLE") + heights + [1, 1, 1].flat_map(month => temperature(month)),
     () => {
@@ -357,7 +350,7 @@ test "a header field that other ranges hold isn't a likely step" with scenarios 
 test "of twelve interpretations, the first ten and the chosen one are described" with scenarios {
   source = List.filled(7, temperature(1)).join([])
     + cloud(1)
-    + List.filled(8, field_of(ibm, [0.0, 0.0])).join([])
+    + List.filled(8, field_of(ibm32, [0.0, 0.0])).join([])
   with_source(source, () => {
     run = run_command("identify a.dat {monthly_hints} --missing 0 --choose 0+8")
     expect run.exit_code == 0
@@ -477,7 +470,7 @@ fn nothing_is_written() -> Bool {
 }
 
 fn ramp(first: F64, rise: F64) -> List<u8> {
-  field_of(ibm, List.filled_by(6, cell => first + rise * F64(cell)))
+  field_of(ibm32, List.filled_by(6, cell => first + rise * F64(cell)))
 }
 
 const control_run = concat([
@@ -571,7 +564,7 @@ test "an output never replaces the description" with scenarios {
 const small_axes =
   "axis, lon, degrees_east, 0 180\naxis, lat, degrees_north, 0\naxis, plev, hPa, 850 500\n"
 
-fn pair(first: F64, second: F64) -> List<u8> { field_of(ibm, [first, second]) }
+fn pair(first: F64, second: F64) -> List<u8> { field_of(ibm32, [first, second]) }
 
 const winds = pair(1.0, 2.0) + pair(3.0, 4.0) + pair(2.0, 3.0) + pair(4.0, 5.0)
 const wind_hints = "--grid 2x1 --range wind=-120..120"
@@ -649,19 +642,13 @@ test "a description that's bad or absent brings no evidence" with scenarios {
   })
 }
 
-fn long_pair(first: u64, second: u64) -> List<u8> {
-  var record = List<u8>()
-  long_ibm.framing.put_record(edit record, concat([first.be_bytes(), second.be_bytes()]))
-  record
-}
-
 test "inexact values have my name, and their cells are counted on through the levels"
     with scenarios {
   code: u64 = 0x4427_0f00_0000_0000
   inexact: u64 = 0x4120_0000_0000_0001
   source = concat([
-    label("JAN") + long_pair(0x4110 << 48, code) + long_pair(0x4130 << 48, inexact),
-    label("FEB") + long_pair(inexact, 0x4140 << 48) + long_pair(code, code),
+    label("JAN") + words_of(ibm64, [0x4110 << 48, code]) + words_of(ibm64, [0x4130 << 48, inexact]),
+    label("FEB") + words_of(ibm64, [inexact, 0x4140 << 48]) + words_of(ibm64, [code, code]),
   ])
   with_description(source, small_axes + "step, ua, m s-1, wind, lon lat plev\n", () => {
     expect_warnings("{wind_hints} --missing 9999 --describe run.txt", [
@@ -678,11 +665,11 @@ test "inexact values have my name, and their cells are counted on through the le
 test "labels between levels are passed over, and a left-over field gives up my name"
     with scenarios {
   source = concat([
-    field_of(ibm, [256.0, 257.0, 272.0, 273.0]),
+    field_of(ibm32, [256.0, 257.0, 272.0, 273.0]),
     label("U 850") + pair(1.0, 2.0) + label("U 500") + pair(3.0, 4.0),
-    field_of(ibm, [257.0, 258.0, 272.0, 273.0]),
+    field_of(ibm32, [257.0, 258.0, 272.0, 273.0]),
     label("U 850") + pair(1.0, 3.0) + label("U 500") + pair(3.0, 5.0),
-    field_of(ibm, [288.0, 289.0, 290.0, 291.0]),
+    field_of(ibm32, [288.0, 289.0, 290.0, 291.0]),
   ])
   lines = "step, temperature_11, K, temperature, lon lat plev\nstep,ua,  m s-1 ,wind,lon lat plev\n"
   options = "--grid 2x1 --grid 2x1x2 --range temperature=180..330 --range wind=-120..120"
@@ -821,7 +808,6 @@ test "only convert takes a fill, and only a finite number" with scenarios {
   })
 }
 
-const ieee = layout_of("big-4-ieee32")
 const rainy_hints = "--grid 2x1 --range t=180..330 --range rain=0..500 --range cloud=0..1"
 
 // Each month has a temperature, rain and cloud. The sixth and seventh are dry.
@@ -830,7 +816,7 @@ fn rainy_year(each_label: [u8]) -> List<u8> {
   for month in 1..=12 {
     rain = if month is 6 | 7 { 0.5 } else { 12.0 }
     for values in [[200.0, 250.0], [0.0, rain], [0.125, 0.75]] {
-      file += concat([each_label, field_of(ieee, values)])
+      file += concat([each_label, field_of(ieee32, values)])
     }
   }
 
@@ -872,7 +858,7 @@ test "a description can settle on joined steps" with scenarios {
 }
 
 test "steps that a joining leaves over may be more header" with scenarios {
-  with_source(label("FIELD") + field_of(ieee, [0.0, 0.75]) + rainy_year(label("FIELD")), () => {
+  with_source(label("FIELD") + field_of(ieee32, [0.0, 0.75]) + rainy_year(label("FIELD")), () => {
     run = run_command("identify a.dat {rainy_hints}")
     expect run.exit_code == 3
     expect run.stdout.ends_with(choices(["0+2", "0+6", "2+6"]))
@@ -880,10 +866,10 @@ test "steps that a joining leaves over may be more header" with scenarios {
 }
 
 const rain_hints = "--grid 3x1 --range rain=0..1000"
-const rain_with_a_code = field_of(ibm, [1.0, 100.0, 9999.0])
+const rain_with_a_code = field_of(ibm32, [1.0, 100.0, 9999.0])
 
 test "one undeclared code doesn't silently leave only the wrong format" with scenarios {
-  with_source(rain_with_a_code + field_of(ibm, [9999.0, 0.0, 9999.0]), () => {
+  with_source(rain_with_a_code + field_of(ibm32, [9999.0, 0.0, 9999.0]), () => {
     expect_warnings(rain_hints, ["big-4-ibm32 would fit if 9999 were missing"])
     expect read_file("a.txt")?.contains("Only big-4-ieee32/3x1/0+1 fits.\n") == true
     expect run_command("{convert_sample} {rain_hints} --choose big-4-ibm32").exit_code == 1
@@ -892,15 +878,15 @@ test "one undeclared code doesn't silently leave only the wrong format" with sce
 }
 
 test "two different bad numbers bring no warning" with scenarios {
-  with_source(rain_with_a_code + field_of(ibm, [1024.0, 0.0, 1.0]), () => {
+  with_source(rain_with_a_code + field_of(ibm32, [1024.0, 0.0, 1.0]), () => {
     expect_warnings(rain_hints, [])
   })
 }
 
-fn integers(values: [u64]) -> List<u8> { words_of(ieee, values) }
+fn integers(values: [u64]) -> List<u8> { words_of(ieee32, values) }
 
 test "a mask of integers brings a warning, and converts as before" with scenarios {
-  month = label("MONTH") + field_of(ieee, [200.0, 250.0])
+  month = label("MONTH") + field_of(ieee32, [200.0, 250.0])
   source = concat([integers([1, 0]), integers([0, 0]), month, month, label("MONTH")])
   with_source(source, () => {
     expect_warnings("--grid 2x1 --range t=180..330 --range mask=0..1 --group 2+2", [
@@ -913,7 +899,7 @@ test "a mask of integers brings a warning, and converts as before" with scenario
 }
 
 test "the warning about integers comes last, with my name for the variable" with scenarios {
-  source = concat([integers([0, 0]), integers([0, 7]), field_of(ieee, [200.0, 0.0])])
+  source = concat([integers([0, 0]), integers([0, 7]), field_of(ieee32, [200.0, 0.0])])
   lines = "once, soil, 1, v, lon lat plev\nstep, rain, mm, v, lon lat\n"
   with_description(source, small_axes + lines, () => {
     expect_warnings("--grid 2x1 --range v=0..330 --group 2+1 --describe run.txt", [
@@ -925,7 +911,7 @@ test "the warning about integers comes last, with my name for the variable" with
 }
 
 test "consecutive empty records share a row, and a line in the list of bytes" with scenarios {
-  month = label("MONTH") + field_of(ieee, [200.0, 250.0]) + label("")
+  month = label("MONTH") + field_of(ieee32, [200.0, 250.0]) + label("")
   gap = List.filled(24, u8(0))
   with_source(concat([month, month, month, gap, month, label("END")]), () => {
     expect_warnings("--grid 2x1 --range t=180..330", ["7 records after the last whole step"])

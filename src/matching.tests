@@ -1,4 +1,4 @@
-import ./helpers { code_of, field_of, hints_of, layout_of }
+import ./helpers { field_of, hints_of, ibm32 }
 import ./hints { Hints }
 import ./interpretations { interpret }
 import ./steps { Pattern }
@@ -22,14 +22,13 @@ table Line  | range: Str | axes: Str | shape: List<Int> {
   members   | "z"        | "x p m"   | [2, 2, 2]
 }
 
-const ibm = layout_of("big-4-ibm32")
-const weather = Hints { ..hints_of("2 2x2", "t=180..330 z=200..9000"), missing: [code_of("-999")] }
+const weather = hints_of("2 2x2", "t=180..330 z=200..9000", "-999")
 const axis_lines = "axis, x, m, 0 1\naxis, p, m, 0 1\naxis, m, m, 0 1\naxis, one, m, 0\n"
 
 fn trouble_with(text: Str, source: [u8], hints: Hints, pattern: Pattern) -> Trouble? {
   trials = try_layouts(source, hints)
   fitting = interpret(trials, hints, pattern)
-  interpretation = fitting.first_where(one => one.layout == ibm) else panic("the layout fits")
+  interpretation = fitting.first_where(one => one.layout == ibm32) else panic("the layout fits")
   match match_description(Description.parse("", axis_lines + text, hints.ranges), interpretation) {
     :matches(_) => none
     :ruled_out(trouble) => trouble
@@ -76,7 +75,7 @@ fn lists_of<T: Copy>(items: [T], longest: Int) -> List<List<T>> {
 
 test "every short header has the trouble that a plain version finds" {
   header = each(lists_of(Kind.all, 3))
-  source = (header + [Kind.warm]).flat_map(kind => field_of(ibm, kind.values))
+  source = (header + [Kind.warm]).flat_map(kind => field_of(ibm32, kind.values))
   for lines in lists_of(Line.all, 2) {
     text = text_of(lines, "once") + text_of([:surface], "step")
     expect trouble_with(text, source, weather, Pattern { header: header.size, period: 1 })
@@ -95,7 +94,7 @@ test "so do three short steps, with any later fields outside the narrower range"
     if kind is :warm { kind = :high } else if kind is :deep { kind = :tall }
   }
 
-  source = kinds.flat_map(kind => field_of(ibm, kind.values))
+  source = kinds.flat_map(kind => field_of(ibm32, kind.values))
   for lines in lists_of(Line.all, 2) {
     troubles = [0, 1, 2].filter_map(
       n => plain_trouble(kinds, n * step.size, (n + 1) * step.size, lines, "step")
@@ -112,17 +111,17 @@ const no_header = Pattern { header: 0, period: 1 }
 test "a quantity's range is widened" {
   hints = hints_of("2", "ice=0.2..1 any=0..9")
   line = "step, ice, m, ice, x"
-  expect trouble_with(line, field_of(ibm, [0.2, 1.0]), hints, no_header) is none
-  expect trouble_with(line, field_of(ibm, [0.19999992847442627, 1.0]), hints, no_header)
+  expect trouble_with(line, field_of(ibm32, [0.2, 1.0]), hints, no_header) is none
+  expect trouble_with(line, field_of(ibm32, [0.19999992847442627, 1.0]), hints, no_header)
     == :out_of_range(0, "ice")
 }
 
 test "any range with the name may hold a field" {
-  source = field_of(ibm, [each(1.0, 8.0); 2])
+  source = field_of(ibm32, [each(1.0, 8.0); 2])
   expect trouble_with("step, v, m, v, x", source, hints_of("2", "v=0..2 v=7..9"), no_header) is none
 }
 
 test "fields after the last whole step needn't be described" {
-  source = [Kind.warm, :warm, :tall, :high].flat_map(kind => field_of(ibm, kind.values))
+  source = [Kind.warm, :warm, :tall, :high].flat_map(kind => field_of(ibm32, kind.values))
   expect trouble_with("step, v, K, t, x", source, weather, no_header) is none
 }

@@ -1,4 +1,4 @@
-import ./helpers { all_files, field_of, hints_of, layout_of }
+import ./helpers { all_files, field_of, hints_of, ibm32 }
 import ./interpretations { decide, interpret }
 import ./steps { Pattern }
 
@@ -8,7 +8,7 @@ const rival_grids =
 
 test "every name is listed in order, with the first ten and the chosen one described" {
   grids = rival_grids.words().list()[..each(1..=15)].join(" ")
-  source = field_of(layout_of("big-4-ibm32"), [288.0; 12])
+  source = field_of(ibm32, [288.0; 12])
   survey = Survey("a.dat", source, hints_of(grids, "t=180..330"))
   fitting = interpret(survey.trials, survey.hints, none)
   names = fitting.map(one => one.name())
@@ -46,10 +46,9 @@ fn rows_for(survey: Survey, interpretation: Interpretation) -> List<Text> {
 
 test "under any group, a row is shared just by consecutive empty records that occur alike" {
   set_time_limit(120s)
-  layout = layout_of("big-4-ibm32")
   for letters in all_files("et", each(0..8)).map(opening => opening + "t") {
     source = letters.bytes.flat_map(
-      letter => field_of(layout, [288.0][..if letter == 't' { 1 } else { 0 }])
+      letter => field_of(ibm32, [288.0][..if letter == 't' { 1 } else { 0 }])
     )
     survey = Survey("a.dat", source, hints_of("1", "t=180..330"))
     for header in 0..letters.size {

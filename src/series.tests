@@ -1,4 +1,4 @@
-import ./helpers { field_of, hints_of, layout_of }
+import ./helpers { field_of, hints_of, ibm32 }
 import ./hints { Hints, Interval }
 import ./interpretations { interpret }
 import ./layouts { Layout }
@@ -13,9 +13,7 @@ table Kind | values: List<F64> {
 
 const weather = hints_of("3", "t=180..330 wind=-90..90 cloud=0..1")
 
-fn file_of(kinds: [Kind]) -> List<u8> {
-  kinds.flat_map(kind => field_of(layout_of("big-4-ibm32"), kind.values))
-}
+fn file_of(kinds: [Kind]) -> List<u8> { kinds.flat_map(kind => field_of(ibm32, kind.values)) }
 
 test "series are named for the one range that holds them" {
   trials =

@@ -1,16 +1,16 @@
 import ./descriptions { Description }
-import ./helpers { code_of, field_of, hints_of, layout_of }
-import ./hints { Hints, Interval }
+import ./helpers { field_of, hints_of, ibm32 }
+import ./hints { Interval }
 import ./interpretations { interpret }
 import ./steps { Pattern }
 
 test "a stack's ranges and counts cover every level, whichever is the odd one" {
-  hints = Hints { ..hints_of("2", "t=180..330 z=200..9000"), missing: [code_of("-999")] }
+  hints = hints_of("2", "t=180..330 z=200..9000", "-999")
   lines = "axis, x, m, 0 1\naxis, p, hPa, 3 2 1\nstep, ta, K, t, x p"
   var levels = [[190.0, 250.0], [-999.0, -999.0], [-999.0, 300.0]]
   levels.swap(0, each(0..3))
 
-  source = levels.flat_map(values => field_of(layout_of("big-4-ibm32"), values))
+  source = levels.flat_map(values => field_of(ibm32, values))
   survey = Survey("a.dat", source, hints, Description.parse("run.txt", lines, hints.ranges))
   interpretation = interpret(survey.trials, hints, Pattern { header: 0, period: 3 })[0]
   [stack] = list_stacks(survey, interpretation) else panic("there's one variable")

@@ -1,4 +1,4 @@
-import ./helpers { code_of, field_of, hints_of, layout_of, words_of }
+import ./helpers { field_of, hints_of, ibm32, words_of }
 import ./interpretations { interpret }
 import ./layouts { Layout }
 import ./numbers { NumberFormat }
@@ -14,14 +14,9 @@ table Kind | values: List<F64> | holders: u8 {
   pressure | [1e5]             | 0b1000
 }
 
-const ibm = layout_of("big-4-ibm32")
+const weather = hints_of("1", "t=180..330 wind=-90..90 cloud=0..1 p=5e4..11e4", "-999")
 
-const weather = Hints {
-  ..hints_of("1", "t=180..330 wind=-90..90 cloud=0..1 p=5e4..11e4"),
-  missing: [code_of("-999")],
-}
-
-fn file_of(kinds: [Kind]) -> List<u8> { kinds.flat_map(kind => field_of(ibm, kind.values)) }
+fn file_of(kinds: [Kind]) -> List<u8> { kinds.flat_map(kind => field_of(ibm32, kind.values)) }
 
 // The rule as README.md words it, by trying each stretch of the header in full.
 fn plain_likely_step(kinds: [Kind], header: Int, period: Int, steps: Int) -> Int? {
@@ -56,7 +51,7 @@ test "under any group, the first warning gives the header's earliest likely step
   for header in 0..kinds.size {
     for period in 1..=6 {
       for one in interpret(survey.trials, weather, Pattern { header, period }) {
-        if one.layout != ibm { continue }
+        if one.layout != ibm32 { continue }
 
         warnings = survey.warnings(one)
         if plain_likely_step(kinds, header, period, one.grouping.steps) is some(number) {
@@ -79,7 +74,7 @@ test "wherever a record is lost, whole steps that are left out bring a warning" 
     survey = Survey("a.dat", source, weather)
     for one in interpret(survey.trials, weather, none) {
       // The search may settle on other groups too, but these are the file's true steps.
-      if one.layout == ibm
+      if one.layout == ibm32
           and one.grouping.pattern.period == step.size
           and one.findings[one.grouping.pattern.header].field is none {
         expect (lost, survey.warnings(one).is_empty()) == (lost, false)
@@ -99,12 +94,12 @@ test "a long header that's nearly a long step doesn't take quadratic time" {
   source = file_of(header + step)
   survey = Survey("a.dat", source, weather)
   fitting = interpret(survey.trials, weather, Pattern { header: header.size, period: step.size })
-  expect fitting.first_where(one => one.layout == ibm).map(one => survey.warnings(one)) == []
+  expect fitting.first_where(one => one.layout == ibm32).map(one => survey.warnings(one)) == []
 }
 
 test "a likely step is judged by the widened ranges" {
   hints = hints_of("1", "ice=0.2..2 fraction=0..0.5")
-  source = [0.2, 0.25, 0.25].flat_map(value => field_of(ibm, [value]))
+  source = [0.2, 0.25, 0.25].flat_map(value => field_of(ibm32, [value]))
   survey = Survey("a.dat", source, hints)
   [one] = interpret(survey.trials, hints, Pattern { header: 1, period: 1 }) else panic("one fits")
   expect survey.warnings(one) == ["the header has a likely step at record 1"]
@@ -168,7 +163,7 @@ test "each layout that's rejected over one number brings a warning, and no other
   picks: Picks,
 ) {
   ranges = each("t=180..330", "t=180..330 rain=0..100", "low=-8..1 rain=0..1000 high=256..1e4")
-  hints = Hints { ..hints_of("3", ranges), missing: [code_of("-999")] }
+  hints = hints_of("3", ranges, "-999")
   fields = picks.map(cells => cells.map(pick => palette[pick % palette.size].word(layout.format)))
 
   // A field of the other width is all missing in IEEE, so that there's always an interpretation.
@@ -208,7 +203,7 @@ test "each variable of integers or other tiny numbers brings a warning, and no o
   layout: Layout,
   fields: [[Written; 2]; 6],
 ) {
-  hints = Hints { ..hints_of("2", "v=-1..1"), missing: [code_of("-999")] }
+  hints = hints_of("2", "v=-1..1", "-999")
   source = fields.flat_map(field => words_of(layout, field.map(cell => cell.word(layout.format))))
 
   // One field is the header, two steps have two each, and one is left over.
