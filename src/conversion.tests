@@ -1,19 +1,13 @@
 import codec
-import ./helpers { field_of, hints_of, layout_of, record_of }
-import ./interpretations { interpret }
+import ./helpers { field_of, hints_of, layout_of, only_fit_in, record_of, survey_of }
+import ./hints { Hints }
 
 const little_8_ibm32 = layout_of("little-8-ibm32")
 
-fn converted(source: [u8]) -> List<u8> {
-  survey = Survey("a.dat", source, hints_of("2", "t=180..330", "1e20"))
-
+fn converted(source: [u8], hints: Hints = hints_of("2", "t=180..330", "1e20")) -> List<u8> {
+  survey = survey_of(source, hints)
   var file = List<u8>()
-  write_netcdf(
-    survey,
-    interpret(survey.trials, survey.hints, none)[0],
-    none,
-    bytes => file.extend(bytes),
-  )
+  write_netcdf(survey, only_fit_in(little_8_ibm32, survey), none, bytes => file.extend(bytes))
   file
 }
 
@@ -23,15 +17,7 @@ test "values become doubles, and a missing one becomes the fill value" {
 }
 
 test "a field isn't given the name of an axis" {
-  source = field_of(little_8_ibm32, [288.0, 289.0])
-  survey = Survey("a.dat", source, hints_of("2x1x1", "z=180..330"))
-  var file = List<u8>()
-  write_netcdf(
-    survey,
-    interpret(survey.trials, survey.hints, none)[0],
-    none,
-    bytes => file.extend(bytes),
-  )
+  file = converted(field_of(little_8_ibm32, [288.0, 289.0]), hints_of("2x1x1", "z=180..330"))
 
   // A name is stored after its length.
   name = "\0\0\0\u{3}z_1"

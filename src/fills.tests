@@ -1,5 +1,4 @@
-import ./helpers { field_of, hints_of, ibm64, words_of }
-import ./interpretations { interpret }
+import ./helpers { field_of, hints_of, ibm64, only_fit_in, survey_of, words_of }
 import ./steps { Pattern }
 
 test "a fill is the nearest double" {
@@ -12,11 +11,9 @@ test "a fill has to be a finite number" {
 }
 
 fn clash_in(source: [u8], text: Str, code: Str = "9999", group: Str = "0+1") -> Text? {
-  survey = Survey("a.dat", source, hints_of("2", "v=-1e6..1e6", code))
-  candidates = interpret(survey.trials, survey.hints, Pattern.read(group))
-  chosen = candidates.first_where(one => one.layout == ibm64) else panic("it fits")
+  survey = survey_of(source, hints_of("2", "v=-1e6..1e6", code))
   fill = Fill.read(text) else panic("it's a fill")
-  fill.find_clash(survey, chosen)
+  fill.find_clash(survey, only_fit_in(ibm64, survey, Pattern.read(group)))
 }
 
 test "a value clashes in the header, in any step, and after the last whole step" {

@@ -1,8 +1,12 @@
 // Shorthand that several modules' tests share.
 import ./codes { MissingCode }
+import ./descriptions { Description }
 import ./hints { Grid, Hints, Interval, Range, WideRange }
+import ./interpretations { Interpretation, interpret }
 import ./layouts { Layout }
 import ./records { Record }
+import ./steps { Pattern }
+import ./surveys { Survey }
 import ./trials { Field, Finding }
 
 pub fn code_of(text: Str) -> MissingCode { MissingCode.read(text) else panic("it's a code") }
@@ -52,6 +56,24 @@ pub fn words_of(layout: Layout, words: [u64]) -> List<u8> {
   }
 
   record_of(layout, bytes)
+}
+
+pub fn survey_of(source: [u8], hints: Hints, description: Str? = none) -> Survey {
+  parsed = description.map(lines => Description.parse("run.txt", lines, hints.ranges))
+  Survey("a.dat", source, hints, parsed)
+}
+
+pub fn all_fits(survey: Survey, group: Pattern? = none) -> List<Interpretation> {
+  interpret(survey.trials, survey.hints, group)
+}
+
+pub fn fits_in(layout: Layout, survey: Survey, group: Pattern? = none) -> List<Interpretation> {
+  all_fits(survey, group).filter(one => one.layout == layout)
+}
+
+pub fn only_fit_in(layout: Layout, survey: Survey, group: Pattern? = none) -> Interpretation {
+  [only] = fits_in(layout, survey, group) else panic("just one fits in this layout")
+  only
 }
 
 fn field_near(value: F64) -> Field { Field { extent: Interval { low: value, high: value } } }

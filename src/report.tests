@@ -1,5 +1,5 @@
-import ./helpers { all_files, field_of, hints_of, ibm32 }
-import ./interpretations { decide, interpret }
+import ./helpers { all_files, all_fits, field_of, hints_of, ibm32, survey_of }
+import ./interpretations { decide }
 import ./steps { Pattern }
 
 // All of these have 12 cells, so each is an interpretation of its own.
@@ -9,8 +9,8 @@ const rival_grids =
 test "every name is listed in order, with the first ten and the chosen one described" {
   grids = rival_grids.words().list()[..each(1..=15)].join(" ")
   source = field_of(ibm32, [288.0; 12])
-  survey = Survey("a.dat", source, hints_of(grids, "t=180..330"))
-  fitting = interpret(survey.trials, survey.hints, none)
+  survey = survey_of(source, hints_of(grids, "t=180..330"))
+  fitting = all_fits(survey)
   names = fitting.map(one => one.name())
 
   // The last two choices leave all of them, and none.
@@ -50,10 +50,10 @@ test "under any group, a row is shared just by consecutive empty records that oc
     source = letters.bytes.flat_map(
       letter => field_of(ibm32, [288.0][..if letter == 't' { 1 } else { 0 }])
     )
-    survey = Survey("a.dat", source, hints_of("1", "t=180..330"))
+    survey = survey_of(source, hints_of("1", "t=180..330"))
     for header in 0..letters.size {
       for period in 1..=letters.size - header {
-        for one in interpret(survey.trials, survey.hints, Pattern { header, period }) {
+        for one in all_fits(survey, Pattern { header, period }) {
           var expected = List<Text>()
           for (start, end) in [
             (0, header),

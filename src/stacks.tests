@@ -1,7 +1,5 @@
-import ./descriptions { Description }
-import ./helpers { field_of, hints_of, ibm32 }
+import ./helpers { field_of, hints_of, ibm32, only_fit_in, survey_of }
 import ./hints { Interval }
-import ./interpretations { interpret }
 import ./steps { Pattern }
 
 test "a stack's ranges and counts cover every level, whichever is the odd one" {
@@ -11,9 +9,9 @@ test "a stack's ranges and counts cover every level, whichever is the odd one" {
   levels.swap(0, each(0..3))
 
   source = levels.flat_map(values => field_of(ibm32, values))
-  survey = Survey("a.dat", source, hints, Description.parse("run.txt", lines, hints.ranges))
-  interpretation = interpret(survey.trials, hints, Pattern { header: 0, period: 3 })[0]
-  [stack] = list_stacks(survey, interpretation) else panic("there's one variable")
+  survey = survey_of(source, hints, lines)
+  fit = only_fit_in(ibm32, survey, Pattern { header: 0, period: 3 })
+  [stack] = list_stacks(survey, fit) else panic("there's one variable")
   expect stack.levels.map(series => series.first_number) == [1, 2, 3]
   expect stack.ranges() == [hints.ranges[0]]
   expect stack.values() == Field { extent: Interval { low: 190.0, high: 300.0 }, missing: 3 }

@@ -30,6 +30,7 @@ pub fn Survey.new(
   hints: Hints,
   description: Description? = none,
 ) -> Survey {
+  from file_name, source
   claim identical(result.trials, try_layouts(result.source, result.hints))
   claim every trial in result.trials {
     if trial.verdict is :fits(findings) {

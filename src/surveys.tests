@@ -1,5 +1,4 @@
-import ./helpers { field_of, hints_of, ibm32, words_of }
-import ./interpretations { interpret }
+import ./helpers { all_fits, field_of, fits_in, hints_of, ibm32, only_fit_in, survey_of, words_of }
 import ./layouts { Layout }
 import ./numbers { NumberFormat }
 import ./steps { Pattern }
@@ -47,12 +46,10 @@ test "under any group, the first warning gives the header's earliest likely step
 ) {
   kinds = opening.first_items(12) + step + closing + step + step + closing
   source = file_of(kinds)
-  survey = Survey("a.dat", source, weather)
+  survey = survey_of(source, weather)
   for header in 0..kinds.size {
     for period in 1..=6 {
-      for one in interpret(survey.trials, weather, Pattern { header, period }) {
-        if one.layout != ibm32 { continue }
-
+      for one in fits_in(ibm32, survey, Pattern { header, period }) {
         warnings = survey.warnings(one)
         if plain_likely_step(kinds, header, period, one.grouping.steps) is some(number) {
           expect warnings.first() == "the header has a likely step at record {number}"
@@ -71,11 +68,10 @@ test "wherever a record is lost, whole steps that are left out bring a warning" 
   whole = List.filled(7, step).join([])
   for lost in step.size..whole.size - step.size {
     source = file_of(whole[..lost] + whole[lost + 1..])
-    survey = Survey("a.dat", source, weather)
-    for one in interpret(survey.trials, weather, none) {
+    survey = survey_of(source, weather)
+    for one in fits_in(ibm32, survey) {
       // The search may settle on other groups too, but these are the file's true steps.
-      if one.layout == ibm32
-          and one.grouping.pattern.period == step.size
+      if one.grouping.pattern.period == step.size
           and one.findings[one.grouping.pattern.header].field is none {
         expect (lost, survey.warnings(one).is_empty()) == (lost, false)
       }
@@ -92,16 +88,16 @@ test "a long header that's nearly a long step doesn't take quadratic time" {
   (header, step) =
     each((long + long, long + [Kind.pressure]), (repeated(long[1..] + [Kind.label], 2), long))
   source = file_of(header + step)
-  survey = Survey("a.dat", source, weather)
-  fitting = interpret(survey.trials, weather, Pattern { header: header.size, period: step.size })
-  expect fitting.first_where(one => one.layout == ibm32).map(one => survey.warnings(one)) == []
+  survey = survey_of(source, weather)
+  one = only_fit_in(ibm32, survey, Pattern { header: header.size, period: step.size })
+  expect survey.warnings(one) == []
 }
 
 test "a likely step is judged by the widened ranges" {
   hints = hints_of("1", "ice=0.2..2 fraction=0..0.5")
   source = [0.2, 0.25, 0.25].flat_map(value => field_of(ibm32, [value]))
-  survey = Survey("a.dat", source, hints)
-  [one] = interpret(survey.trials, hints, Pattern { header: 1, period: 1 }) else panic("one fits")
+  survey = survey_of(source, hints)
+  [one] = all_fits(survey, Pattern { header: 1, period: 1 }) else panic("one fits")
   expect survey.warnings(one) == ["the header has a likely step at record 1"]
 }
 
@@ -175,8 +171,8 @@ test "each layout that's rejected over one number brings a warning, and no other
     "{Layout { ..layout, format }} would fit if {number} were missing"
   })
 
-  survey = Survey("a.dat", source, hints)
-  listed = interpret(survey.trials, hints, each(none, Pattern { header: 0, period: 1 }))
+  survey = survey_of(source, hints)
+  listed = all_fits(survey, each(none, Pattern { header: 0, period: 1 }))
   expect not listed.is_empty()
   for one in listed {
     expect survey.warnings(one).filter(warning => warning.contains("would fit")) == expected
@@ -215,8 +211,7 @@ test "each variable of integers or other tiny numbers brings a warning, and no o
     "v_{indexes[0] + 1} may hold integers"
   })
 
-  survey = Survey("a.dat", source, hints)
-  listed = interpret(survey.trials, hints, Pattern { header: 1, period: 2 })
-  one = listed.first_where(one => one.layout == layout) else panic("it fits")
+  survey = survey_of(source, hints)
+  one = only_fit_in(layout, survey, Pattern { header: 1, period: 2 })
   expect survey.warnings(one).filter(warning => warning.contains("integers")) == expected
 }
