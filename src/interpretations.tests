@@ -1,10 +1,30 @@
-import random
-import ./helpers {
-  all_files, chained, field_of, findings_of, grid_of, hints_of, ibm32, wide_ranges_of,
-}
-import ./plain_search { Reading, plain_joinings }
+import ./helpers { field_of, grid_of, hints_of, ibm32 }
 import ./samples { Sample }
 import ./trials { try_layouts }
+
+type Part = label | empty | temperature
+type Parts = List<Part> where it.size <= 4
+
+// A made-up file. Pressure comes just once in a step, so a step never repeats a shorter one.
+type History { layout: Layout, before: Parts, after: Parts, steps: Int where 2 <= it <= 4 }
+
+fn records_for(parts: [Part], layout: Layout) -> List<u8> {
+  var file = List<u8>()
+  for part in parts {
+    match part {
+      :label => layout.framing.put_record(edit file, "LABEL")
+      :empty => layout.framing.put_record(edit file, "")
+      :temperature => file.extend(field_of(layout, [288.0; 3]))
+    }
+  }
+
+  file
+}
+
+// Lets the tests of joinings see the whole list, with the groups that the search found.
+pub fn listed_groupings(findings: [Finding], ranges: [WideRange]) -> List<Grouping> {
+  groupings_for(findings, ranges, none)
+}
 
 fn names_for(source: [u8], hints: Hints, given: Pattern? = none) -> List<Text> {
   trials = try_layouts(source, hints)
@@ -49,25 +69,6 @@ test "rival grids for two sizes of field are listed in every combination" {
     == ["3x2/3x2x5", "3x2/6x5", "2x3/3x2x5", "2x3/6x5"].map(grids => "big-4-ibm32/{grids}/0+2")
 }
 
-type Part = label | empty | temperature
-type Parts = List<Part> where it.size <= 4
-
-// A made-up file. Pressure comes just once in a step, so a step never repeats a shorter one.
-type History { layout: Layout, before: Parts, after: Parts, steps: Int where 2 <= it <= 4 }
-
-fn records_for(parts: [Part], layout: Layout) -> List<u8> {
-  var file = List<u8>()
-  for part in parts {
-    match part {
-      :label => layout.framing.put_record(edit file, "LABEL")
-      :empty => layout.framing.put_record(edit file, "")
-      :temperature => file.extend(field_of(layout, [288.0; 3]))
-    }
-  }
-
-  file
-}
-
 test "every step that was written is found, whatever pads the file" (history: History, zeros: u8) {
   History { layout, before, after, steps } = history
   step = records_for(before, layout) + field_of(layout, [1e5; 3]) + records_for(after, layout)
@@ -97,80 +98,4 @@ test "a choice has to leave exactly one" {
   expect decide(fitting[..1], none) == :settled(0)
   expect decide(fitting[..1], "big-4-ibm32") == :choice_does_not_fit
   expect decide([], none) == :nothing_fits
-}
-
-// The widest range holds temperature, wind and cloud. The narrowest holds only cloud.
-const nested = wide_ranges_of("t=180..330 wide=-90..330 cloud=0..1 p=5e4..11e4")
-
-fn readings_of(groupings: [Grouping]) -> List<Reading> {
-  groupings.map(one => Reading {
-    header: one.pattern.header,
-    period: one.pattern.period,
-    steps: one.steps,
-  })
-}
-
-type Others = Int where 1 <= it <= 4
-type StepCount = Int where 2 <= it <= 100
-
-// The other quantities wander in and out of the narrowest range, as rain does.
-test "a quantity with a range of its own is never merged into others without a choice" (
-  others: Others,
-  steps: StepCount,
-  has_labels: Bool,
-  seed: u64,
-) {
-  var rng = random.new(seed), letters = ""
-  place = rng.below(others + 1)
-  for _ in 0..steps {
-    for position in 0..=others {
-      if has_labels { letters.push('L') }
-      letters.push(if position == place { 't' } else { "wc"[rng.below(2)] })
-    }
-  }
-
-  listed = readings_of(groupings_for(findings_of(letters), nested, none))
-  expect (letters, listed.has(Reading { header: 0, period: letters.size / steps, steps }))
-    == (letters, true)
-}
-
-fn expect_plain_joinings(letters: Str, ranges: [WideRange]) {
-  findings = findings_of(letters)
-  found = readings_of(find_groupings(findings, ranges))
-  expect (letters, readings_of(groupings_for(findings, ranges, none)))
-    == (letters, found + plain_joinings(found, findings, ranges))
-}
-
-test "joinings agree with plain ones on all small files" {
-  set_time_limit(120s)
-  (alphabet, longest) = each(("tw", 12), ("twc", 8), ("twm", 8), ("Ltwp", 6), ("wctp", 6))
-  for size in 0..=longest {
-    for letters in all_files(alphabet, size) {
-      expect_plain_joinings(letters, nested)
-      expect_plain_joinings(letters, chained)
-    }
-  }
-}
-
-// Each file repeats a cycle of fields, of which none, a few or many are changed.
-test "joinings agree with plain ones on longer files" (seed: u64) {
-  var rng = random.new(seed)
-  for _ in 0..10 {
-    kinds = ["tw", "twc", "twwwwwwm", "tmmmmmmw", "twcm", "tttc"][rng.below(6)]
-    cycle = List.filled_by(1 + rng.below(1 << rng.below(8)), _ => kinds[rng.below(kinds.size)])
-    between = ["", "", "L", "p", "Lm"][rng.below(5)]
-    changes = [0, 1, 10, 100][rng.below(4)]
-    var letters: Text = ["", "H", "Ht", "p"][rng.below(4)]
-    for index in 0..rng.below(300) {
-      is_changed = rng.below(100) < changes
-      letters.push(
-        if is_changed { kinds[rng.below(kinds.size)] } else { cycle[index % cycle.size] }
-      )
-      letters += between
-    }
-
-    letters += ["", "p", "Xtw"][rng.below(3)]
-    expect_plain_joinings(letters, nested)
-    expect_plain_joinings(letters, chained)
-  }
 }

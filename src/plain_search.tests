@@ -1,10 +1,20 @@
 // The search for groups as NOTES.md words it, by trying every stretch of records with every period.
 // It calls none of the program's search, so that a slip there can't change both.
 import ./hints { WideRange }
+import ./steps { Grouping }
 import ./trials { Finding }
 
 data Stretch { start: Int, end: Int, period: Int }
 pub data Reading { header: Int, period: Int, steps: Int }
+
+// Puts the program's answers in the form of the plain ones.
+pub fn readings_of(groupings: [Grouping]) -> List<Reading> {
+  groupings.map(one => Reading {
+    header: one.pattern.header,
+    period: one.pattern.period,
+    steps: one.steps,
+  })
+}
 
 // `holders` has a bit for each range that holds the values. It's none if there are no values.
 data Entry { size: Int, is_field: Bool, holders: u64? }

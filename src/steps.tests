@@ -1,6 +1,6 @@
 import random
 import ./helpers { all_files, chained, findings_of, wide_ranges_of }
-import ./plain_search { Reading, plain_readings }
+import ./plain_search { plain_readings, readings_of }
 
 const weather = wide_ranges_of("temperature=180..330 pressure=5e4..11e4 wind=-90..90 cloud=0..1")
 
@@ -230,11 +230,7 @@ test "the bound never cuts a run short" (letters: List<Letter>, likeness: Likene
 
 fn expect_plain_readings(letters: Str, ranges: [WideRange]) {
   findings = findings_of(letters)
-  found = find_groupings(findings, ranges).map(grouping => Reading {
-    header: grouping.pattern.header,
-    period: grouping.pattern.period,
-    steps: grouping.steps,
-  })
+  found = readings_of(find_groupings(findings, ranges))
 
   // Sorting by period alone leaves the order of the headers to be checked.
   expected = plain_readings(findings, ranges).sorted_by(one => (one.period, one.header))
