@@ -105,7 +105,7 @@ test "conversion waits for a choice" with scenarios {
     expect run_command("{convert_sample} {loose_hints}").exit_code == 3
     expect run_command("{convert_sample} {loose_hints} --choose 4x2").exit_code == 3
     expect run_command("{convert_sample} {loose_hints} --choose big-4-ibm64").exit_code == 1
-    expect read_file_bytes("a.nc") is none and read_file_bytes("a.txt") is none
+    expect nothing_is_written()
 
     expect run_command("{convert_sample} {loose_hints} --choose big-4-ibm32").exit_code == 0
     expect read_file_bytes("a.nc")?.contains("big-4-ibm32/4x2/1+2") == true
@@ -150,11 +150,6 @@ fn with_source(source: [u8], scene: fn()) {
   })
 }
 
-fn waits_for(first: Str, second: Str) -> Text {
-  "2 interpretations fit, so conversion waits for a choice of one:\n"
-    + "  --choose big-4-ibm32/2x1/{first}\n  --choose big-4-ibm32/2x1/{second}\n"
-}
-
 test "spare labeled fields wait for a choice, which converts as --group does" with scenarios {
   (source, group, exit_code) = each(
     (labeled_mask + two_labeled_months, "2+4", 0),
@@ -163,8 +158,8 @@ test "spare labeled fields wait for a choice, which converts as --group does" wi
   with_source(source, () => {
     waiting = run_command("{convert_sample} {monthly_hints}")
     expect waiting.exit_code == 3
-    expect waiting.stdout.ends_with(waits_for("0+4", "2+4"))
-    expect read_file_bytes("a.nc") is none and read_file_bytes("a.txt") is none
+    expect waiting.stdout.ends_with(waits_for(ibm32, ["0+4", "2+4"]))
+    expect nothing_is_written()
 
     chosen = run_command("{convert_sample} {monthly_hints} --choose {group}")
     expect chosen.exit_code == exit_code
@@ -199,7 +194,7 @@ test "a label for each month doesn't settle where a labeled mask belongs" with s
   with_source(label("RUN 7 TITLE") + labeled_mask + months, () => {
     run = run_command("identify a.dat {monthly_hints}")
     expect run.exit_code == 3
-    expect run.stdout.ends_with(waits_for("1+5", "3+5"))
+    expect run.stdout.ends_with(waits_for(ibm32, ["1+5", "3+5"]))
   })
 }
 
@@ -303,7 +298,7 @@ test "that pressure is missing if it's declared too" with scenarios {
   })
 }
 
-test "kept numbers come last, lowest first, each with its first code" with scenarios {
+test "kept numbers follow the left-overs, lowest first, each with its first code" with scenarios {
   source = field_of(ibm64, [100_000.0, 100_000.0]) + field_of(ibm64, [-1.0, -99.9])
   codes = "--missing 99999.999 --missing 99999.99 --missing -0.99999999 --missing 9999.9999"
   with_source(concat([source, "torn"]), () => {
@@ -823,9 +818,10 @@ fn rainy_year(each_label: [u8]) -> List<u8> {
   file
 }
 
-fn choices(groups: [Str]) -> Text {
+// Returns the evidence's last lines, when these groups fit on the grid 2x1.
+fn waits_for(layout: Layout, groups: [Str]) -> Text {
   "{groups.size} interpretations fit, so conversion waits for a choice of one:\n"
-    + groups.map(group => "  --choose big-4-ieee32/2x1/{group}\n").join("")
+    + groups.map(group => "  --choose {layout}/2x1/{group}\n").join("")
 }
 
 test "dry months don't merge temperature, rain and cloud" with scenarios {
@@ -837,7 +833,7 @@ test "dry months don't merge temperature, rain and cloud" with scenarios {
         rain_2    each step  2x1    0        0        rain         0..12
         field_3   each step  2x1    0        0        rain, cloud  0.125..0.75
 
-      {choices(["0+1", "0+3"])}
+      {waits_for(ieee32, ["0+1", "0+3"])}
       """)
 
     given = run_command("identify a.dat {rainy_hints} --group 0+1")
@@ -861,7 +857,7 @@ test "steps that a joining leaves over may be more header" with scenarios {
   with_source(label("FIELD") + field_of(ieee32, [0.0, 0.75]) + rainy_year(label("FIELD")), () => {
     run = run_command("identify a.dat {rainy_hints}")
     expect run.exit_code == 3
-    expect run.stdout.ends_with(choices(["0+2", "0+6", "2+6"]))
+    expect run.stdout.ends_with(waits_for(ieee32, ["0+2", "0+6", "2+6"]))
   })
 }
 
@@ -885,7 +881,7 @@ test "two different bad numbers bring no warning" with scenarios {
 
 fn integers(values: [u64]) -> List<u8> { words_of(ieee32, values) }
 
-test "a mask of integers brings a warning, and converts as before" with scenarios {
+test "a mask of integers brings a warning, and converts as floating point" with scenarios {
   month = label("MONTH") + field_of(ieee32, [200.0, 250.0])
   source = concat([integers([1, 0]), integers([0, 0]), month, month, label("MONTH")])
   with_source(source, () => {

@@ -127,9 +127,10 @@ def check(source, hints, choice="", has_left_overs=False):
     inexact = [line for variable in source.variables.values() for line in variable["inexact"]]
     has_warning = inexact or has_left_overs or "unexplained_tail" in source.variables
     lines = run.stderr.decode().splitlines()
-    near_misses = check_near_misses(source, re.findall(r"--grid (\S+)", hints), lines)
-    assert run.returncode == (4 if has_warning or source.kept_in_fields or near_misses else 0), run
-    check_kept_warnings(source, lines[: len(lines) - near_misses])
+    earlier = check_near_misses(source, re.findall(r"--grid (\S+)", hints), lines)
+    has_warning = has_warning or source.kept_in_fields or len(earlier) < len(lines)
+    assert run.returncode == (4 if has_warning else 0), run
+    check_kept_warnings(source, earlier)
     assert Path("old.dat").read_bytes() == source.bytes
     check_netcdf(source)
     check_report(source, inexact)
@@ -165,28 +166,32 @@ def check_fill(source, arguments, plain):
         check_netcdf(source, fill)
 
 
+def split_last_warnings(lines, wording, count):
+    """Checks that just the last lines have this wording. Returns the others, and their parts."""
+    found = [re.fullmatch(f"oldmodel: warning: {wording}", line) for line in lines]
+    others = len(lines) - count
+    assert others >= 0 and not any(found[:others]) and all(found[others:]), (lines, wording, count)
+    return lines[:others], [match.groups() for match in found[others:]]
+
+
 def check_near_misses(source, grids, lines):
-    """Returns how many of the last lines are about layouts that one number rejects."""
+    """Returns the lines before those about layouts that one number rejects."""
     expected = []
     for form in WIDTHS:
         number = near_miss(form, source.words_on(grids, form), source.codes, source.ends)
         if number is not None:
             expected.append((f"{source.order}-{source.marker_width}-{form}", repr(number)))
-    wording = r"oldmodel: warning: (\S+) would fit if (\S+) were missing"
-    found = [re.fullmatch(wording, line) for line in lines]
-    others = len(lines) - len(expected)
-    assert others >= 0 and not any(found[:others]) and all(found[others:]), (lines, expected)
-    assert [(match[1], repr(float(match[2]))) for match in found[others:]] == expected, lines
-    return len(expected)
+    wording = r"(\S+) would fit if (\S+) were missing"
+    earlier, found = split_last_warnings(lines, wording, len(expected))
+    assert [(layout, repr(float(number))) for layout, number in found] == expected, lines
+    return earlier
 
 
 def check_kept_warnings(source, lines):
     expected = [(number, float(source.kept[number])) for number in sorted(source.kept_in_fields)]
-    wording = r"oldmodel: warning: (-?\d+) is kept as a value, but may be the code (\S+)"
-    found = [re.fullmatch(wording, line) for line in lines]
-    others = len(lines) - len(expected)
-    assert others >= 0 and not any(found[:others]) and all(found[others:]), lines
-    assert [(int(match[1]), float(match[2])) for match in found[others:]] == expected, lines
+    wording = r"(-?\d+) is kept as a value, but may be the code (\S+)"
+    _, found = split_last_warnings(lines, wording, len(expected))
+    assert [(int(number), float(code)) for number, code in found] == expected, lines
 
 
 def check_netcdf(source, fill=math.nan):
