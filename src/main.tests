@@ -1,43 +1,202 @@
-// These tests run the real main on a simulated machine.
-import file_details
-import server/scenarios {
-  CommandResult, check_all_or_nothing, check_concurrent, read_file, read_file_bytes, remove_file,
-  run_command, write_file,
+// Runs the real main on a simulated machine. The tests of the command line are here, and the rest
+// are in end_to_end/, by topic.
+import server/scenarios { CommandResult, read_file, read_file_bytes, run_command, write_file }
+import ./end_to_end/sources {
+  cloud, control_description, control_hints, control_run, doubles, label, monthly_hints, pair,
+  rain_with_a_code, small_axes, temperature,
 }
-import ./helpers { field_of, ibm32, ibm64, ieee32, record_of, words_of }
+import ./helpers { field_of, ibm32, ibm64, ieee32, words_of }
 
-fn with_tool(scene: fn()) { scenarios.run(main, autostart: false, scene) }
+pub const identified: [u8] = embed "../test/identify.out"
 
-test "sample writes a file" with scenarios {
+pub const tight_hints = "--grid 4x2 --range t=180..330 --missing -999"
+
+pub const convert_sample = "convert a.dat --out a.nc --report a.txt"
+
+pub const described = "{convert_sample} --describe run.txt"
+
+pub fn with_tool(scene: fn()) { scenarios.run(main, autostart: false, scene) }
+
+pub fn with_source(source: [u8], scene: fn()) {
   with_tool(() => {
-    expect run_command(
-      "sample a --layout little-2-ieee32 --grid 1 --range t=0..2 --steps 1 --no-labels"
-    ) == CommandResult {}
-    expect read_file_bytes("a") == [4, 0, 0, 0, 0x80, 0x3f, 4, 0]
+    write_file("a.dat", source)
+    scene()
   })
 }
 
-test "sample never replaces a file" with scenarios {
-  with_tool(() => {
-    write_file("a", "precious")
-    expect run_command("sample a --layout big-4-ibm32 --grid 4 --range t=0..2")
-      == CommandResult { exit_code: 2, stderr: "oldmodel: \"a\": it already exists\n" }
-    expect read_file("a") == "precious"
+pub fn with_description(source: [u8], description: Str, scene: fn()) {
+  with_source(source, () => {
+    write_file("run.txt", description)
+    scene()
   })
 }
 
-const tight_hints = "--grid 4x2 --range t=180..330 --missing -999"
-
-// This range also holds what the sample's bits mean as IEEE numbers.
-const loose_hints = "--grid 4x2 --range t=-400..400 --missing -999"
-
-const identified: [u8] = embed "../test/identify.out"
-
-fn with_sample(scene: fn()) {
+pub fn with_sample(scene: fn()) {
   with_tool(() => {
     options = "--layout big-4-ibm32 --grid 4x2 --range t=250..300 --missing -999 --steps 2"
     expect run_command("sample a.dat {options}") == CommandResult {}
     scene()
+  })
+}
+
+pub fn nothing_is_written() -> Bool {
+  read_file_bytes("a.nc") is none and read_file_bytes("a.txt") is none
+}
+
+// Converts a.dat, and expects just these warnings in each place where warnings go.
+pub fn expect_warnings(options: Str, warnings: [Text]) {
+  run = run_command("{convert_sample} {options}")
+  expect run.stderr == warnings.map(warning => "oldmodel: warning: {warning}\n").join("")
+  expect run.exit_code == if warnings.is_empty() { 0 } else { 4 }
+
+  rows = warnings.map(warning => "  warning            {warning}\n").join("")
+  expect run.stdout.contains("\n{rows}\n  variable")
+  expect read_file("a.txt")?.starts_with(run.stdout) == true
+
+  converted = read_file_bytes("a.nc") else panic("it was converted")
+  expect converted.contains("warnings") == not warnings.is_empty()
+  expect converted.contains(warnings.join("; "))
+}
+
+// This range also holds what the sample's bits mean as IEEE numbers.
+const loose_hints = "--grid 4x2 --range t=-400..400 --missing -999"
+
+fn labeled_month(month: Int) -> List<u8> {
+  label("TEMP {month}") + temperature(month) + label("CLOUD{month}") + cloud(month)
+}
+
+const labeled_mask = label("MASK 0") + field_of(ibm32, [0.0, 1.0])
+
+const two_labeled_months = labeled_month(1) + labeled_month(2)
+
+const rainy_hints = "--grid 2x1 --range t=180..330 --range rain=0..500 --range cloud=0..1"
+
+// Each month has a temperature, rain and cloud. The sixth and seventh are dry.
+fn rainy_year(each_label: [u8]) -> List<u8> {
+  var file = List<u8>()
+  for month in 1..=12 {
+    rain = if month is 6 | 7 { 0.5 } else { 12.0 }
+    for values in [[200.0, 250.0], [0.0, rain], [0.125, 0.75]] {
+      file += concat([each_label, field_of(ieee32, values)])
+    }
+  }
+
+  file
+}
+
+// Returns the evidence's last lines, when these groups fit on the grid 2x1.
+fn waits_for(layout: Layout, groups: [Str]) -> Text {
+  "{groups.size} interpretations fit, so conversion waits for a choice of one:\n"
+    + groups.map(group => "  --choose {layout}/2x1/{group}\n").join("")
+}
+
+const pressure_hints = "--grid 2x1 --range p=5e4..11e4 --missing 99999.99"
+
+// The months have a title, and one of them has lost its second field.
+fn months_with_a_loss(count: Int, damaged: Int) -> List<u8> {
+  var file = label("RUN 7 TITLE")
+  for month in 1..=count {
+    file += label("MONTH {month.zero_pad(3)}") + temperature(1)
+    if month != damaged { file += cloud(1) }
+  }
+
+  file
+}
+
+const rain_hints = "--grid 3x1 --range rain=0..1000"
+
+fn integers(values: [u64]) -> List<u8> { words_of(ieee32, values) }
+
+const winds = pair(1.0, 2.0) + pair(3.0, 4.0) + pair(2.0, 3.0) + pair(4.0, 5.0)
+
+const wind_hints = "--grid 2x1 --range wind=-120..120"
+
+fn expect_ruled_out(options: Str, rows: [Text]) {
+  run = run_command("{described} {options}")
+  expect run.exit_code == 1 and nothing_is_written()
+  expect run.stdout.contains("Description run.txt\n  {rows.join("\n  ")}\n\nNo interpretation fits")
+  expect run.stdout.contains("big-4-ibm32   fits, and begins")
+}
+
+const sea_hints = "--grid 2x1 --range sst=250..310 --missing 9999"
+
+const sea_and_land = pair(272.0, 9999.0) + pair(288.0, 9999.0)
+
+// Returns the converted file. All else has to be as it is without the fill.
+fn filled(options: Str, fill: Str, exit_code: Int = 0) -> List<u8> {
+  plain = run_command("convert a.dat --out b.nc --report b.txt {options}")
+  expect plain.exit_code == exit_code
+  expect read_file_bytes("b.nc")?.contains("missing_value") == false
+  expect run_command("{convert_sample} {options} --fill {fill}") == plain
+  expect read_file("a.txt") == read_file("b.txt")
+  read_file_bytes("a.nc") else panic("it was converted")
+}
+
+const mountain_run = concat([
+  pair(512.0, 9999.0),
+  pair(9999.0, 272.0) + pair(256.0, 257.0),
+  pair(9999.0, 288.0) + pair(257.0, 256.0),
+])
+
+const mountain_options = "--grid 2x1 --range temperature=180..330 --range height=-500..30000"
+  + " --missing 9999 --group 1+2 --describe run.txt"
+
+const mountain_description = """
+  axis, lon, degrees_east, 0 180
+  axis, lat, degrees_north, 45
+  axis, plev, hPa, 850 500
+  time, days since 1979-01-01, 360_day, 15, 30
+  once, orog, m, height, lon lat
+  step, ta, K, temperature, lon lat plev
+  """
+
+test "mistakes on the command line" with scenarios {
+  (arguments, message) = each(
+    ("a.dat --range t=0..1", "--grid is needed (see --help)"),
+    ("a.dat --grid 4", "--range is needed (see --help)"),
+    ("b.dat --grid 4 --range t=0..1", "\"b.dat\": no such file or folder"),
+  )
+  with_sample(() => {
+    expect run_command("identify {arguments}")
+      == CommandResult { exit_code: 2, stderr: "oldmodel: {message}\n" }
+  })
+}
+
+test "a second --choose doesn't silently replace the first" with scenarios {
+  with_source(rain_with_a_code, () => {
+    options = "--grid 3 --range rain=0..1000 --choose big-4-ibm32 --choose 3"
+    expect run_command("{convert_sample} {options}")
+      == CommandResult { exit_code: 2, stderr: "oldmodel: --choose was given twice (see --help)\n" }
+    expect nothing_is_written()
+  })
+}
+
+test "in every command, only a flag or a repeatable option can be given twice" with scenarios {
+  inquiry =
+    "--grid 2x1, --range t=180..330, --missing -999, --group 0+1, --choose 2x1, --describe run.txt"
+  (command, options, repeatable) = each(
+    ("identify a.dat", inquiry, "--grid --range --missing"),
+    (
+      "convert a.dat",
+      "{inquiry}, --out a.nc, --report a.txt, --fill 1e20",
+      "--grid --range --missing",
+    ),
+    (
+      "sample a.nc",
+      "--layout big-4-ibm32, --grid 2, --range t=0..1, --missing -999, --steps 2, --no-labels",
+      "--range --no-labels",
+    ),
+  )
+  second = each(options.split_text(", ").list())
+  name = second.cut(' ').0
+  with_description(pair(256.0, 272.0), small_axes + "step, ta, K, t, lon lat\n", () => {
+    run = run_command("{command} {options.replace(",", "")} {second.replace(" ", each(" ", "="))}")
+    if repeatable.words().has(name) {
+      expect run.exit_code == 0
+    } else {
+      message = "oldmodel: {name} was given twice (see --help)\n"
+      expect run == CommandResult { exit_code: 2, stderr: message } and nothing_is_written()
+    }
   })
 }
 
@@ -73,33 +232,6 @@ test "a --group that doesn't fit is explained" with scenarios {
   })
 }
 
-test "mistakes on the command line" with scenarios {
-  (arguments, message) = each(
-    ("a.dat --range t=0..1", "--grid is needed (see --help)"),
-    ("a.dat --grid 4", "--range is needed (see --help)"),
-    ("b.dat --grid 4 --range t=0..1", "\"b.dat\": no such file or folder"),
-  )
-  with_sample(() => {
-    expect run_command("identify {arguments}")
-      == CommandResult { exit_code: 2, stderr: "oldmodel: {message}\n" }
-  })
-}
-
-const convert_sample = "convert a.dat --out a.nc --report a.txt"
-
-test "convert writes NetCDF, and a report that accounts for every byte" with scenarios {
-  with_sample(() => {
-    expect run_command("{convert_sample} {tight_hints}")
-      == CommandResult { stdout: identified.utf8_lossy() }
-    expect read_file_bytes("a.nc")?.starts_with("CDF") == true
-
-    saved = read_file("a.txt") else panic("there's a report")
-    expect saved.bytes.starts_with(identified)
-    expect saved.contains("role)\n  0 4 marker\n  4 19 unexplained\n")
-    expect saved.ends_with("  117 32 data\n  149 4 marker\n\nEvery value converts exactly.\n")
-  })
-}
-
 test "conversion waits for a choice" with scenarios {
   with_sample(() => {
     expect run_command("{convert_sample} {loose_hints}").exit_code == 3
@@ -124,29 +256,6 @@ test "a file that's cut short is converted with warnings" with scenarios {
       "oldmodel: warning: 10 bytes after the last whole record",
     ]
     expect read_file("a.txt")?.contains("  176 10 unexplained\n") == true
-  })
-}
-
-fn label(text: Str) -> List<u8> { record_of(ibm32, text) }
-
-fn temperature(month: Int) -> List<u8> {
-  field_of(ibm32, [256.0 + 16.0 * F64(month), 272.0 + 16.0 * F64(month)])
-}
-
-fn cloud(month: Int) -> List<u8> { field_of(ibm32, [0.125 * F64(month), 0.25]) }
-
-fn labeled_month(month: Int) -> List<u8> {
-  label("TEMP {month}") + temperature(month) + label("CLOUD{month}") + cloud(month)
-}
-
-const labeled_mask = label("MASK 0") + field_of(ibm32, [0.0, 1.0])
-const two_labeled_months = labeled_month(1) + labeled_month(2)
-const monthly_hints = "--grid 2x1 --range t=180..330 --range fraction=0..1"
-
-fn with_source(source: [u8], scene: fn()) {
-  with_tool(() => {
-    write_file("a.dat", source)
-    scene()
   })
 }
 
@@ -267,23 +376,6 @@ test "both ends are widened, and the range is saved as it was given" with scenar
   })
 }
 
-const pressure_hints = "--grid 2x1 --range p=5e4..11e4 --missing 99999.99"
-
-// Converts a.dat, and expects just these warnings in each place where warnings go.
-fn expect_warnings(options: Str, warnings: [Text]) {
-  run = run_command("{convert_sample} {options}")
-  expect run.stderr == warnings.map(warning => "oldmodel: warning: {warning}\n").join("")
-  expect run.exit_code == if warnings.is_empty() { 0 } else { 4 }
-
-  rows = warnings.map(warning => "  warning            {warning}\n").join("")
-  expect run.stdout.contains("\n{rows}\n  variable")
-  expect read_file("a.txt")?.starts_with(run.stdout) == true
-
-  converted = read_file_bytes("a.nc") else panic("it was converted")
-  expect converted.contains("warnings") == not warnings.is_empty()
-  expect converted.contains(warnings.join("; "))
-}
-
 test "a real pressure is kept, though it's a code's 32-bit form" with scenarios {
   with_source(field_of(ibm64, [100_000.0, 100_096.0]), () => {
     expect_warnings(pressure_hints, ["100000 is kept as a value, but may be the code 99999.99"])
@@ -308,17 +400,6 @@ test "kept numbers follow the left-overs, lowest first, each with its first code
       "100000 is kept as a value, but may be the code 99999.999",
     ])
   })
-}
-
-// The months have a title, and one of them has lost its second field.
-fn months_with_a_loss(count: Int, damaged: Int) -> List<u8> {
-  var file = label("RUN 7 TITLE")
-  for month in 1..=count {
-    file += label("MONTH {month.zero_pad(3)}") + temperature(1)
-    if month != damaged { file += cloud(1) }
-  }
-
-  file
 }
 
 test "months that a lost record turns into header bring a warning" with scenarios {
@@ -363,131 +444,6 @@ test "of twelve interpretations, the first ten and the chosen one are described"
     )
   })
 }
-
-const same_file_message =
-  "oldmodel: the source, --out and --report have to be three different files\n"
-
-test "an output never replaces the source or the other output" with scenarios {
-  outputs = each("--out ./a.dat --report b", "--out b --report ./a.dat", "--out b --report ./b")
-  with_sample(() => {
-    before = read_file_bytes("a.dat")
-    run = run_command("convert a.dat {outputs} {tight_hints}")
-    expect run.exit_code == 2
-    expect run.stderr == same_file_message
-    expect read_file_bytes("a.dat") == before
-  })
-}
-
-type Link = hard | symbolic | chain | folder
-
-// Gives a.dat a second name, and returns it.
-fn Link.make(self) -> Text {
-  match self {
-    :hard => file_details.make_hard_link("a.dat", "link")
-    :symbolic => file_details.make_symlink("a.dat", "link")
-    :chain => {
-      file_details.make_symlink("a.dat", "between")
-      file_details.make_symlink("between", "link")
-    }
-    :folder => file_details.make_symlink(".", "link")
-  }
-
-  if self is :folder { "link/a.dat" } else { "link" }
-}
-
-test "an output never replaces the source through a link" with scenarios {
-  link = each(Link.all)
-  files = each(
-    "a.dat --out LINK --report b",
-    "a.dat --out b --report LINK",
-    "LINK --out a.dat --report b",
-    "LINK --out b --report a.dat",
-  )
-  with_sample(() => {
-    before = read_file_bytes("a.dat")
-    other_name = link.make()
-    run = run_command("convert {files.replace("LINK", other_name)} {tight_hints}")
-    expect run.exit_code == 2
-    expect run.stderr == same_file_message
-    expect read_file_bytes("a.dat") == before
-    expect read_file_bytes("b") is none
-  })
-}
-
-test "the report is never replaced through a link, even one to a new file" with scenarios {
-  link = each(Link.all)
-  with_sample(() => {
-    write_file("source", read_file_bytes("a.dat") else panic("there's a sample"))
-    remove_file("a.dat")
-    if link is :hard { write_file("a.dat", "Source source") }
-
-    run = run_command("convert source --out {link.make()} --report a.dat {tight_hints}")
-    expect run.exit_code == 2
-    expect run.stderr == same_file_message
-    expect read_file("a.dat")?.starts_with("Source source") == true
-  })
-}
-
-test "sample never replaces a file through a link" with scenarios {
-  link = each(Link.all)
-  with_source("precious", () => {
-    other_name = link.make()
-    expect run_command("sample {other_name} --layout big-4-ibm32 --grid 4 --range t=0..2")
-      == CommandResult { exit_code: 2, stderr: "oldmodel: \"{other_name}\": it already exists\n" }
-    expect read_file("a.dat") == "precious"
-  })
-}
-
-test "whatever fails, the converted file is whole or absent" with scenarios {
-  with_sample(() => {
-    // This prints the converted file's SHA-256.
-    reads: List<Text> = ["identify a.nc {tight_hints}"]
-    check_all_or_nothing("{convert_sample} {tight_hints}", reads: reads)
-  })
-}
-
-test "the same conversion can run twice at once" with scenarios {
-  command = "{convert_sample} {tight_hints}"
-  with_sample(() => check_concurrent(command, command))
-}
-
-const described = "{convert_sample} --describe run.txt"
-
-fn with_description(source: [u8], description: Str, scene: fn()) {
-  with_source(source, () => {
-    write_file("run.txt", description)
-    scene()
-  })
-}
-
-fn nothing_is_written() -> Bool {
-  read_file_bytes("a.nc") is none and read_file_bytes("a.txt") is none
-}
-
-fn ramp(first: F64, rise: F64) -> List<u8> {
-  field_of(ibm32, List.filled_by(6, cell => first + rise * F64(cell)))
-}
-
-const control_run = concat([
-  label("CONTROL") + ramp(512.0, 256.0),
-  label("JAN") + ramp(65536.0, 256.0) + ramp(272.0, 1.0) + ramp(256.0, 1.0),
-  label("FEB") + ramp(69632.0, 256.0) + ramp(288.0, 1.0) + ramp(257.0, 1.0),
-])
-
-const control_hints = "--grid 3x2 --grid 2x3 --range temperature=180..330"
-  + " --range pressure=50000..110000 --range height=-500..9000"
-
-const control_description = """
-  # The control run
-  axis, lon, degrees_east, 0 120 240
-  axis, lat, degrees_north, 45 -45
-  axis, plev, hPa, 850 500
-
-  time, days since 1979-01-01, 360_day, 15, 30
-  once, orog, m, height, lon lat
-  step, ps, Pa, pressure, lon lat
-  step, ta, K, temperature, lon lat plev
-  """
 
 test "a description settles the format, the grid and the group" with scenarios {
   with_description(control_run, control_description, () => {
@@ -542,33 +498,6 @@ test "the section has no rows if nothing would fit without the description" with
     expect run.exit_code == 1
     expect run.stdout.contains("\n\nDescription run.txt\n\nNo interpretation fits")
   })
-}
-
-test "an output never replaces the description" with scenarios {
-  outputs = each("--out NAME --report a.txt", "--out a.nc --report NAME")
-    .replace("NAME", each("./run.txt", "link"))
-  with_description(control_run, control_description, () => {
-    file_details.make_symlink("run.txt", "link")
-    run = run_command("convert a.dat --describe run.txt {outputs} {control_hints}")
-    expect run.exit_code == 2 and nothing_is_written()
-    expect run.stderr == "oldmodel: neither --out nor --report may be the description\n"
-    expect read_file("run.txt") == control_description
-  })
-}
-
-const small_axes =
-  "axis, lon, degrees_east, 0 180\naxis, lat, degrees_north, 0\naxis, plev, hPa, 850 500\n"
-
-fn pair(first: F64, second: F64) -> List<u8> { field_of(ibm32, [first, second]) }
-
-const winds = pair(1.0, 2.0) + pair(3.0, 4.0) + pair(2.0, 3.0) + pair(4.0, 5.0)
-const wind_hints = "--grid 2x1 --range wind=-120..120"
-
-fn expect_ruled_out(options: Str, rows: [Text]) {
-  run = run_command("{described} {options}")
-  expect run.exit_code == 1 and nothing_is_written()
-  expect run.stdout.contains("Description run.txt\n  {rows.join("\n  ")}\n\nNo interpretation fits")
-  expect run.stdout.contains("big-4-ibm32   fits, and begins")
 }
 
 test "a description doesn't change the search for groups, or choose among its matches"
@@ -688,21 +617,6 @@ test "labels between levels are passed over, and a left-over field gives up my n
   })
 }
 
-const sea_hints = "--grid 2x1 --range sst=250..310 --missing 9999"
-const sea_and_land = pair(272.0, 9999.0) + pair(288.0, 9999.0)
-
-fn doubles(values: [F64]) -> List<u8> { values.flat_map(value => value.bits().be_bytes()) }
-
-// Returns the converted file. All else has to be as it is without the fill.
-fn filled(options: Str, fill: Str, exit_code: Int = 0) -> List<u8> {
-  plain = run_command("convert a.dat --out b.nc --report b.txt {options}")
-  expect plain.exit_code == exit_code
-  expect read_file_bytes("b.nc")?.contains("missing_value") == false
-  expect run_command("{convert_sample} {options} --fill {fill}") == plain
-  expect read_file("a.txt") == read_file("b.txt")
-  read_file_bytes("a.nc") else panic("it was converted")
-}
-
 test "missing cells hold the fill" with scenarios {
   with_source(sea_and_land, () => {
     file = filled(sea_hints, "1e20")
@@ -721,24 +635,6 @@ test "every code becomes the same fill" with scenarios {
       .ends_with(doubles([-999.0, 272.0, -999.0, -999.0, 288.0, -999.0]))
   })
 }
-
-const mountain_run = concat([
-  pair(512.0, 9999.0),
-  pair(9999.0, 272.0) + pair(256.0, 257.0),
-  pair(9999.0, 288.0) + pair(257.0, 256.0),
-])
-
-const mountain_options = "--grid 2x1 --range temperature=180..330 --range height=-500..30000"
-  + " --missing 9999 --group 1+2 --describe run.txt"
-
-const mountain_description = """
-  axis, lon, degrees_east, 0 180
-  axis, lat, degrees_north, 45
-  axis, plev, hPa, 850 500
-  time, days since 1979-01-01, 360_day, 15, 30
-  once, orog, m, height, lon lat
-  step, ta, K, temperature, lon lat plev
-  """
 
 test "a fill may be a code in a range, a coordinate, a time or another layout's value"
     with scenarios {
@@ -803,27 +699,6 @@ test "only convert takes a fill, and only a finite number" with scenarios {
   })
 }
 
-const rainy_hints = "--grid 2x1 --range t=180..330 --range rain=0..500 --range cloud=0..1"
-
-// Each month has a temperature, rain and cloud. The sixth and seventh are dry.
-fn rainy_year(each_label: [u8]) -> List<u8> {
-  var file = List<u8>()
-  for month in 1..=12 {
-    rain = if month is 6 | 7 { 0.5 } else { 12.0 }
-    for values in [[200.0, 250.0], [0.0, rain], [0.125, 0.75]] {
-      file += concat([each_label, field_of(ieee32, values)])
-    }
-  }
-
-  file
-}
-
-// Returns the evidence's last lines, when these groups fit on the grid 2x1.
-fn waits_for(layout: Layout, groups: [Str]) -> Text {
-  "{groups.size} interpretations fit, so conversion waits for a choice of one:\n"
-    + groups.map(group => "  --choose {layout}/2x1/{group}\n").join("")
-}
-
 test "dry months don't merge temperature, rain and cloud" with scenarios {
   with_source(rainy_year(""), () => {
     run = run_command("{convert_sample} {rainy_hints}")
@@ -861,9 +736,6 @@ test "steps that a joining leaves over may be more header" with scenarios {
   })
 }
 
-const rain_hints = "--grid 3x1 --range rain=0..1000"
-const rain_with_a_code = field_of(ibm32, [1.0, 100.0, 9999.0])
-
 test "one undeclared code doesn't silently leave only the wrong format" with scenarios {
   with_source(rain_with_a_code + field_of(ibm32, [9999.0, 0.0, 9999.0]), () => {
     expect_warnings(rain_hints, ["big-4-ibm32 would fit if 9999 were missing"])
@@ -878,8 +750,6 @@ test "two different bad numbers bring no warning" with scenarios {
     expect_warnings(rain_hints, [])
   })
 }
-
-fn integers(values: [u64]) -> List<u8> { words_of(ieee32, values) }
 
 test "a mask of integers brings a warning, and converts as floating point" with scenarios {
   month = label("MONTH") + field_of(ieee32, [200.0, 250.0])
@@ -936,43 +806,5 @@ test "empty records with a level between them don't share a row" with scenarios 
         unexplained_2  each step  0 bytes  -        -        -       ""
         unexplained_4  each step  0 bytes  -        -        -       ""
       """)
-  })
-}
-
-test "a second --choose doesn't silently replace the first" with scenarios {
-  with_source(rain_with_a_code, () => {
-    options = "--grid 3 --range rain=0..1000 --choose big-4-ibm32 --choose 3"
-    expect run_command("{convert_sample} {options}")
-      == CommandResult { exit_code: 2, stderr: "oldmodel: --choose was given twice (see --help)\n" }
-    expect nothing_is_written()
-  })
-}
-
-test "in every command, only a flag or a repeatable option can be given twice" with scenarios {
-  inquiry =
-    "--grid 2x1, --range t=180..330, --missing -999, --group 0+1, --choose 2x1, --describe run.txt"
-  (command, options, repeatable) = each(
-    ("identify a.dat", inquiry, "--grid --range --missing"),
-    (
-      "convert a.dat",
-      "{inquiry}, --out a.nc, --report a.txt, --fill 1e20",
-      "--grid --range --missing",
-    ),
-    (
-      "sample a.nc",
-      "--layout big-4-ibm32, --grid 2, --range t=0..1, --missing -999, --steps 2, --no-labels",
-      "--range --no-labels",
-    ),
-  )
-  second = each(options.split_text(", ").list())
-  name = second.cut(' ').0
-  with_description(pair(256.0, 272.0), small_axes + "step, ta, K, t, lon lat\n", () => {
-    run = run_command("{command} {options.replace(",", "")} {second.replace(" ", each(" ", "="))}")
-    if repeatable.words().has(name) {
-      expect run.exit_code == 0
-    } else {
-      message = "oldmodel: {name} was given twice (see --help)\n"
-      expect run == CommandResult { exit_code: 2, stderr: message } and nothing_is_written()
-    }
   })
 }
