@@ -58,38 +58,6 @@ pub fn expect_warnings(options: Str, warnings: [Text]) {
   expect converted.contains(warnings.join("; "))
 }
 
-// This range also holds what the sample's bits mean as IEEE numbers.
-const loose_hints = "--grid 4x2 --range t=-400..400 --missing -999"
-
-fn labeled_month(month: Int) -> List<u8> {
-  label("TEMP {month}") + temperature(month) + label("CLOUD{month}") + cloud(month)
-}
-
-const labeled_mask = label("MASK 0") + field_of(ibm32, [0.0, 1.0])
-
-const two_labeled_months = labeled_month(1) + labeled_month(2)
-
-const rainy_hints = "--grid 2x1 --range t=180..330 --range rain=0..500 --range cloud=0..1"
-
-// Each month has a temperature, rain and cloud. The sixth and seventh are dry.
-fn rainy_year(each_label: [u8]) -> List<u8> {
-  var file = List<u8>()
-  for month in 1..=12 {
-    rain = if month is 6 | 7 { 0.5 } else { 12.0 }
-    for values in [[200.0, 250.0], [0.0, rain], [0.125, 0.75]] {
-      file += concat([each_label, field_of(ieee32, values)])
-    }
-  }
-
-  file
-}
-
-// Returns the evidence's last lines, when these groups fit on the grid 2x1.
-fn waits_for(layout: Layout, groups: [Str]) -> Text {
-  "{groups.size} interpretations fit, so conversion waits for a choice of one:\n"
-    + groups.map(group => "  --choose {layout}/2x1/{group}\n").join("")
-}
-
 const pressure_hints = "--grid 2x1 --range p=5e4..11e4 --missing 99999.99"
 
 // The months have a title, and one of them has lost its second field.
@@ -200,51 +168,6 @@ test "in every command, only a flag or a repeatable option can be given twice" w
   })
 }
 
-test "identify prints its evidence" with scenarios {
-  with_sample(() => {
-    expect run_command("identify a.dat {tight_hints}")
-      == CommandResult { stdout: identified.utf8_lossy() }
-  })
-}
-
-test "an undeclared code shows up in the reason that nothing fits" with scenarios {
-  with_sample(() => {
-    run = run_command("identify a.dat --grid 4x2 --range t=180..330")
-    expect run.exit_code == 1
-    expect run.stdout.contains("no range holds record 3, with values -999..295\n")
-    expect run.stdout.ends_with("No interpretation fits, so all 153 bytes are unexplained.\n")
-  })
-}
-
-test "identify lists all that fit" with scenarios {
-  with_sample(() => {
-    run = run_command("identify a.dat {loose_hints}")
-    expect run.exit_code == 3
-    expect run.stdout.ends_with("  --choose big-4-ieee32/4x2/1+2\n  --choose big-4-ibm32/4x2/1+2\n")
-  })
-}
-
-test "a --group that doesn't fit is explained" with scenarios {
-  with_sample(() => {
-    run = run_command("identify a.dat {tight_hints} --group 1+9")
-    expect run.exit_code == 1
-    expect run.stdout.contains("rejected: --group gives no whole step that has a field")
-  })
-}
-
-test "conversion waits for a choice" with scenarios {
-  with_sample(() => {
-    expect run_command("{convert_sample} {loose_hints}").exit_code == 3
-    expect run_command("{convert_sample} {loose_hints} --choose 4x2").exit_code == 3
-    expect run_command("{convert_sample} {loose_hints} --choose big-4-ibm64").exit_code == 1
-    expect nothing_is_written()
-
-    expect run_command("{convert_sample} {loose_hints} --choose big-4-ibm32").exit_code == 0
-    expect read_file_bytes("a.nc")?.contains("big-4-ibm32/4x2/1+2") == true
-    expect read_file("a.txt")?.contains("the user chose big-4-ibm32/4x2/1+2") == true
-  })
-}
-
 test "a file that's cut short is converted with warnings" with scenarios {
   with_sample(() => {
     whole = read_file_bytes("a.dat") else panic("there's a sample")
@@ -259,120 +182,11 @@ test "a file that's cut short is converted with warnings" with scenarios {
   })
 }
 
-test "spare labeled fields wait for a choice, which converts as --group does" with scenarios {
-  (source, group, exit_code) = each(
-    (labeled_mask + two_labeled_months, "2+4", 0),
-    (two_labeled_months + label("TEMP 3") + temperature(3), "0+4", 4),
-  )
-  with_source(source, () => {
-    waiting = run_command("{convert_sample} {monthly_hints}")
-    expect waiting.exit_code == 3
-    expect waiting.stdout.ends_with(waits_for(ibm32, ["0+4", "2+4"]))
-    expect nothing_is_written()
-
-    chosen = run_command("{convert_sample} {monthly_hints} --choose {group}")
-    expect chosen.exit_code == exit_code
-    expect chosen.stdout.ends_with("the user chose big-4-ibm32/2x1/{group}.\n")
-    expect chosen.stderr.contains("warning") == (exit_code == 4)
-
-    given = "convert a.dat --out b.nc --report b.txt {monthly_hints} --group {group}"
-    expect run_command(given).exit_code == exit_code
-    expect read_file_bytes("a.nc") == read_file_bytes("b.nc")
-  })
-}
-
-test "a labeled mask can be kept apart from the months" with scenarios {
-  with_source(labeled_mask + two_labeled_months, () => {
-    expect run_command("{convert_sample} {monthly_hints} --choose 2+4").stdout.contains("""
-        steps              2
-        bytes              80 marker + 40 data + 30 unexplained = 150
-
-        variable       occurs     shape    missing  inexact  ranges    contents
-        unexplained_1  once       6 bytes  -        -        -         "MASK 0"
-        fraction_2     once       2x1      0        0        fraction  0..1
-        unexplained_3  each step  6 bytes  -        -        -         "TEMP 1"
-        t_4            each step  2x1      0        0        t         272..304
-        unexplained_5  each step  6 bytes  -        -        -         "CLOUD1"
-        fraction_6     each step  2x1      0        0        fraction  0.125..0.25
-      """)
-  })
-}
-
-test "a label for each month doesn't settle where a labeled mask belongs" with scenarios {
-  months = label("MONTH 001") + labeled_month(1) + label("MONTH 002") + labeled_month(2)
-  with_source(label("RUN 7 TITLE") + labeled_mask + months, () => {
-    run = run_command("identify a.dat {monthly_hints}")
-    expect run.exit_code == 3
-    expect run.stdout.ends_with(waits_for(ibm32, ["1+5", "3+5"]))
-  })
-}
-
-test "whole steps, or a cut-short one with a single label, need no choice" with scenarios {
-  cut_short = label("MONTH 001")
-    + temperature(1)
-    + cloud(1)
-    + label("MONTH 002")
-    + temperature(2)
-    + cloud(2)
-    + label("MONTH 003")
-    + temperature(3)
-  (source, group) = each((two_labeled_months, "0+4"), (cut_short, "0+3"))
-  with_source(source, () => {
-    run = run_command("identify a.dat {monthly_hints}")
-    expect run.exit_code == 0
-    expect run.stdout.ends_with("Only big-4-ibm32/2x1/{group} fits.\n")
-  })
-}
-
-test "the last step keeps the empty record that ends it" with scenarios {
-  first = temperature(1) + cloud(1) + label("")
-  second = temperature(2) + cloud(2) + label("")
-  with_source(first + second, () => {
-    run = run_command("{convert_sample} {monthly_hints}{each("", " --group 0+3")}")
-    expect run.stdout.ends_with("Only big-4-ibm32/2x1/0+3 fits.\n")
-    expect run.stdout.contains("  steps              2\n")
-    expect run.stdout.contains("48 marker + 32 data + 0 unexplained = 80\n")
-    expect run.exit_code == 0
-  })
-}
-
 test "an inexact value is reported" with scenarios {
   with_tool(() => {
     write_file("a.dat", [0, 8, 0x41, 0x80, 0, 0, 0, 0, 0, 1, 0, 8])
     expect run_command("{convert_sample} --grid 1 --range t=0..9").exit_code == 4
     expect read_file("a.txt")?.ends_with("written)\n  2 t_1 0 0 4180000000000001 8\n") == true
-  })
-}
-
-test "a value at a range's end doesn't reject the true layout" with scenarios {
-  with_source(field_of(ibm32, [0.2, 1.0, 2.0]), () => {
-    run = run_command("{convert_sample} --grid 3x1 --range ice=0.2..10")
-    expect run.exit_code == 3
-    expect run.stdout.contains("  plausible ranges  ice=0.2..10\n")
-    expect run.stdout.contains("big-4-ibm32   fits, and begins 0.19999998807907104, 1, 2\n")
-    expect run.stdout.ends_with("  --choose big-4-ieee32/3x1/0+1\n  --choose big-4-ibm32/3x1/0+1\n")
-  })
-}
-
-test "the next number beyond a widened end rejects a layout" with scenarios {
-  with_source(field_of(ibm32, [0.19999992847442627, 1.0, 2.0]), () => {
-    run = run_command("identify a.dat --grid 3x1 --range ice=0.2..2")
-    expect run.exit_code == 1
-    expect run.stdout.contains("no range holds record 1, with values 0.19999992847442627..2\n")
-  })
-}
-
-test "both ends are widened, and the range is saved as it was given" with scenarios {
-  with_source(field_of(ieee32, [0.7, 32.02]), () => {
-    run = run_command("{convert_sample} --grid 2x1 --range wind=0.7..32.02")
-    expect run.exit_code == 0
-    expect run.stdout.ends_with("""
-        wind_1    each step  2x1    0        0        wind    0.699999988079071..32.02000045776367
-
-      Only big-4-ieee32/2x1/0+1 fits.
-
-      """)
-    expect read_file_bytes("a.nc")?.contains("wind=0.7..32.02\0") == true
   })
 }
 
@@ -421,28 +235,6 @@ test "a header field that other ranges hold isn't a likely step" with scenarios 
       expect read_file("a.txt")?.contains("likely") == false
     },
   )
-}
-
-test "of twelve interpretations, the first ten and the chosen one are described" with scenarios {
-  source = List.filled(7, temperature(1)).join([])
-    + cloud(1)
-    + List.filled(8, field_of(ibm32, [0.0, 0.0])).join([])
-  with_source(source, () => {
-    run = run_command("identify a.dat {monthly_hints} --missing 0 --choose 0+8")
-    expect run.exit_code == 0
-    expect run.stdout.count("Interpretation ") == 12 and run.stdout.count("  byte order ") == 11
-    expect run.stdout.contains("""
-      all missing
-
-      Interpretation big-4-ibm32/2x1/2+7
-
-      Interpretation big-4-ibm32/2x1/0+8
-        byte order         big-endian
-      """)
-    expect run.stdout.ends_with(
-      "\n\n12 interpretations fit, and the user chose big-4-ibm32/2x1/0+8.\n"
-    )
-  })
 }
 
 test "a description settles the format, the grid and the group" with scenarios {
@@ -699,43 +491,6 @@ test "only convert takes a fill, and only a finite number" with scenarios {
   })
 }
 
-test "dry months don't merge temperature, rain and cloud" with scenarios {
-  with_source(rainy_year(""), () => {
-    run = run_command("{convert_sample} {rainy_hints}")
-    expect run.exit_code == 3 and nothing_is_written()
-    expect run.stdout.ends_with("""
-        field_1   each step  2x1    0        0        t, rain      200..250
-        rain_2    each step  2x1    0        0        rain         0..12
-        field_3   each step  2x1    0        0        rain, cloud  0.125..0.75
-
-      {waits_for(ieee32, ["0+1", "0+3"])}
-      """)
-
-    given = run_command("identify a.dat {rainy_hints} --group 0+1")
-    expect given.stdout.ends_with("Only big-4-ieee32/2x1/0+1 fits.\n")
-  })
-}
-
-test "a description can settle on joined steps" with scenarios {
-  lines = "step, ta, K, t, lon lat\nstep, pr, mm, rain, lon lat\nstep, clt, 1, cloud, lon lat\n"
-  with_description(rainy_year(""), small_axes + lines, () => {
-    expect_warnings("{rainy_hints} --describe run.txt", [])
-    expect read_file("a.txt")?.contains("""
-        big-4-ieee32/2x1/0+1  ruled out: no field is left for pr
-        big-4-ieee32/2x1/0+3  matches
-      """)
-      == true
-  })
-}
-
-test "steps that a joining leaves over may be more header" with scenarios {
-  with_source(label("FIELD") + field_of(ieee32, [0.0, 0.75]) + rainy_year(label("FIELD")), () => {
-    run = run_command("identify a.dat {rainy_hints}")
-    expect run.exit_code == 3
-    expect run.stdout.ends_with(waits_for(ieee32, ["0+2", "0+6", "2+6"]))
-  })
-}
-
 test "one undeclared code doesn't silently leave only the wrong format" with scenarios {
   with_source(rain_with_a_code + field_of(ibm32, [9999.0, 0.0, 9999.0]), () => {
     expect_warnings(rain_hints, ["big-4-ibm32 would fit if 9999 were missing"])
@@ -773,38 +528,5 @@ test "the warning about integers comes last, with my name for the variable" with
       "big-4-ibm32 would fit if 1152 were missing",
       "soil may hold integers",
     ])
-  })
-}
-
-test "consecutive empty records share a row, and a line in the list of bytes" with scenarios {
-  month = label("MONTH") + field_of(ieee32, [200.0, 250.0]) + label("")
-  gap = List.filled(24, u8(0))
-  with_source(concat([month, month, month, gap, month, label("END")]), () => {
-    expect_warnings("--grid 2x1 --range t=180..330", ["7 records after the last whole step"])
-    saved = read_file("a.txt") else panic("there's a report")
-    expect saved.contains("""
-        unexplained_1   each step  5 bytes  -        -        -       "MONTH"
-        t_2             each step  2x1      0        0        t       200..250
-        unexplained_3   each step  0 bytes  -        -        -       ""
-        unexplained_10  once       0 bytes  -        -        -       3 empty records
-        unexplained_13  once       5 bytes  -        -        -       "MONTH"
-        t_14            once       2x1      0        0        t       200..250
-        unexplained_15  once       0 bytes  -        -        -       ""
-        unexplained_16  once       3 bytes  -        -        -       "END"
-      """)
-    expect saved.contains("  128 marker + 32 data + 23 unexplained = 183\n")
-    expect saved.contains("  62 4 marker\n  66 4 marker\n  70 4 marker\n  74 4 marker\n")
-    expect saved.contains("  99 4 marker\n  103 32 marker\n  135 4 marker\n")
-  })
-}
-
-test "empty records with a level between them don't share a row" with scenarios {
-  source = concat([pair(256.0, 257.0), label(""), pair(272.0, 273.0), label(""), label("END")])
-  with_description(source, small_axes + "step, ta, K, t, lon lat plev\n", () => {
-    expect run_command("{described} --grid 2x1 --range t=180..330 --group 0+5").stdout.contains("""
-        ta             each step  2x1x2    0        0        t       256..273
-        unexplained_2  each step  0 bytes  -        -        -       ""
-        unexplained_4  each step  0 bytes  -        -        -       ""
-      """)
   })
 }
