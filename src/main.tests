@@ -3,13 +3,17 @@
 import server/scenarios { CommandResult, read_file, read_file_bytes, run_command, write_file }
 import ./end_to_end/sources { pair, rain_with_a_code, small_axes }
 
-pub const identified: [u8] = embed "../test/identify.out"
+const saved_evidence = embed "../test/evidence/"
 
 pub const tight_hints = "--grid 4x2 --range t=180..330 --missing -999"
-
 pub const convert_sample = "convert a.dat --out a.nc --report a.txt"
-
 pub const described = "{convert_sample} --describe run.txt"
+
+// Returns the whole of what a run should print.
+pub fn evidence_in(file_name: Str) -> Text {
+  (_, text) = saved_evidence.first_where(file => file.0 == file_name) else panic("it's there")
+  text.utf8_lossy()
+}
 
 pub fn with_tool(scene: fn()) { scenarios.run(main, autostart: false, scene) }
 

@@ -1,8 +1,8 @@
 // Which layouts fit, and the evidence that's shown for them.
 import server/scenarios { CommandResult, read_file, read_file_bytes, run_command }
-import ../helpers { field_of, ibm32, ieee32 }
+import ../helpers { field_of, ibm32, ieee32, layout_of, record_of }
 import ../main {
-  convert_sample, described, expect_warnings, identified, nothing_is_written, tight_hints,
+  convert_sample, described, evidence_in, expect_warnings, nothing_is_written, tight_hints,
   with_description, with_sample, with_source,
 }
 import ./sources { cloud, label, monthly_hints, pair, small_axes, temperature }
@@ -13,7 +13,7 @@ const loose_hints = "--grid 4x2 --range t=-400..400 --missing -999"
 test "identify prints its evidence" with scenarios {
   with_sample(() => {
     expect run_command("identify a.dat {tight_hints}")
-      == CommandResult { stdout: identified.utf8_lossy() }
+      == CommandResult { stdout: evidence_in("sample.out") }
   })
 }
 
@@ -120,6 +120,21 @@ test "consecutive empty records share a row, and a line in the list of bytes" wi
     expect saved.contains("  128 marker + 32 data + 23 unexplained = 183\n")
     expect saved.contains("  62 4 marker\n  66 4 marker\n  70 4 marker\n  74 4 marker\n")
     expect saved.contains("  99 4 marker\n  103 32 marker\n  135 4 marker\n")
+  })
+}
+
+test "empty records in the header and in the steps have separate rows" with scenarios {
+  layout = layout_of("little-2-ibm32")
+  empty = record_of(layout, "")
+  steps = [256.0, 272.0].flat_map(low => concat([
+    empty,
+    empty,
+    empty,
+    field_of(layout, [low, low + 16.0]),
+  ]))
+  with_source(concat([record_of(layout, "RUN"), empty, empty, steps]), () => {
+    expect run_command("{convert_sample} --grid 2x1 --range t=180..330 --group 3+4")
+      == CommandResult { stdout: evidence_in("empty_records.out") }
   })
 }
 

@@ -1,11 +1,9 @@
 // Runs with --fill.
 import server/scenarios { CommandResult, read_file, read_file_bytes, run_command }
-import ../main { convert_sample, nothing_is_written, with_description, with_source }
-import ./sources { doubles, label, pair }
-
-const sea_hints = "--grid 2x1 --range sst=250..310 --missing 9999"
-
-const sea_and_land = pair(272.0, 9999.0) + pair(288.0, 9999.0)
+import ../main {
+  convert_sample, described, evidence_in, nothing_is_written, with_description, with_source,
+}
+import ./sources { doubles, label, pair, sea_and_land, sea_description, sea_hints }
 
 // Returns the converted file. All else has to be as it is without the fill.
 fn filled(options: Str, fill: Str, exit_code: Int = 0) -> List<u8> {
@@ -101,6 +99,19 @@ test "a fill that's a real value is refused after the evidence" with scenarios {
     }
 
     expect nothing_is_written()
+  })
+}
+
+test "a refused fill names my variable, and changes no file" with scenarios {
+  with_description(sea_and_land, sea_description, () => {
+    expect run_command("{described} {sea_hints} --fill 288") == CommandResult {
+      exit_code: 2,
+      stdout: evidence_in("described_sea.out"),
+      stderr: "oldmodel: --fill 288 can't be used, since it's a real value in tos\n",
+    }
+
+    expect nothing_is_written()
+    expect read_file_bytes("a.dat") == sea_and_land and read_file("run.txt") == sea_description
   })
 }
 

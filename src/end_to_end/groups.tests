@@ -1,12 +1,12 @@
 // Which groups of records are listed as the time steps.
-import server/scenarios { read_file, read_file_bytes, run_command }
+import server/scenarios { CommandResult, read_file, read_file_bytes, run_command }
 import ../helpers { field_of, ibm32, ieee32 }
 import ../layouts { Layout }
 import ../main {
-  convert_sample, expect_warnings, nothing_is_written, tight_hints, with_description, with_sample,
-  with_source,
+  convert_sample, evidence_in, expect_warnings, nothing_is_written, tight_hints, with_description,
+  with_sample, with_source,
 }
-import ./sources { cloud, label, monthly_hints, small_axes, temperature }
+import ./sources { cloud, label, monthly_hints, sea_and_land, sea_hints, small_axes, temperature }
 
 fn labeled_month(month: Int) -> List<u8> {
   label("TEMP {month}") + temperature(month) + label("CLOUD{month}") + cloud(month)
@@ -42,6 +42,13 @@ test "a --group that doesn't fit is explained" with scenarios {
     run = run_command("identify a.dat {tight_hints} --group 1+9")
     expect run.exit_code == 1
     expect run.stdout.contains("rejected: --group gives no whole step that has a field")
+  })
+}
+
+test "a --group that needs one more record than the file has leaves nothing" with scenarios {
+  with_source(sea_and_land, () => {
+    expect run_command("identify a.dat {sea_hints} --group 1+2")
+      == CommandResult { exit_code: 1, stdout: evidence_in("no_whole_step.out") }
   })
 }
 

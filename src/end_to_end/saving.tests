@@ -5,10 +5,12 @@ import server/scenarios {
   run_command, write_file,
 }
 import ../main {
-  convert_sample, identified, nothing_is_written, tight_hints, with_description, with_sample,
+  convert_sample, evidence_in, nothing_is_written, tight_hints, with_description, with_sample,
   with_source, with_tool,
 }
-import ./sources { control_description, control_hints, control_run }
+import ./sources {
+  control_description, control_hints, control_run, sea_and_land, sea_description, sea_hints,
+}
 
 const same_file_message =
   "oldmodel: the source, --out and --report have to be three different files\n"
@@ -58,14 +60,32 @@ test "sample never replaces a file through a link" with scenarios {
   })
 }
 
+test "a long IBM sample converts with rounding, and can't be made again" with scenarios {
+  sample = "sample a.dat --layout little-8-ibm64 --grid 4x2 --range t=200..200 --missing -999"
+    + " --steps 2"
+  with_tool(() => {
+    expect run_command(sample) == CommandResult {}
+    expect run_command("{convert_sample} {tight_hints}") == CommandResult {
+      exit_code: 4,
+      stdout: evidence_in("long_sample.out"),
+      stderr: "oldmodel: warning: 14 values that can't be converted exactly\n",
+    }
+
+    before = ["a.dat", "a.nc", "a.txt"].map(name => read_file_bytes(name))
+    expect run_command(sample)
+      == CommandResult { exit_code: 2, stderr: "oldmodel: \"a.dat\": it already exists\n" }
+    expect ["a.dat", "a.nc", "a.txt"].map(name => read_file_bytes(name)) == before
+  })
+}
+
 test "convert writes NetCDF, and a report that accounts for every byte" with scenarios {
   with_sample(() => {
     expect run_command("{convert_sample} {tight_hints}")
-      == CommandResult { stdout: identified.utf8_lossy() }
+      == CommandResult { stdout: evidence_in("sample.out") }
     expect read_file_bytes("a.nc")?.starts_with("CDF") == true
 
     saved = read_file("a.txt") else panic("there's a report")
-    expect saved.bytes.starts_with(identified)
+    expect saved.starts_with(evidence_in("sample.out"))
     expect saved.contains("role)\n  0 4 marker\n  4 19 unexplained\n")
     expect saved.ends_with("  117 32 data\n  149 4 marker\n\nEvery value converts exactly.\n")
   })
@@ -110,6 +130,20 @@ test "an output never replaces the description" with scenarios {
     expect run.exit_code == 2 and nothing_is_written()
     expect run.stderr == "oldmodel: neither --out nor --report may be the description\n"
     expect read_file("run.txt") == control_description
+  })
+}
+
+test "an output that's the description is refused after the evidence" with scenarios {
+  with_description(sea_and_land, sea_description, () => {
+    expect run_command("convert a.dat {sea_hints} --describe run.txt --out a.nc --report run.txt")
+      == CommandResult {
+        exit_code: 2,
+        stdout: evidence_in("described_sea.out"),
+        stderr: "oldmodel: neither --out nor --report may be the description\n",
+      }
+
+    expect nothing_is_written()
+    expect read_file_bytes("a.dat") == sea_and_land and read_file("run.txt") == sea_description
   })
 }
 

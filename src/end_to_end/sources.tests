@@ -11,7 +11,7 @@ pub fn cloud(month: Int) -> List<u8> { field_of(ibm32, [0.125 * F64(month), 0.25
 
 pub const monthly_hints = "--grid 2x1 --range t=180..330 --range fraction=0..1"
 
-pub fn ramp(first: F64, rise: F64) -> List<u8> {
+fn ramp(first: F64, rise: F64) -> List<u8> {
   field_of(ibm32, List.filled_by(6, cell => first + rise * F64(cell)))
 }
 
@@ -44,3 +44,9 @@ pub fn pair(first: F64, second: F64) -> List<u8> { field_of(ibm32, [first, secon
 pub fn doubles(values: [F64]) -> List<u8> { values.flat_map(value => value.bits().be_bytes()) }
 
 pub const rain_with_a_code = field_of(ibm32, [1.0, 100.0, 9999.0])
+
+pub const sea_hints = "--grid 2x1 --range sst=250..310 --missing 9999"
+pub const sea_and_land = pair(272.0, 9999.0) + pair(288.0, 9999.0)
+
+pub const sea_description =
+  "axis, lon, degrees_east, 0 180\naxis, lat, degrees_north, 45\nstep, tos, K, sst, lon lat\n"

@@ -2,8 +2,8 @@
 import server/scenarios { read_file, read_file_bytes, run_command, write_file }
 import ../helpers { field_of, ibm32, ibm64, ieee32, words_of }
 import ../main {
-  convert_sample, expect_warnings, tight_hints, with_description, with_sample, with_source,
-  with_tool,
+  convert_sample, evidence_in, expect_warnings, tight_hints, with_description, with_sample,
+  with_source, with_tool,
 }
 import ./sources { cloud, doubles, label, monthly_hints, rain_with_a_code, small_axes, temperature }
 
@@ -23,6 +23,23 @@ fn months_with_a_loss(count: Int, damaged: Int) -> List<u8> {
 const rain_hints = "--grid 3x1 --range rain=0..1000"
 
 fn integers(values: [u64]) -> List<u8> { words_of(ieee32, values) }
+
+test "one file can bring all seven kinds of warning" with scenarios {
+  header = words_of(ibm64, [1, 0]) + words_of(ibm64, [0x4120_0000_0000_0001, 0x4518_6a00_0000_0000])
+  steps = field_of(ibm64, [1.0, 2.0]) + field_of(ibm64, [3.0, 4.0])
+  with_source(concat([header, steps, label("END"), "torn"]), () => {
+    expect_warnings("--grid 2 --range v=0..1e7 --missing 99999.99 --group 2+1", [
+      "the header has a likely step at record 1",
+      "1 record after the last whole step",
+      "4 bytes after the last whole record",
+      "1 value that can't be converted exactly",
+      "100000 is kept as a value, but may be the code 99999.99",
+      "big-4-ieee64 would fit if 7.378697629483821e+24 were missing",
+      "v_1 may hold integers",
+    ])
+    expect read_file("a.txt")?.starts_with(evidence_in("seven_warnings.out")) == true
+  })
+}
 
 test "months that a lost record turns into header bring a warning" with scenarios {
   (count, damaged, group) = each((5, 2, "6+3"), (120, 41, "123+3"))
