@@ -10,6 +10,7 @@ import ./netcdf { Attributes, Dataset, Dimension, Variable }
 import ./stacks { Stack, list_stacks }
 import ./surveys { Survey }
 import ./trials { reader_for }
+import ./warnings { list_warnings }
 
 // No range holds a NaN, so only the user's fill can clash with a real value.
 fn fill_value(fill: Fill?) -> F64 { fill?.value else F64.nan() }
@@ -273,7 +274,7 @@ fn provenance(survey: Survey, interpretation: Interpretation) -> Attributes {
   codes = survey.hints.missing.map(code => code.value)
   if not codes.is_empty() { attributes["source_missing_codes"] = :doubles(codes) }
 
-  warnings = survey.warnings(interpretation)
+  warnings = list_warnings(survey, interpretation)
   if not warnings.is_empty() { attributes["warnings"] = :text(warnings.join("; ")) }
   attributes
 }

@@ -5,11 +5,7 @@ import ./hints { Hints }
 import ./layouts { Layout }
 import ./trials { Finding, reader_for }
 
-pub data KeptNumber { layout: Layout, value: F64, code: MissingCode }
-
-pub fn KeptNumber.warning(self) -> Text {
-  "{@value} is kept as a value, but may be the code {@code}"
-}
+pub data KeptNumber { value: F64, code: MissingCode }
 
 spec fn occurs(value: F64, findings: [Finding], source: [u8], reader: CellReader) -> Bool {
   opaque
@@ -26,8 +22,8 @@ fn is_in_fields(value: F64, findings: [Finding], source: [u8], reader: CellReade
   })
 }
 
-spec fn is_listed(value: F64, layout: Layout, kept: [KeptNumber]) -> Bool {
-  any one in kept { one.layout == layout and one.value == value }
+spec fn is_listed(value: F64, kept: [KeptNumber]) -> Bool {
+  any one in kept { one.value == value }
 }
 
 // Lists each number once, lowest first, with the first code that it matches.
@@ -43,7 +39,7 @@ pub fn find_kept_numbers(
       if code.matches(layout.format, word)
           and layout.format.number(word) is :double(value)
           and occurs(value, findings, source, reader_for(layout, hints)) {
-        is_listed(value, layout, result)
+        is_listed(value, result)
       }
     }
   }
@@ -60,18 +56,15 @@ pub fn find_kept_numbers(
 
   var kept = List<KeptNumber>()
   for done, (form, code) in forms {
-    invariant every one in kept { one.layout == layout }
     invariant every pair in forms[..done] {
       if pair.0 is :double(value) and occurs(value, findings, source, reader) {
-        is_listed(value, layout, kept)
+        is_listed(value, kept)
       }
     }
 
     :double(value) = form else continue
     if kept.any(one => one.value == value) { continue }
-    if is_in_fields(value, findings, source, reader) {
-      kept.push(KeptNumber { layout, value, code })
-    }
+    if is_in_fields(value, findings, source, reader) { kept.push(KeptNumber { value, code }) }
   }
 
   prove every code in hints.missing {
@@ -84,7 +77,7 @@ pub fn find_kept_numbers(
   prove every code in hints.missing {
     every form in code.stored_forms(layout.format) {
       if form is :double(value) and occurs(value, findings, source, reader) {
-        is_listed(value, layout, sorted)
+        is_listed(value, sorted)
       }
     }
   }

@@ -17,6 +17,7 @@ import ./stacks
 import ./steps { Pattern }
 import ./surveys { Survey }
 import ./trials
+import ./warnings { list_warnings }
 
 // Each of these saves a whole file or nothing, and only `examine` can replace one.
 claim never uses files except [files.read, io.save_new, examine]
@@ -219,7 +220,7 @@ fn convert(
     add => conversion.write_netcdf(survey, chosen, outputs.fill, add),
   )
 
-  warnings = survey.warnings(chosen)
+  warnings = list_warnings(survey, chosen)
   for warning in warnings { io.print_error("oldmodel: warning: {warning}") }
   if warnings.is_empty() { :done } else { :converted_with_warnings }
 }

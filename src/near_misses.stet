@@ -9,8 +9,6 @@ part proofs/near_misses
 
 pub data NearMiss { layout: Layout, number: Number }
 
-pub fn NearMiss.warning(self) -> Text { "{@layout} would fit if {@number.value()} were missing" }
-
 // With this number missing too, one range would hold each field, and some value would be left.
 spec fn would_fit(number: Number, source: [u8], layout: Layout, hints: Hints) -> Bool {
   opaque

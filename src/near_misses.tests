@@ -1,6 +1,7 @@
 import ./helpers { all_fits, field_of, hints_of, survey_of, words_of }
 import ./numbers { NumberFormat }
 import ./steps { Pattern }
+import ./warnings { list_warnings }
 
 // A twin differs from its value in the last bit, which a double has no room for in ibm64.
 table Stored | value: F64 | is_twin: Bool = false {
@@ -76,6 +77,6 @@ test "each layout that's rejected over one number brings a warning, and no other
   listed = all_fits(survey, each(none, Pattern { header: 0, period: 1 }))
   expect not listed.is_empty()
   for one in listed {
-    expect survey.warnings(one).filter(warning => warning.contains("would fit")) == expected
+    expect list_warnings(survey, one).filter(warning => warning.contains("would fit")) == expected
   }
 }

@@ -9,6 +9,7 @@ import ./records { Record, framings }
 import ./stacks { Stack, list_stacks }
 import ./surveys { Survey }
 import ./trials { Trial, reader_for }
+import ./warnings { list_warnings }
 
 // An interpretation's evidence can have a row for each record, and thousands of them may fit.
 const interpretations_described = 10
@@ -144,7 +145,7 @@ fn interpretation_evidence(survey: Survey, interpretation: Interpretation) -> Te
       Role.all.map(role => "{ledger.total(role)} {role.name}").join(" + ") + " = {ledger.size}",
     ],
   ]
-  for warning in survey.warnings(interpretation) { facts.push(["warning", warning]) }
+  for warning in list_warnings(survey, interpretation) { facts.push(["warning", warning]) }
 
   var rows: List<List<Text>> = [
     ["variable", "occurs", "shape", "missing", "inexact", "ranges", "contents"],

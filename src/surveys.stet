@@ -2,14 +2,13 @@
 import codec
 import sha256
 import ./descriptions { Description }
-import ./headers { find_likely_step }
 import ./hints { Hints }
 import ./interpretations { Interpretation }
 import ./kept_numbers { KeptNumber, find_kept_numbers }
+import ./layouts { Layout }
 import ./ledger { Ledger, account, has_true_roles }
 import ./matching { Assignment, Trouble, end_by_first_step, match_description }
 import ./near_misses { NearMiss, find_near_miss }
-import ./stacks { list_stacks }
 import ./steps { is_grouping_of }
 import ./trials { Trial, are_findings_of, try_layouts }
 
@@ -20,7 +19,7 @@ pub data Survey {
   hints: Hints,
   description: Description?,
   trials: List<Trial>,
-  kept: List<KeptNumber>,
+  kept: Map<Layout, List<KeptNumber>>,  // There's an entry for each layout that fits.
   near_misses: List<NearMiss>,
 }
 
@@ -45,10 +44,11 @@ pub fn Survey.new(
   }
 
   trials = try_layouts(source, hints)
-  kept = trials.flat_map(trial => {
-    :fits(findings) = trial.verdict else return []
-    find_kept_numbers(source, trial.layout, findings, hints)
-  })
+  var kept = Map<Layout, List<KeptNumber>>()
+  for trial in trials {
+    :fits(findings) = trial.verdict else continue
+    kept[trial.layout] = find_kept_numbers(source, trial.layout, findings, hints)
+  }
 
   near_misses = trials.filter_map(trial => find_near_miss(source, trial, hints))
   Survey {
@@ -120,41 +120,4 @@ pub fn Survey.ledger(self, interpretation: Interpretation) -> Ledger {
 pub fn Survey.tail(self, interpretation: Interpretation) -> [u8] {
   last = interpretation.findings.last() else panic("an interpretation has at least one field")
   @source[interpretation.layout.framing.end_of([last.record])..]
-}
-
-// Lists what a user should know before they rely on a conversion.
-pub fn Survey.warnings(self, interpretation: Interpretation) -> List<Text> {
-  claim every near_miss in @near_misses { result.has(near_miss.warning()) }
-
-  left_over = interpretation.findings.size - interpretation.grouping.end()
-  unframed = @tail(interpretation).size
-  rounded = interpretation.findings.filter_map(finding => finding.field?.rounded).sum()
-
-  var warnings = List<Text>()
-  if find_likely_step(interpretation, @hints) is some(index) {
-    warnings.push("the header has a likely step at record {index + 1}")
-  }
-
-  if left_over > 0 {
-    warnings.push("{left_over.with_noun("record", "records")} after the last whole step")
-  }
-
-  if unframed > 0 {
-    warnings.push("{unframed.with_noun("byte", "bytes")} after the last whole record")
-  }
-
-  if rounded > 0 {
-    warnings.push("{rounded.with_noun("value", "values")} that can't be converted exactly")
-  }
-
-  for number in @kept {
-    if number.layout == interpretation.layout { warnings.push(number.warning()) }
-  }
-
-  for near_miss in @near_misses { warnings.push(near_miss.warning()) }
-  for stack in list_stacks(self, interpretation) {
-    if stack.may_hold_integers() { warnings.push("{stack.name} may hold integers") }
-  }
-
-  warnings
 }

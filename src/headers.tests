@@ -1,7 +1,6 @@
-import ./helpers { all_fits, field_of, fits_in, hints_of, ibm32, only_fit_in, survey_of, words_of }
-import ./layouts { Layout }
-import ./numbers { NumberFormat }
+import ./helpers { all_fits, field_of, fits_in, hints_of, ibm32, only_fit_in, survey_of }
 import ./steps { Pattern }
+import ./warnings { list_warnings }
 
 // `holders` has a bit for each range that holds the values. A label isn't the size of the grid.
 table Kind | values: List<F64> | holders: u8 {
@@ -50,7 +49,7 @@ test "under any group, the first warning gives the header's earliest likely step
   for header in 0..kinds.size {
     for period in 1..=6 {
       for one in fits_in(ibm32, survey, Pattern { header, period }) {
-        warnings = survey.warnings(one)
+        warnings = list_warnings(survey, one)
         if plain_likely_step(kinds, header, period, one.grouping.steps) is some(number) {
           expect warnings.first() == "the header has a likely step at record {number}"
         } else {
@@ -73,7 +72,7 @@ test "wherever a record is lost, whole steps that are left out bring a warning" 
       // The search may settle on other groups too, but these are the file's true steps.
       if one.grouping.pattern.period == step.size
           and one.findings[one.grouping.pattern.header].field is none {
-        expect (lost, survey.warnings(one).is_empty()) == (lost, false)
+        expect (lost, list_warnings(survey, one).is_empty()) == (lost, false)
       }
     }
   }
@@ -90,7 +89,7 @@ test "a long header that's nearly a long step doesn't take quadratic time" {
   source = file_of(header + step)
   survey = survey_of(source, weather)
   one = only_fit_in(ibm32, survey, Pattern { header: header.size, period: step.size })
-  expect survey.warnings(one) == []
+  expect list_warnings(survey, one) == []
 }
 
 test "a likely step is judged by the widened ranges" {
@@ -98,42 +97,5 @@ test "a likely step is judged by the widened ranges" {
   source = [0.2, 0.25, 0.25].flat_map(value => field_of(ibm32, [value]))
   survey = survey_of(source, hints)
   [one] = all_fits(survey, Pattern { header: 1, period: 1 }) else panic("one fits")
-  expect survey.warnings(one) == ["the header has a likely step at record 1"]
-}
-
-// An integer is written as its own bits, and the rest in the layout's format.
-type Written = integer(u16) | missing | small | minus_small | limit | minus_limit
-
-fn Written.word(self, format: NumberFormat) -> u64 {
-  value = match self {
-    :integer(number) => return u64(number)
-    :missing => -999.0
-    :small => 0.99e-37
-    :minus_small => -0.99e-37
-    :limit => if format is :ieee64 { 1e-37 } else { 1.01e-37 }
-    :minus_limit => if format is :ieee64 { -1e-37 } else { -1.01e-37 }
-  }
-
-  format.encode(value) else panic("every format holds it")
-}
-
-test "each variable of integers or other tiny numbers brings a warning, and no other does" (
-  layout: Layout,
-  fields: [[Written; 2]; 6],
-) {
-  hints = hints_of("2", "v=-1..1", "-999")
-  source = fields.flat_map(field => words_of(layout, field.map(cell => cell.word(layout.format))))
-
-  // One field is the header, two steps have two each, and one is left over.
-  variables: List<List<Int>> = [[0], [1, 3], [2, 4], [5]]
-  expected = variables.filter_map(indexes => {
-    cells = indexes.flat_map(index => fields[index]).filter(cell => cell is not :missing)
-    is_tiny = cells.all(cell => cell is not :limit | :minus_limit)
-    if not is_tiny or cells.all(cell => cell is :integer(0)) { return none }
-    "v_{indexes[0] + 1} may hold integers"
-  })
-
-  survey = survey_of(source, hints)
-  one = only_fit_in(layout, survey, Pattern { header: 1, period: 2 })
-  expect survey.warnings(one).filter(warning => warning.contains("integers")) == expected
+  expect list_warnings(survey, one) == ["the header has a likely step at record 1"]
 }
