@@ -1,5 +1,6 @@
 // The long parts of a conversion's report. They can be larger than the source, so they're streamed.
 import ./cells { CellReader }
+import ./fits { Fit }
 import ./interpretations { Interpretation }
 import ./records { Record }
 import ./series { Series, is_series_of }
@@ -29,46 +30,43 @@ spec fn is_exact_record(record: Record, survey: Survey, interpretation: Interpre
   not has_rounded_cell(reader, bytes, reader.count(bytes))
 }
 
-fn inexact_stacks(survey: Survey, interpretation: Interpretation) -> List<Stack> {
+fn inexact_stacks(survey: Survey, fit: Fit) -> List<Stack> {
   // The report passes over a stack only if none of its values is rounded.
-  claim if survey.supports(interpretation) {
-    every stack in list_stacks(survey, interpretation) {
+  claim if survey.supports(fit.interpretation) {
+    every stack in list_stacks(survey, fit) {
       every series in stack.levels {
-        is_all_exact(series, survey, interpretation) or any one in result { identical(one, stack) }
+        is_all_exact(series, survey, fit.interpretation)
+          or any one in result { identical(one, stack) }
       }
     }
   }
 
-  all = list_stacks(survey, interpretation)
+  all = list_stacks(survey, fit)
   prove every stack in all {
     every series in stack.levels {
-      if survey.supports(interpretation) and series.values.rounded == 0 {
-        is_all_exact(series, survey, interpretation)
+      if survey.supports(fit.interpretation) and series.values.rounded == 0 {
+        is_all_exact(series, survey, fit.interpretation)
       }
     }
   } by {
-    no_rounding_is_uncounted(series, survey, interpretation)
+    no_rounding_is_uncounted(series, survey, fit.interpretation)
   }
 
   all.filter(stack => stack.levels.any(series => series.values.rounded > 0))
 }
 
-pub fn write_inexact_values<E>(
-  survey: Survey,
-  interpretation: Interpretation,
-  add: fn([u8]) fails E,
-) {
+pub fn write_inexact_values<E>(survey: Survey, fit: Fit, add: fn([u8]) fails E) {
   claim if succeeds {
-    every stack in inexact_stacks(survey, interpretation) {
-      write_inexact_lines(stack, survey, interpretation, _) returned _
+    every stack in inexact_stacks(survey, fit) {
+      write_inexact_lines(stack, survey, fit.interpretation, _) returned _
     }
   }
 
-  affected = inexact_stacks(survey, interpretation)
+  affected = inexact_stacks(survey, fit)
   if affected.is_empty() { return add("\nEvery value converts exactly.\n") }
 
   add("\nEvery inexact value (offset, variable, step, cell, source bits, value written)\n")
-  for stack in affected { write_inexact_lines(stack, survey, interpretation, add) }
+  for stack in affected { write_inexact_lines(stack, survey, fit.interpretation, add) }
 }
 
 fn write_inexact_lines<E>(

@@ -2,6 +2,7 @@
 import ./cells { Cell, CellReader }
 import ./descriptions { Axis, Times }
 import ./fills { Fill }
+import ./fits { Fit }
 import ./hints { Grid, Range, axis_names }
 import ./interpretations { Interpretation }
 import ./ledger { Role }
@@ -81,16 +82,16 @@ fn stack_values(
 // What one variable of the converted file holds.
 type Content = axis(Axis) | times(Times) | stack(Stack) | tail
 
-fn list_contents(survey: Survey, interpretation: Interpretation) -> List<Content> {
+fn list_contents(survey: Survey, fit: Fit) -> List<Content> {
   // No stack is left out unless it's empty, and no other is added.
-  claim every stack in list_stacks(survey, interpretation) {
+  claim every stack in list_stacks(survey, fit) {
     stack.first().record_size() == 0
       or any content in result { content is :stack(one) and identical(one, stack) }
   }
 
   claim every content in result {
     if content is :stack(one) {
-      any stack in list_stacks(survey, interpretation) { identical(one, stack) }
+      any stack in list_stacks(survey, fit) { identical(one, stack) }
     }
   }
 
@@ -101,11 +102,11 @@ fn list_contents(survey: Survey, interpretation: Interpretation) -> List<Content
   }
 
   // NetCDF has no empty arrays, and an empty record has nothing to keep.
-  for stack in list_stacks(survey, interpretation) {
+  for stack in list_stacks(survey, fit) {
     if stack.first().record_size() > 0 { contents.push(:stack(stack)) }
   }
 
-  if not survey.tail(interpretation).is_empty() { contents.push(:tail) }
+  if not survey.tail(fit.interpretation).is_empty() { contents.push(:tail) }
   contents
 }
 
@@ -205,13 +206,8 @@ fn stored_doubles(values: [F64]) -> List<u8> {
   bytes
 }
 
-pub fn write_netcdf<E>(
-  survey: Survey,
-  interpretation: Interpretation,
-  fill: Fill?,
-  add: fn([u8]) fails E,
-) {
-  spec listed = list_contents(survey, interpretation)
+pub fn write_netcdf<E>(survey: Survey, fit: Fit, fill: Fill?, add: fn([u8]) fails E) {
+  spec listed = list_contents(survey, fit)
 
   // A variable's values for a step are its own content's for that step.
   claim before netcdf.Dataset.stored(dataset, index, step, values, _) {
@@ -222,8 +218,8 @@ pub fn write_netcdf<E>(
       and values == content.values(
         step,
         survey,
-        interpretation,
-        reader_for(interpretation.layout, survey.hints),
+        fit.interpretation,
+        reader_for(fit.interpretation.layout, survey.hints),
         fill,
       )
       and if content is :stack(stack) { variable.is_per_step == stack.first().is_in_steps }
@@ -232,21 +228,21 @@ pub fn write_netcdf<E>(
   // No step or variable is left out.
   claim if succeeds { netcdf.Dataset.write returned _ }
   claim before netcdf.Dataset.write(dataset, _, _) {
-    dataset.steps == interpretation.grouping.steps and dataset.variables.size == listed.size
+    dataset.steps == fit.interpretation.grouping.steps and dataset.variables.size == listed.size
   }
 
-  contents = list_contents(survey, interpretation)
+  contents = list_contents(survey, fit)
   names = TakenNames(survey.given_names(), contents.map(content => content.name(survey)))
   dataset = Dataset {
-    steps: interpretation.grouping.steps,
-    variables: contents.map(content => content.variable(survey, interpretation, names, fill)),
-    attributes: provenance(survey, interpretation),
+    steps: fit.interpretation.grouping.steps,
+    variables: contents.map(content => content.variable(survey, fit.interpretation, names, fill)),
+    attributes: provenance(survey, fit),
     step_dimension: if survey.description?.times is none { "step" } else { "time" },
   }
 
-  reader = reader_for(interpretation.layout, survey.hints)
+  reader = reader_for(fit.interpretation.layout, survey.hints)
   dataset.write(
-    (index, step) => contents[index].values(step, survey, interpretation, reader, fill),
+    (index, step) => contents[index].values(step, survey, fit.interpretation, reader, fill),
     add,
   )
 }
@@ -254,7 +250,8 @@ pub fn write_netcdf<E>(
 // This version of NetCDF has no 64-bit integers, so a count is a double.
 fn count_value(count: Int) -> netcdf.Value { :doubles([F64(count)]) }
 
-fn provenance(survey: Survey, interpretation: Interpretation) -> Attributes {
+fn provenance(survey: Survey, fit: Fit) -> Attributes {
+  interpretation = fit.interpretation
   layout = interpretation.layout
   var attributes: Attributes = Map()
   attributes["source_file"] = :text(survey.file_name)
@@ -274,7 +271,7 @@ fn provenance(survey: Survey, interpretation: Interpretation) -> Attributes {
   codes = survey.hints.missing.map(code => code.value)
   if not codes.is_empty() { attributes["source_missing_codes"] = :doubles(codes) }
 
-  warnings = list_warnings(survey, interpretation)
+  warnings = list_warnings(survey, fit)
   if not warnings.is_empty() { attributes["warnings"] = :text(warnings.join("; ")) }
   attributes
 }

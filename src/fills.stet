@@ -1,6 +1,6 @@
 // The number that the user wants in missing cells, and the search for a real value that equals it.
 import ./cells { CellReader }
-import ./interpretations { Interpretation }
+import ./fits { Fit }
 import ./layouts { Layout }
 import ./series { Series }
 import ./stacks { Stack, list_stacks }
@@ -50,18 +50,18 @@ fn Fill.is_in_series(self, series: Series, source: [u8], reader: CellReader) -> 
 }
 
 // Returns the name of the first variable in which a real value would be taken for a missing one.
-pub fn Fill.find_clash(self, survey: Survey, interpretation: Interpretation) -> Text? {
-  spec all = list_stacks(survey, interpretation)
+pub fn Fill.find_clash(self, survey: Survey, fit: Fit) -> Text? {
+  spec all = list_stacks(survey, fit)
   claim if result is some(name) {
     any stack in all {
-      stack.name == name and @clashes_with(stack, survey, interpretation.layout)
+      stack.name == name and @clashes_with(stack, survey, fit.interpretation.layout)
     }
   } else {
-    every stack in all { not @clashes_with(stack, survey, interpretation.layout) }
+    every stack in all { not @clashes_with(stack, survey, fit.interpretation.layout) }
   }
 
-  reader = reader_for(interpretation.layout, survey.hints)
-  for stack in list_stacks(survey, interpretation) {
+  reader = reader_for(fit.interpretation.layout, survey.hints)
+  for stack in list_stacks(survey, fit) {
     if stack.levels.any(series => @is_in_series(series, survey.source, reader)) {
       return stack.name
     }

@@ -48,9 +48,10 @@ test "under any group, the first warning gives the header's earliest likely step
   survey = survey_of(source, weather)
   for header in 0..kinds.size {
     for period in 1..=6 {
-      for one in fits_in(ibm32, survey, Pattern { header, period }) {
-        warnings = list_warnings(survey, one)
-        if plain_likely_step(kinds, header, period, one.grouping.steps) is some(number) {
+      for fit in fits_in(ibm32, survey, Pattern { header, period }) {
+        warnings = list_warnings(survey, fit)
+        if plain_likely_step(kinds, header, period, fit.interpretation.grouping.steps)
+            is some(number) {
           expect warnings.first() == "the header has a likely step at record {number}"
         } else {
           expect not warnings.any(warning => warning.contains("header"))
@@ -68,11 +69,11 @@ test "wherever a record is lost, whole steps that are left out bring a warning" 
   for lost in step.size..whole.size - step.size {
     source = file_of(whole[..lost] + whole[lost + 1..])
     survey = survey_of(source, weather)
-    for one in fits_in(ibm32, survey) {
+    for fit in fits_in(ibm32, survey) {
       // The search may settle on other groups too, but these are the file's true steps.
-      if one.grouping.pattern.period == step.size
-          and one.findings[one.grouping.pattern.header].field is none {
-        expect (lost, list_warnings(survey, one).is_empty()) == (lost, false)
+      Pattern { header, period } = fit.interpretation.grouping.pattern
+      if period == step.size and fit.interpretation.findings[header].field is none {
+        expect (lost, list_warnings(survey, fit).is_empty()) == (lost, false)
       }
     }
   }
@@ -88,14 +89,14 @@ test "a long header that's nearly a long step doesn't take quadratic time" {
     each((long + long, long + [Kind.pressure]), (repeated(long[1..] + [Kind.label], 2), long))
   source = file_of(header + step)
   survey = survey_of(source, weather)
-  one = only_fit_in(ibm32, survey, Pattern { header: header.size, period: step.size })
-  expect list_warnings(survey, one) == []
+  fit = only_fit_in(ibm32, survey, Pattern { header: header.size, period: step.size })
+  expect list_warnings(survey, fit) == []
 }
 
 test "a likely step is judged by the widened ranges" {
   hints = hints_of("1", "ice=0.2..2 fraction=0..0.5")
   source = [0.2, 0.25, 0.25].flat_map(value => field_of(ibm32, [value]))
   survey = survey_of(source, hints)
-  [one] = all_fits(survey, Pattern { header: 1, period: 1 }) else panic("one fits")
-  expect list_warnings(survey, one) == ["the header has a likely step at record 1"]
+  [fit] = all_fits(survey, Pattern { header: 1, period: 1 }) else panic("one fits")
+  expect list_warnings(survey, fit) == ["the header has a likely step at record 1"]
 }

@@ -1,8 +1,9 @@
 // Shorthand that several modules' tests share.
 import ./codes { MissingCode }
 import ./descriptions { Description }
+import ./fits { Candidate, Fit, list_candidates }
 import ./hints { Grid, Hints, Interval, Range, WideRange }
-import ./interpretations { Interpretation, interpret }
+import ./interpretations { interpret }
 import ./layouts { Layout }
 import ./records { Record }
 import ./steps { Pattern }
@@ -63,15 +64,19 @@ pub fn survey_of(source: [u8], hints: Hints, description: Str? = none) -> Survey
   Survey("a.dat", source, hints, parsed)
 }
 
-pub fn all_fits(survey: Survey, group: Pattern? = none) -> List<Interpretation> {
-  interpret(survey.trials, survey.hints, group)
+pub fn candidates_of(survey: Survey, group: Pattern? = none) -> List<Candidate> {
+  list_candidates(interpret(survey.trials, survey.hints, group), survey.description)
 }
 
-pub fn fits_in(layout: Layout, survey: Survey, group: Pattern? = none) -> List<Interpretation> {
-  all_fits(survey, group).filter(one => one.layout == layout)
+pub fn all_fits(survey: Survey, group: Pattern? = none) -> List<Fit> {
+  candidates_of(survey, group).filter_map(candidate => candidate.fit())
 }
 
-pub fn only_fit_in(layout: Layout, survey: Survey, group: Pattern? = none) -> Interpretation {
+pub fn fits_in(layout: Layout, survey: Survey, group: Pattern? = none) -> List<Fit> {
+  all_fits(survey, group).filter(fit => fit.interpretation.layout == layout)
+}
+
+pub fn only_fit_in(layout: Layout, survey: Survey, group: Pattern? = none) -> Fit {
   [only] = fits_in(layout, survey, group) else panic("just one fits in this layout")
   only
 }

@@ -1,4 +1,4 @@
-// Lists every way to read a file, and decides whether one of them may be converted.
+// Lists every way to read a file.
 import ./hints { Grid, Hints, WideRange }
 import ./joinings { find_joinings }
 import ./layouts { Layout }
@@ -33,7 +33,7 @@ fn Interpretation.name_parts(self) -> List<Text> {
 pub fn Interpretation.name(self) -> Text { @name_parts().join("/") }
 
 // A choice is any of the parts of a name, with slashes between them.
-fn Interpretation.matches(self, choice: Str?) -> Bool {
+pub fn Interpretation.matches(self, choice: Str?) -> Bool {
   wanted = choice else return true
   parts = @name_parts()
   wanted.split('/').all(part => parts.has(part))
@@ -150,29 +150,4 @@ pub fn interpret(trials: [Trial], hints: Hints, given: Pattern?) -> List<Interpr
   }
 
   found
-}
-
-pub type Decision = nothing_fits | choice_does_not_fit | needs_choice | settled(index: Size)
-
-pub fn decide(fitting: [Interpretation], choice: Str?) -> Decision {
-  claim (result is :settled(_)) == (fitting.count(one => one.matches(choice)) == 1)
-  claim if result is :settled(index) { index < fitting.size and fitting[index].matches(choice) }
-
-  decide_among(fitting.map(interpretation => interpretation.matches(choice)))
-}
-
-// Takes a flag for each interpretation that fits, which is false if the user's choice rules it out.
-fn decide_among(is_left: [Bool]) -> Decision {
-  claim (result is :settled(_)) == (is_left.count(flag => flag) == 1)
-  claim (result is :needs_choice) == (is_left.count(flag => flag) > 1)
-
-  // The program never passes over an interpretation that the user hasn't ruled out.
-  claim if result is :settled(index) {
-    index < is_left.size and every i in 0..is_left.size { is_left[i] == (i == index) }
-  }
-
-  if is_left.is_empty() { return :nothing_fits }
-
-  index = is_left.find(true) else return :choice_does_not_fit
-  if is_left[index + 1..].has(true) { :needs_choice } else { :settled(index) }
 }

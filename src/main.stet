@@ -7,8 +7,9 @@ import ./codes { MissingCode }
 import ./conversion
 import ./descriptions { Description }
 import ./fills { Fill }
+import ./fits { Fit, decide, list_candidates }
 import ./hints { Grid, Hints, Range }
-import ./interpretations { Interpretation, decide, interpret }
+import ./interpretations { interpret }
 import ./layouts { Layout }
 import ./matching
 import ./report
@@ -107,19 +108,22 @@ fn examine(file: cli.File, inquiry: Inquiry, outputs: Outputs?) -> Outcome {
     if inquiry.describe is some(input) { io.is_same_file(input.path(), output) returned false }
   }
 
-  // If I gave a description, what's converted matches it.
+  // If I gave a description, what's converted matches it, and has the fields from that match.
   claim before convert(_, survey, chosen, _, _) {
     (survey.description is none) == (inquiry.describe is none)
       and (any Inquiry.read_description(_) returned given { identical(survey.description, given) })
       and if survey.description is some(given) {
-        matching.match_description(given, chosen) is :matches(_)
+        matching.match_description(given, chosen.interpretation) is :matches(all)
+          and identical(chosen.assignments, all)
+      } else {
+        chosen.assignments.is_empty()
       }
   }
 
   // What's converted is the file that was read, with my hints, under an interpretation that fits
   // it.
   claim before convert(_, survey, chosen, _, _) {
-    survey.supports(chosen)
+    survey.supports(chosen.interpretation)
       and identical(survey.hints, inquiry.hints())
       and any io.read(path, _) returned source {
         identical(path, file.path()) and survey.source == source
@@ -129,22 +133,26 @@ fn examine(file: cli.File, inquiry: Inquiry, outputs: Outputs?) -> Outcome {
   // Of all those that were listed, from a trial of every layout, it's the one that my description
   // and my choice settled on.
   claim before convert(_, survey, chosen, _, _) {
-    any interpret(tried, known, group) returned candidates {
-      fitting = candidates.filter(one => survey.trouble(one) is none)
+    any interpret(tried, known, group) returned listed {
       identical(tried, trials.try_layouts(survey.source, survey.hints)[..])
         and identical(known, survey.hints)
         and group == inquiry.group
-        and decide(fitting, inquiry.choose) is :settled(index)
-        and identical(chosen, fitting[index])
+        and any list_candidates(all, description) returned candidates {
+          fitting = candidates.filter_map(candidate => candidate.fit())
+          identical((all, description), (listed, survey.description))
+            and decide(fitting, inquiry.choose) is :settled(index)
+            and identical(chosen, fitting[index])
+        }
     }
   }
 
   description = inquiry.read_description()
   source = io.read(file.path())
   survey = Survey(file.text(), source, inquiry.hints(), description)
-  candidates = interpret(survey.trials, survey.hints, inquiry.group)
-  fitting = candidates.filter(one => survey.trouble(one) is none)
-  prove every one in fitting { survey.supports(one) } by { surveys.supports_what_fits(survey, one) }
+  listed = interpret(survey.trials, survey.hints, inquiry.group)
+  prove every one in listed { survey.supports(one) } by { surveys.supports_what_fits(survey, one) }
+  candidates = list_candidates(listed, survey.description)
+  fitting = candidates.filter_map(candidate => candidate.fit())
   decision = decide(fitting, inquiry.choose)
   summary = report.summary(survey, candidates, fitting, decision)
   io.write_stdout(summary)
@@ -171,16 +179,13 @@ fn require_different(first: Path, second: Path) {
   }
 }
 
-fn convert(
-  source: Path,
-  survey: Survey,
-  chosen: Interpretation,
-  summary: Str,
-  outputs: Outputs,
-) -> Outcome {
+fn convert(source: Path, survey: Survey, chosen: Fit, summary: Str, outputs: Outputs) -> Outcome {
   // The NetCDF file and the report describe the same thing.
   claim before conversion.write_netcdf(of, under, _, _) { identical((of, under), (survey, chosen)) }
-  claim before appendices.write_ledger(of, under, _) { identical((of, under), (survey, chosen)) }
+  claim before appendices.write_ledger(of, under, _) {
+    identical((of, under), (survey, chosen.interpretation))
+  }
+
   claim before appendices.write_inexact_values(of, under, _) {
     identical((of, under), (survey, chosen))
   }
@@ -195,7 +200,7 @@ fn convert(
   claim before io.save_with {
     if outputs.fill is some(fill) {
       every stack in stacks.list_stacks(survey, chosen) {
-        not fill.clashes_with(stack, survey, chosen.layout)
+        not fill.clashes_with(stack, survey, chosen.interpretation.layout)
       }
     }
   }
@@ -209,7 +214,7 @@ fn convert(
 
   io.save_with(outputs.report.path(), add => {
     add(summary)
-    appendices.write_ledger(survey, chosen, add)
+    appendices.write_ledger(survey, chosen.interpretation, add)
     appendices.write_inexact_values(survey, chosen, add)
   })
 

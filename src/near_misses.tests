@@ -76,7 +76,7 @@ test "each layout that's rejected over one number brings a warning, and no other
   survey = survey_of(source, hints)
   listed = all_fits(survey, each(none, Pattern { header: 0, period: 1 }))
   expect not listed.is_empty()
-  for one in listed {
-    expect list_warnings(survey, one).filter(warning => warning.contains("would fit")) == expected
+  for fit in listed {
+    expect list_warnings(survey, fit).filter(warning => warning.contains("would fit")) == expected
   }
 }

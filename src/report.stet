@@ -1,8 +1,9 @@
 // Words the evidence for and against each interpretation.
 import printf
 import unicode
+import ./fits { Candidate, Decision, Fit }
 import ./hints { shape_text }
-import ./interpretations { Decision, Interpretation }
+import ./interpretations { Interpretation }
 import ./layouts { Layout }
 import ./ledger { Role }
 import ./records { Record, framings }
@@ -14,11 +15,10 @@ import ./warnings { list_warnings }
 // An interpretation's evidence can have a row for each record, and thousands of them may fit.
 const interpretations_described = 10
 
-// The candidates are the interpretations that would fit without a description.
 pub fn summary(
   survey: Survey,
-  candidates: [Interpretation],
-  fitting: [Interpretation],
+  candidates: [Candidate],
+  fitting: [Fit],
   decision: Decision,
 ) -> Text {
   var sections: List<Text> = [
@@ -28,14 +28,10 @@ pub fn summary(
   ]
   if description_evidence(survey, candidates) is some(section) { sections.push(section) }
 
-  for index, interpretation in fitting {
+  for index, fit in fitting {
     is_described = index < interpretations_described or decision == :settled(index)
     sections.push(
-      if is_described {
-        interpretation_evidence(survey, interpretation)
-      } else {
-        heading(interpretation)
-      }
+      if is_described { interpretation_evidence(survey, fit) } else { heading(fit.interpretation) }
     )
   }
 
@@ -71,10 +67,12 @@ fn marker_evidence(source: [u8]) -> Text {
   "Markers\n" + indented_table(rows)
 }
 
-fn value_evidence(survey: Survey, fitting: [Interpretation]) -> Text {
+fn value_evidence(survey: Survey, candidates: [Candidate]) -> Text {
   var rows = List<List<Text>>()
   for trial in survey.trials {
-    if verdict_text(survey, trial, fitting) is some(text) { rows.push([trial.layout.text(), text]) }
+    if verdict_text(survey, trial, candidates) is some(text) {
+      rows.push([trial.layout.text(), text])
+    }
   }
 
   "Number formats\n"
@@ -82,7 +80,7 @@ fn value_evidence(survey: Survey, fitting: [Interpretation]) -> Text {
 }
 
 // Returns none for a layout that the markers have already ruled out.
-fn verdict_text(survey: Survey, trial: Trial, fitting: [Interpretation]) -> Text? {
+fn verdict_text(survey: Survey, trial: Trial, candidates: [Candidate]) -> Text? {
   match trial.verdict {
     :no_records => none
     :no_grid => "rejected: no record is the size of a grid"
@@ -90,7 +88,7 @@ fn verdict_text(survey: Survey, trial: Trial, fitting: [Interpretation]) -> Text
       extent = finding.extent() else panic("a field with no values is plausible")
       "rejected: no range holds record {index + 1}, with values {extent}"
     }
-    :fits(_) if not fitting.any(interpretation => interpretation.layout == trial.layout) =>
+    :fits(_) if not candidates.any(one => one.interpretation.layout == trial.layout) =>
       "rejected: --group gives no whole step that has a field"
     :fits(findings) => {
       first =
@@ -110,17 +108,16 @@ fn first_values(survey: Survey, layout: Layout, record: Record) -> Text {
   }))
 }
 
-fn description_evidence(survey: Survey, candidates: [Interpretation]) -> Text? {
+fn description_evidence(survey: Survey, candidates: [Candidate]) -> Text? {
   description = try survey.description
   var rows = List<List<Text>>()
   for candidate in candidates {
-    verdict: Text = if survey.trouble(candidate) is some(trouble) {
-      "ruled out: {trouble}"
-    } else {
-      "matches"
+    verdict: Text = match candidate.matching {
+      :matches(_) => "matches"
+      :ruled_out(trouble) => "ruled out: {trouble}"
     }
 
-    rows.push([candidate.name(), verdict])
+    rows.push([candidate.interpretation.name(), verdict])
   }
 
   "Description {printf.replace_control_chars(description.file_name)}\n" + indented_table(rows)
@@ -128,7 +125,8 @@ fn description_evidence(survey: Survey, candidates: [Interpretation]) -> Text? {
 
 fn heading(interpretation: Interpretation) -> Text { "Interpretation {interpretation.name()}\n" }
 
-fn interpretation_evidence(survey: Survey, interpretation: Interpretation) -> Text {
+fn interpretation_evidence(survey: Survey, fit: Fit) -> Text {
+  interpretation = fit.interpretation
   layout = interpretation.layout
   pattern = interpretation.grouping.pattern
   steps = interpretation.grouping.steps
@@ -145,12 +143,12 @@ fn interpretation_evidence(survey: Survey, interpretation: Interpretation) -> Te
       Role.all.map(role => "{ledger.total(role)} {role.name}").join(" + ") + " = {ledger.size}",
     ],
   ]
-  for warning in list_warnings(survey, interpretation) { facts.push(["warning", warning]) }
+  for warning in list_warnings(survey, fit) { facts.push(["warning", warning]) }
 
   var rows: List<List<Text>> = [
     ["variable", "occurs", "shape", "missing", "inexact", "ranges", "contents"],
   ]
-  for stack in list_stacks(survey, interpretation) {
+  for stack in list_stacks(survey, fit) {
     rows.push(stack_row(survey.source, stack, interpretation))
   }
 
@@ -198,15 +196,14 @@ fn preview(bytes: [u8]) -> Text {
   "\"{text}\""
 }
 
-fn conclusion(survey: Survey, fitting: [Interpretation], decision: Decision) -> Text {
-  options = fitting.map(interpretation => "  --choose {interpretation.name()}\n").join("")
+fn conclusion(survey: Survey, fitting: [Fit], decision: Decision) -> Text {
+  options = fitting.map(fit => "  --choose {fit.interpretation.name()}\n").join("")
   match decision {
     :nothing_fits => "No interpretation fits, so all {survey.source.size} bytes are unexplained.\n"
     :choice_does_not_fit => "The choice isn't among the interpretations that fit:\n{options}"
     :needs_choice =>
       "{fitting.size} interpretations fit, so conversion waits for a choice of one:\n{options}"
-    :settled(index) if fitting.size == 1 => "Only {fitting[index].name()} fits.\n"
-    :settled(index) =>
-      "{fitting.size} interpretations fit, and the user chose {fitting[index].name()}.\n"
+    :settled(index) if fitting.size == 1 => "Only {fitting[index].interpretation.name()} fits.\n"
+    :settled(index) => "{fitting.size} interpretations fit, and the user chose {fitting[index].interpretation.name()}.\n"
   }
 }

@@ -1,5 +1,5 @@
-import ./helpers { all_files, all_fits, field_of, hints_of, ibm32, survey_of }
-import ./interpretations { decide }
+import ./fits { decide }
+import ./helpers { all_files, all_fits, candidates_of, field_of, hints_of, ibm32, survey_of }
 import ./steps { Pattern }
 
 // All of these have 12 cells, so each is an interpretation of its own.
@@ -11,7 +11,7 @@ test "every name is listed in order, with the first ten and the chosen one descr
   source = field_of(ibm32, [288.0; 12])
   survey = survey_of(source, hints_of(grids, "t=180..330"))
   fitting = all_fits(survey)
-  names = fitting.map(one => one.name())
+  names = fitting.map(fit => fit.interpretation.name())
 
   // The last two choices leave all of them, and none.
   for choice in names + ["big-4-ibm32", "little-4-ibm32"] {
@@ -28,15 +28,15 @@ test "every name is listed in order, with the first ten and the chosen one descr
       expected += "\n"
     }
 
-    printed = summary(survey, fitting, fitting, decision)
+    printed = summary(survey, candidates_of(survey), fitting, decision)
     first = printed.find_bytes("Interpretation ") else panic("one fits")
     expect printed[first..] == expected + conclusion(survey, fitting, decision)
   }
 }
 
 // Returns the rows of variables, without the columns between their names and their contents.
-fn rows_for(survey: Survey, interpretation: Interpretation) -> List<Text> {
-  evidence = interpretation_evidence(survey, interpretation)
+fn rows_for(survey: Survey, fit: Fit) -> List<Text> {
+  evidence = interpretation_evidence(survey, fit)
   rows = evidence.cut_text(" contents\n").1 else panic("there's a heading")
   rows.lines().map(row => {
     columns = row.trim().split_text("  ").filter(column => not column.is_empty())
@@ -53,12 +53,12 @@ test "under any group, a row is shared just by consecutive empty records that oc
     survey = survey_of(source, hints_of("1", "t=180..330"))
     for header in 0..letters.size {
       for period in 1..=letters.size - header {
-        for one in all_fits(survey, Pattern { header, period }) {
+        for fit in all_fits(survey, Pattern { header, period }) {
           var expected = List<Text>()
           for (start, end) in [
             (0, header),
             (header, header + period),
-            (one.grouping.end(), letters.size),
+            (fit.interpretation.grouping.end(), letters.size),
           ] {
             var number = start + 1
             for run in letters.bytes[start..end].chunks_by(letter => letter) {
@@ -73,7 +73,8 @@ test "under any group, a row is shared just by consecutive empty records that oc
             }
           }
 
-          expect (one.name(), letters, rows_for(survey, one)) == (one.name(), letters, expected)
+          name = fit.interpretation.name()
+          expect (name, letters, rows_for(survey, fit)) == (name, letters, expected)
         }
       }
     }

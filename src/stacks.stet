@@ -1,5 +1,6 @@
 // Stacks the series that a description gives to one quantity. Each stack becomes a variable.
 import ./descriptions { Quantity }
+import ./fits { Fit }
 import ./hints { Range }
 import ./interpretations { Interpretation }
 import ./matching { Assignment }
@@ -61,29 +62,29 @@ pub spec fn has_true_levels(stack: Stack, interpretation: Interpretation) -> Boo
   }
 }
 
-pub fn list_stacks(survey: Survey, interpretation: Interpretation) -> List<Stack> {
-  spec all_series = list_series(interpretation, survey.hints.ranges)
-  spec assigned = survey.assignments(interpretation)
+pub fn list_stacks(survey: Survey, fit: Fit) -> List<Stack> {
+  spec all_series = list_series(fit.interpretation, survey.hints.ranges)
 
   // Each quantity has a stack, and no series is left out.
-  claim every one in assigned {
+  claim every one in fit.assignments {
     any stack in result { is_stack_of(stack, one) }
   }
 
   claim every series in all_series { has_level(result, series.first_number) }
 
   // A field that a quantity took is never under a name that the program made.
-  claim every stack in result { is_well_named(stack, assigned, survey.given_names()) }
+  claim every stack in result { is_well_named(stack, fit.assignments, survey.given_names()) }
 
-  claim if interpretation.grouping.steps >= 1 {
-    every stack in result { has_true_levels(stack, interpretation) }
+  claim if fit.interpretation.grouping.steps >= 1 {
+    every stack in result { has_true_levels(stack, fit.interpretation) }
   }
 
   ranges = survey.hints.ranges
-  assignments = survey.assignments(interpretation)
+  assignments = fit.assignments
   taken = Set.of(assignments.flat_map(assignment => assignment.fields))
   given = survey.given_names()
-  var stacks = assignments.map(assignment => described_stack(assignment, interpretation, ranges))
+  var stacks =
+    assignments.map(assignment => described_stack(assignment, fit.interpretation, ranges))
   prove every index in taken { has_level(stacks, index + 1) } by {
     prove any one in assignments { one.fields.has(index) }
   }
@@ -92,7 +93,7 @@ pub fn list_stacks(survey: Survey, interpretation: Interpretation) -> List<Stack
     every index in one.fields { taken.has(index) }
   }
 
-  for done, series in take list_series(interpretation, ranges) {
+  for done, series in take list_series(fit.interpretation, ranges) {
     invariant every index in taken { has_level(stacks, index + 1) }
     invariant every one in all_series[..done] { has_level(stacks, one.first_number) }
     invariant every stack in stacks { is_well_named(stack, assignments, given) }

@@ -7,7 +7,6 @@ import ./interpretations { Interpretation }
 import ./kept_numbers { KeptNumber, find_kept_numbers }
 import ./layouts { Layout }
 import ./ledger { Ledger, account, has_true_roles }
-import ./matching { Assignment, Trouble, end_by_first_step, match_description }
 import ./near_misses { NearMiss, find_near_miss }
 import ./steps { is_grouping_of }
 import ./trials { Trial, are_findings_of, try_layouts }
@@ -30,6 +29,8 @@ pub fn Survey.new(
   description: Description? = none,
 ) -> Survey {
   from file_name, source
+  claim result.source == source
+  claim identical(result.hints, hints) and identical(result.description, description)
   claim identical(result.trials, try_layouts(result.source, result.hints))
   claim every trial in result.trials {
     if trial.verdict is :fits(findings) {
@@ -63,22 +64,7 @@ pub fn Survey.new(
   }
 }
 
-// Returns the reason, if the user's description rules the interpretation out.
-pub fn Survey.trouble(self, interpretation: Interpretation) -> Trouble? {
-  :ruled_out(trouble) = match_description(try @description, interpretation) else return none
-  trouble
-}
-
 pub fn Survey.given_names(self) -> Set<Text> { @description?.names else Set() }
-
-pub fn Survey.assignments(self, interpretation: Interpretation) -> List<Assignment> {
-  claim end_by_first_step(result, interpretation.grouping.pattern)
-
-  description = @description else return []
-  :matches(assignments) =
-    match_description(description, interpretation) else panic("it wasn't ruled out")
-  assignments
-}
 
 // The interpretation's records, fields and steps are really in this source, under its layout.
 pub spec fn Survey.supports(self, interpretation: Interpretation) -> Bool {

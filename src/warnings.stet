@@ -1,14 +1,15 @@
 // Words what a user should know before they rely on a conversion.
+import ./fits { Fit }
 import ./headers { find_likely_step }
-import ./interpretations { Interpretation }
 import ./near_misses { NearMiss }
 import ./stacks { list_stacks }
 import ./surveys { Survey }
 
 // README.md lists the seven kinds, in this order.
-pub fn list_warnings(survey: Survey, interpretation: Interpretation) -> List<Text> {
+pub fn list_warnings(survey: Survey, fit: Fit) -> List<Text> {
   claim every near_miss in survey.near_misses { result.has(near_miss_warning(near_miss)) }
 
+  interpretation = fit.interpretation
   left_over = interpretation.findings.size - interpretation.grouping.end()
   unframed = survey.tail(interpretation).size
   rounded = interpretation.findings.filter_map(finding => finding.field?.rounded).sum()
@@ -36,7 +37,7 @@ pub fn list_warnings(survey: Survey, interpretation: Interpretation) -> List<Tex
   }
 
   for near_miss in survey.near_misses { warnings.push(near_miss_warning(near_miss)) }
-  for stack in list_stacks(survey, interpretation) {
+  for stack in list_stacks(survey, fit) {
     if stack.may_hold_integers() { warnings.push("{stack.name} may hold integers") }
   }
 

@@ -36,6 +36,6 @@ test "each variable of integers or other tiny numbers brings a warning, and no o
   })
 
   survey = survey_of(source, hints)
-  one = only_fit_in(layout, survey, Pattern { header: 1, period: 2 })
-  expect list_warnings(survey, one).filter(warning => warning.contains("integers")) == expected
+  fit = only_fit_in(layout, survey, Pattern { header: 1, period: 2 })
+  expect list_warnings(survey, fit).filter(warning => warning.contains("integers")) == expected
 }
