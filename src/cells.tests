@@ -1,8 +1,7 @@
-import ./helpers { code_of, ranges_of }
+import ./helpers { code_of, wide_ranges_of }
 
 fn cell_of(format: NumberFormat, word: u64, code: F64, ranges: Str = "any=-1e300..1e300") -> Cell {
-  wide_ranges = ranges_of(ranges).map(range => range.widened(format))
-  CellReader(:big, format, [code_of("{code}")], wide_ranges).cell(word)
+  CellReader(:big, format, [code_of("{code}")], wide_ranges_of(ranges, format)).cell(word)
 }
 
 expect MissingCode.read("-999")?.value == -999.0

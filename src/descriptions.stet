@@ -14,7 +14,7 @@ pub fn Times.at(self, step: Size) -> F64 { @first + F64(step) * @interval }
 pub data Quantity {
   name: Text,
   units: Text,
-  ranges: List<Range>,    // The command line may give several ranges one name.
+  range_name: Text,       // The command line may give several ranges one name.
   axes: List<Dimension>,  // The first varies fastest.
 } where axes.size >= 1
 
@@ -89,15 +89,11 @@ fn Description.add_line(edit self, line: [u8], ranges: [Range]) {
       if times.interval <= 0.0 { fail Mistake.bad_interval }
       @times = times
     }
-    ["once" | "step", name, units, range, axes] => {
+    ["once" | "step", name, units, range_name, axes] => {
       @add_name(name)
-      quantity = Quantity {
-        name,
-        units,
-        ranges: ranges_named(range, ranges),
-        axes: @find_axes(axes),
-      }
+      if not ranges.any(range => range.name == range_name) { fail Mistake.unknown_range }
 
+      quantity = Quantity { name, units, range_name, axes: @find_axes(axes) }
       if parts[0] == "once" { @once.push(quantity) } else { @each_step.push(quantity) }
     }
     else => fail Mistake.unknown_form
@@ -119,12 +115,6 @@ fn parse_coordinates(text: Str) -> List<F64> {
   falls = every i in 1..values.size { values[i - 1] > values[i] }
   if not (rises or falls) { fail Mistake.unordered_axis }
   values
-}
-
-fn ranges_named(name: Str, ranges: [Range]) -> List<Range> {
-  named = ranges.filter(range => range.name == name)
-  if named.is_empty() { fail Mistake.unknown_range }
-  named
 }
 
 fn Description.find_axes(self, text: Str) -> List<Dimension> {

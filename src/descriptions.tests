@@ -23,12 +23,12 @@ test "each kind of line is read" {
       first: -15.0,
       interval: 0.25,
     },
-    once: [Quantity { name: "orog", units: "m", ranges: [weather[1]], axes: [lon.dimension()] }],
+    once: [Quantity { name: "orog", units: "m", range_name: "height", axes: [lon.dimension()] }],
     each_step: [
       Quantity {
         name: "ta",
         units: "K m-1",
-        ranges: [weather[0]],
+        range_name: "t",
         axes: [lon.dimension(), plev.dimension()],
       },
     ],

@@ -1,20 +1,20 @@
 // Looks for time steps in a header, where a lost record leaves all of those before it.
-import ./hints { Hints, WideRange }
+import ./hints { WideRange }
 import ./interpretations { Interpretation }
 import ./series { Series, series_from }
 import ./trials { Finding }
 
 // Returns the index at which the header's earliest likely step begins.
-pub fn find_likely_step(interpretation: Interpretation, hints: Hints) -> Int? {
+pub fn find_likely_step(interpretation: Interpretation) -> Int? {
   pattern = interpretation.grouping.pattern
   if pattern.header < pattern.period { return none }
 
   step = List.filled_by(pattern.period, position => {
-    series_from(pattern.header + position, interpretation, hints.ranges)
+    series_from(pattern.header + position, interpretation)
   })
 
-  ranges = hints.wide_ranges(interpretation.layout.format)
-  Search { header: interpretation.findings[..pattern.header], step, ranges }.earliest()
+  header = interpretation.findings[..pattern.header]
+  Search { header, step, ranges: interpretation.ranges }.earliest()
 }
 
 type Search { header: [Finding], step: [Series], ranges: [WideRange] }

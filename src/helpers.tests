@@ -5,6 +5,7 @@ import ./fits { Candidate, Fit, list_candidates }
 import ./hints { Grid, Hints, Interval, Range, WideRange }
 import ./interpretations { interpret }
 import ./layouts { Layout }
+import ./numbers { NumberFormat }
 import ./records { Record }
 import ./steps { Pattern }
 import ./surveys { Survey }
@@ -23,8 +24,8 @@ pub fn ranges_of(text: Str) -> List<Range> {
   text.words().map(word => Range.read(word) else panic("it's a range"))
 }
 
-pub fn wide_ranges_of(text: Str) -> List<WideRange> {
-  ranges_of(text).map(range => range.widened(:ieee32))
+pub fn wide_ranges_of(text: Str, format: NumberFormat = :ieee32) -> List<WideRange> {
+  hints_of("", text).wide_ranges(format)
 }
 
 pub fn hints_of(grids: Str, ranges: Str, codes: Str = "") -> Hints {

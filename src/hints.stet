@@ -50,12 +50,12 @@ pub data Range { name: Text, interval: Interval }
 
 // A range as it counts under one number format. A value at its end may have been stored as the
 // 32-bit number just outside, even in a 64-bit file.
-pub type WideRange { pub readonly interval: Interval }
+pub type WideRange { pub readonly given: Range, pub readonly interval: Interval }
 
-pub fn Range.widened(self, format: NumberFormat) -> WideRange {
+fn Range.widened(self, format: NumberFormat) -> WideRange {
   low = format.short_floor(@interval.low)
   high = format.short_ceiling(@interval.high)
-  WideRange { interval: Interval { low, high } }
+  WideRange { given: self, interval: Interval { low, high } }
 }
 
 pub fn Hints.wide_ranges(self, format: NumberFormat) -> List<WideRange> {

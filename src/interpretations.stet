@@ -8,7 +8,8 @@ import ./trials { Finding, Trial }
 
 pub data Interpretation {
   layout: Layout,
-  grids: List<Grid>,  // There's one for each size of field in the file.
+  grids: List<Grid>,                // There's one for each size of field in the file.
+  ranges: Frozen<List<WideRange>>,  // These are widened for the layout, whose groups share them.
   grouping: Grouping,
   findings: [Finding],
 }
@@ -24,6 +25,11 @@ pub spec fn Interpretation.has_grids_for_fields(self, hints: Hints) -> Bool {
     (@grid_of(finding.record) is not none)
       == hints.grids.any(grid => @layout.fills(grid, finding.record))
   }
+}
+
+pub spec fn Interpretation.has_ranges_from(self, hints: Hints) -> Bool {
+  opaque
+  identical(@ranges[..], hints.wide_ranges(@layout.format)[..])
 }
 
 fn Interpretation.name_parts(self) -> List<Text> {
@@ -123,6 +129,7 @@ pub fn interpret(trials: [Trial], hints: Hints, given: Pattern?) -> List<Interpr
   }
 
   claim every one in result { one.has_grids_for_fields(hints) }
+  claim every one in result { one.has_ranges_from(hints) }
 
   // Each layout that fits is listed with every choice of grids and every group that was found.
   claim every trial in trials {
@@ -141,11 +148,38 @@ pub fn interpret(trials: [Trial], hints: Hints, given: Pattern?) -> List<Interpr
   var found = List<Interpretation>()
   for trial in trials {
     :fits(findings) = trial.verdict else continue
-    groupings = groupings_for(findings, hints.wide_ranges(trial.layout.format), given)
-    for grids in grid_options(trial.layout, findings, hints.grids) {
-      for grouping in groupings {
-        found.push(Interpretation { layout: trial.layout, grids, grouping, findings })
-      }
+    found.append(interpret_layout(trial.layout, findings, hints, given))
+  }
+
+  found
+}
+
+fn interpret_layout(
+  layout: Layout,
+  findings: [Finding],
+  hints: Hints,
+  given: Pattern?,
+) -> List<Interpretation> {
+  from findings
+  claim every one in result {
+    one.layout == layout
+      and identical(findings, one.findings)
+      and is_grouping_of(one.grouping, one.findings)
+      and (given is none or given == one.grouping.pattern)
+      and one.has_grids_for_fields(hints)
+      and one.has_ranges_from(hints)
+  }
+
+  claim every grids in grid_options(layout, findings, hints.grids) {
+    lists(result, layout, grids, groupings_for(findings, hints.wide_ranges(layout.format), given))
+  }
+
+  ranges = Frozen.of(hints.wide_ranges(layout.format))
+  groupings = groupings_for(findings, ranges, given)
+  var found = List<Interpretation>()
+  for grids in grid_options(layout, findings, hints.grids) {
+    for grouping in groupings {
+      found.push(Interpretation { layout, grids, ranges, grouping, findings })
     }
   }
 

@@ -48,8 +48,8 @@ spec fn are_on_axes(fields: [Int], quantity: Quantity, interpretation: Interpret
 
 spec fn is_held(quantity: Quantity, index: Int, interpretation: Interpretation) -> Bool {
   opaque
-  interpretation.findings.get(index) is some(finding) and any range in quantity.ranges {
-    range.widened(interpretation.layout.format).holds(finding.extent())
+  interpretation.findings.get(index) is some(finding) and any range in interpretation.ranges {
+    range.given.name == quantity.range_name and range.holds(finding.extent())
   }
 }
 
@@ -217,7 +217,8 @@ fn check_range(quantity: Quantity, index: Int, interpretation: Interpretation) {
   claim succeeds == is_held(quantity, index, interpretation)
 
   extent = interpretation.findings[index].extent()
-  if not quantity.ranges.any(range => range.widened(interpretation.layout.format).holds(extent)) {
-    fail Trouble.out_of_range(index, quantity.name)
-  }
+  is_in_range = interpretation.ranges.any(
+    range => range.holds(extent) and range.given.name == quantity.range_name
+  )
+  if not is_in_range { fail Trouble.out_of_range(index, quantity.name) }
 }

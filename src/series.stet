@@ -80,7 +80,7 @@ pub fn Series.gap_length(self, interpretation: Interpretation) -> Size {
   length
 }
 
-pub fn list_series(interpretation: Interpretation, ranges: [Range]) -> List<Series> {
+pub fn list_series(interpretation: Interpretation) -> List<Series> {
   claim if interpretation.grouping.steps >= 1 {
     every index in 0..interpretation.findings.size { is_placed(index, result, interpretation) }
   }
@@ -102,7 +102,7 @@ pub fn list_series(interpretation: Interpretation, ranges: [Range]) -> List<Seri
     invariant every one in series { one.first_number <= first }
 
     if second_step <= first < grouping.end() or continues_gap(first, interpretation) { continue }
-    series.push(series_from(first, interpretation, ranges))
+    series.push(series_from(first, interpretation))
   }
 
   prove every index in 0..interpretation.findings.size {
@@ -114,7 +114,7 @@ pub fn list_series(interpretation: Interpretation, ranges: [Range]) -> List<Seri
   series
 }
 
-pub fn series_from(first: Size, interpretation: Interpretation, ranges: [Range]) -> Series {
+pub fn series_from(first: Size, interpretation: Interpretation) -> Series {
   spec pattern = interpretation.grouping.pattern
   claim result.first_number == first + 1
   claim result.is_in_steps
@@ -141,13 +141,9 @@ pub fn series_from(first: Size, interpretation: Interpretation, ranges: [Range])
   }
 
   grid = interpretation.grid_of(records[0])
-  format = interpretation.layout.format
-  Series {
-    first_number: first + 1,
-    records,
-    is_in_steps,
-    grid,
-    values,
-    ranges: ranges.filter(range => grid is not none and range.widened(format).holds(values.extent)),
-  }
+  ranges = interpretation.ranges.filter_map(range => {
+    if grid is not none and range.holds(values.extent) { range.given } else { none }
+  })
+
+  Series { first_number: first + 1, records, is_in_steps, grid, values, ranges }
 }

@@ -18,7 +18,7 @@ fn file_of(kinds: [Kind]) -> List<u8> { kinds.flat_map(kind => field_of(ibm32, k
 test "series are named for the one range that holds them" {
   trials =
     try_layouts(file_of([:calm, :label, :cold, :cold, :label, :warm, :cold, :label]), weather)
-  series = list_series(interpret(trials, weather, none)[0], weather.ranges)
+  series = list_series(interpret(trials, weather, none)[0])
   expect series.map(one => one.name())
     == ["field_1", "unexplained_2", "t_3", "t_4", "unexplained_8"]
   expect series.map(one => one.is_in_steps) == [false, true, true, true, false]
@@ -28,7 +28,7 @@ test "series are named for the one range that holds them" {
 test "every record is in exactly one series" (kinds: List<Kind>) {
   trials = try_layouts(file_of(kinds), weather)
   for interpretation in interpret(trials, weather, none) {
-    records = list_series(interpretation, weather.ranges).flat_map(one => one.records)
+    records = list_series(interpretation).flat_map(one => one.records)
     expect records.sorted_by(record => record.start)
       == interpretation.findings.map(finding => finding.record)
   }
@@ -54,7 +54,7 @@ fn names_under(layout: Layout, values: [F64], ends: (F64, F64)) -> List<List<Tex
   trials = try_layouts(values.flat_map(value => field_of(layout, [value])), hints)
   interpret(trials, hints, none)
     .filter(one => one.layout == layout)
-    .map(one => list_series(one, hints.ranges).map(series => series.name()))
+    .map(one => list_series(one).map(series => series.name()))
 }
 
 test "a range reaches the 32-bit number at or beyond its end, and no further" (

@@ -63,7 +63,7 @@ pub spec fn has_true_levels(stack: Stack, interpretation: Interpretation) -> Boo
 }
 
 pub fn list_stacks(survey: Survey, fit: Fit) -> List<Stack> {
-  spec all_series = list_series(fit.interpretation, survey.hints.ranges)
+  spec all_series = list_series(fit.interpretation)
 
   // Each quantity has a stack, and no series is left out.
   claim every one in fit.assignments {
@@ -79,12 +79,10 @@ pub fn list_stacks(survey: Survey, fit: Fit) -> List<Stack> {
     every stack in result { has_true_levels(stack, fit.interpretation) }
   }
 
-  ranges = survey.hints.ranges
   assignments = fit.assignments
   taken = Set.of(assignments.flat_map(assignment => assignment.fields))
   given = survey.given_names()
-  var stacks =
-    assignments.map(assignment => described_stack(assignment, fit.interpretation, ranges))
+  var stacks = assignments.map(assignment => described_stack(assignment, fit.interpretation))
   prove every index in taken { has_level(stacks, index + 1) } by {
     prove any one in assignments { one.fields.has(index) }
   }
@@ -93,7 +91,7 @@ pub fn list_stacks(survey: Survey, fit: Fit) -> List<Stack> {
     every index in one.fields { taken.has(index) }
   }
 
-  for done, series in take list_series(fit.interpretation, ranges) {
+  for done, series in take list_series(fit.interpretation) {
     invariant every index in taken { has_level(stacks, index + 1) }
     invariant every one in all_series[..done] { has_level(stacks, one.first_number) }
     invariant every stack in stacks { is_well_named(stack, assignments, given) }
@@ -106,11 +104,7 @@ pub fn list_stacks(survey: Survey, fit: Fit) -> List<Stack> {
   stacks
 }
 
-fn described_stack(
-  assignment: Assignment,
-  interpretation: Interpretation,
-  ranges: [Range],
-) -> Stack {
+fn described_stack(assignment: Assignment, interpretation: Interpretation) -> Stack {
   claim is_stack_of(result, assignment)
   claim if interpretation.grouping.steps >= 1 and every index in assignment.fields {
     index < interpretation.grouping.pattern.header + interpretation.grouping.pattern.period
@@ -118,6 +112,6 @@ fn described_stack(
     has_true_levels(result, interpretation)
   }
 
-  levels = assignment.fields.map(index => series_from(index, interpretation, ranges))
+  levels = assignment.fields.map(index => series_from(index, interpretation))
   Stack { name: assignment.quantity.name, levels, quantity: assignment.quantity }
 }

@@ -72,6 +72,7 @@ pub spec fn Survey.supports(self, interpretation: Interpretation) -> Bool {
   are_findings_of(interpretation.findings, @source, interpretation.layout, @hints)
     and is_grouping_of(interpretation.grouping, interpretation.findings)
     and interpretation.has_grids_for_fields(@hints)
+    and interpretation.has_ranges_from(@hints)
 }
 
 // An interpretation that's built on one of the survey's trials is supported by it.
@@ -89,7 +90,8 @@ pub proof fn supports_what_fits(survey: Survey, interpretation: Interpretation) 
   }
 
   require is_grouping_of(interpretation.grouping, interpretation.findings),
-    interpretation.has_grids_for_fields(survey.hints)
+    interpretation.has_grids_for_fields(survey.hints),
+    interpretation.has_ranges_from(survey.hints)
   claim survey.supports(interpretation)
 }
 

@@ -16,7 +16,7 @@ pub fn list_warnings(survey: Survey, fit: Fit) -> List<Text> {
   kept = survey.kept.get(interpretation.layout) else panic("an interpretation's layout fits")
 
   var warnings = List<Text>()
-  if find_likely_step(interpretation, survey.hints) is some(index) {
+  if find_likely_step(interpretation) is some(index) {
     warnings.push("the header has a likely step at record {index + 1}")
   }
 
