@@ -1,6 +1,6 @@
 // Accounts for every byte of a source file.
 import ./records { Framing, is_chain }
-import ./trials { Finding }
+import ./trials { Finding, continues_gap }
 
 pub type Role = marker | data | unexplained
 
@@ -63,13 +63,6 @@ pub spec fn has_true_roles(spans: [Span], framing: Framing, findings: [Finding])
 // Returns how many bytes the first records take up, with their markers.
 spec fn framed_size(count: Int, framing: Framing, findings: [Finding]) -> Int {
   if findings.get(count - 1) is some(last) { last.record.end + framing.marker_width } else { 0 }
-}
-
-// This record and the one before it are both empty.
-fn continues_gap(index: Int, findings: [Finding]) -> Bool {
-  0 < index < findings.size
-    and findings[index].record.size() == 0
-    and findings[index - 1].record.size() == 0
 }
 
 // A record that isn't on any grid is unexplained, and so is all that follows the last record. The

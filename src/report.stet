@@ -148,19 +148,17 @@ fn interpretation_evidence(survey: Survey, fit: Fit) -> Text {
   var rows: List<List<Text>> = [
     ["variable", "occurs", "shape", "missing", "inexact", "ranges", "contents"],
   ]
-  for stack in list_stacks(survey, fit) {
-    rows.push(stack_row(survey.source, stack, interpretation))
-  }
+  for stack in list_stacks(survey, fit) { rows.push(stack_row(survey.source, stack)) }
 
   "{heading(interpretation)}{indented_table(facts)}\n{indented_table(rows)}"
 }
 
-fn stack_row(source: [u8], stack: Stack, interpretation: Interpretation) -> List<Text> {
+fn stack_row(source: [u8], stack: Stack) -> List<Text> {
   series = stack.first()
   occurs: Text = if series.is_in_steps { "each step" } else { "once" }
   grid = series.grid else {
     bytes = series.records[0].bytes_in(source)
-    gap = series.gap_length(interpretation)
+    gap = series.positions
     return [
       stack.name,
       occurs,

@@ -3,14 +3,17 @@ import ./hints { Grid, Range }
 import ./interpretations { Interpretation }
 import ./records { Record }
 import ./steps { Grouping, Pattern }
-import ./trials { Field }
+import ./trials { Field, continues_gap }
 
 part proofs/series
 
 // The records at one position in every time step, or a single record that's outside the steps.
+// A gap can be millions of empty records, so one series stands for all of its positions, and
+// `records` has only those at the first.
 pub data Series {
   first_number: Int,  // A file's records are numbered from 1.
   records: List<Record>,
+  positions: Size = 1,  // How many consecutive ones it stands for. Only a gap has more than one.
   is_in_steps: Bool,
   grid: Grid?,  // This is none if the records are unexplained.
   values: Field,
@@ -62,22 +65,12 @@ spec fn is_placed(index: Int, all: [Series], interpretation: Interpretation) -> 
     or any series in all { holds_in_place(series, index, interpretation) }
 }
 
-// A gap of zeros is millions of empty records. So only the first of several in a row has a series,
-// as long as they're all in the header, all in the first step or all left over.
-fn continues_gap(index: Size, interpretation: Interpretation) -> Bool {
+// A gap is split where the header, the first step or the last whole step ends, since the records on
+// either side don't occur alike.
+fn shares_previous_series(index: Size, interpretation: Interpretation) -> Bool {
   Pattern { header, period } = interpretation.grouping.pattern
-  findings = interpretation.findings
-  0 < index < findings.size
-    and findings[index].record.size() == 0
-    and findings[index - 1].record.size() == 0
+  continues_gap(index, interpretation.findings)
     and not [header, header + period, interpretation.grouping.end()].has(index)
-}
-
-// Returns how many of the empty records in a row a series stands for.
-pub fn Series.gap_length(self, interpretation: Interpretation) -> Size {
-  var length: Size = 1
-  while continues_gap(@first_number - 1 + length, interpretation) { length += 1 }
-  length
 }
 
 pub fn list_series(interpretation: Interpretation) -> List<Series> {
@@ -101,8 +94,13 @@ pub fn list_series(interpretation: Interpretation) -> List<Series> {
   for first in 0..interpretation.findings.size {
     invariant every one in series { one.first_number <= first }
 
-    if second_step <= first < grouping.end() or continues_gap(first, interpretation) { continue }
-    series.push(series_from(first, interpretation))
+    if second_step <= first < grouping.end() { continue }
+
+    if shares_previous_series(first, interpretation) {
+      series[series.size - 1].positions += 1
+    } else {
+      series.push(series_from(first, interpretation))
+    }
   }
 
   prove every index in 0..interpretation.findings.size {

@@ -22,6 +22,14 @@ pub data Finding { record: Record, field: Field? }
 
 pub fn Finding.extent(self) -> Interval? { (try @field).extent }
 
+// A gap is consecutive empty records, which is what a stretch of zeros reads as. Returns true if
+// this record and the one before it are in the same gap.
+pub fn continues_gap(index: Int, findings: [Finding]) -> Bool {
+  0 < index < findings.size
+    and findings[index].record.size() == 0
+    and findings[index - 1].record.size() == 0
+}
+
 pub type Verdict =
   | no_records
   | no_grid
