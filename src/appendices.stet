@@ -19,7 +19,7 @@ pub fn write_ledger<E>(survey: Survey, interpretation: Interpretation, add: fn([
 
 spec fn is_all_exact(series: Series, survey: Survey, interpretation: Interpretation) -> Bool {
   opaque
-  series.grid is none
+  series.is_unexplained()
     or every record in series.records { is_exact_record(record, survey, interpretation) }
 }
 

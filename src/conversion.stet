@@ -60,7 +60,7 @@ fn stack_values(
   reader: CellReader,
   fill: Fill?,
 ) -> List<u8> {
-  claim if stack.first().grid is none {
+  claim if stack.is_unexplained() {
     result == stack.first().records[step].bytes_in(source)
   } else {
     result == stack.levels.flat_map(
@@ -69,7 +69,7 @@ fn stack_values(
   }
 
   first = stack.first().records[step].bytes_in(source)
-  if stack.first().grid is none { return first }
+  if stack.is_unexplained() { return first }
 
   var values = convert_field(reader, first, fill)
   for series in stack.levels[1..] {
@@ -120,7 +120,7 @@ fn Content.name(self, survey: Survey) -> Text {
 }
 
 spec fn Content.is_from_fields(self) -> Bool {
-  self is :stack(stack) and stack.first().grid is not none
+  self is :stack(stack) and not stack.is_unexplained()
 }
 
 // A variable that's made from fields says what its missing cells hold, and no other does.
@@ -278,7 +278,7 @@ fn provenance(survey: Survey, fit: Fit) -> Attributes {
 
 fn variable_for(stack: Stack, names: TakenNames, fill: Fill?) -> Variable {
   claim result.name == stack.name and result.is_per_step == stack.first().is_in_steps
-  claim declares_fill(result, fill, stack.first().grid is not none)
+  claim declares_fill(result, fill, not stack.is_unexplained())
 
   series = stack.first()
   var variable = if series.grid is some(grid) {

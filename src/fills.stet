@@ -28,7 +28,7 @@ pub spec fn Fill.clashes_with_field(self, bytes: [u8], reader: CellReader) -> Bo
 
 pub spec fn Fill.clashes_with(self, stack: Stack, survey: Survey, layout: Layout) -> Bool {
   any series in stack.levels {
-    series.grid is not none and any record in series.records {
+    not series.is_unexplained() and any record in series.records {
       @clashes_with_field(record.bytes_in(survey.source), reader_for(layout, survey.hints))
     }
   }
@@ -45,7 +45,7 @@ fn Fill.is_in_field(self, bytes: [u8], reader: CellReader) -> Bool {
 }
 
 fn Fill.is_in_series(self, series: Series, source: [u8], reader: CellReader) -> Bool {
-  series.grid is not none
+  not series.is_unexplained()
     and series.records.any(record => @is_in_field(record.bytes_in(source), reader))
 }
 

@@ -7,6 +7,7 @@ import ./interpretations { Interpretation }
 import ./layouts { Layout }
 import ./ledger { Role }
 import ./records { Record, framings }
+import ./series { Series }
 import ./stacks { Stack, list_stacks }
 import ./surveys { Survey }
 import ./trials { Trial, reader_for }
@@ -155,31 +156,33 @@ fn interpretation_evidence(survey: Survey, fit: Fit) -> Text {
 
 fn stack_row(source: [u8], stack: Stack) -> List<Text> {
   series = stack.first()
-  occurs: Text = if series.is_in_steps { "each step" } else { "once" }
-  grid = series.grid else {
-    bytes = series.records[0].bytes_in(source)
-    gap = series.positions
-    return [
-      stack.name,
-      occurs,
-      bytes.size.with_noun("byte", "bytes"),
-      "-",
-      "-",
-      "-",
-      if gap > 1 { gap.with_noun("empty record", "empty records") } else { preview(bytes) },
-    ]
-  }
-
+  grid = series.grid else return unexplained_row(source, stack)
   values = stack.values()
   [
     stack.name,
-    occurs,
+    occurrence(series),
     shape_text(stack.quantity?.shape() else grid.sizes),
     "{values.missing}",
     "{values.rounded}",
     listed(stack.ranges().map(range => range.name)),
     values.extent?.text() else "all missing",
   ]
+}
+
+fn unexplained_row(source: [u8], stack: Stack) -> List<Text> {
+  series = stack.first()
+  bytes = series.records[0].bytes_in(source)
+  contents = if series.positions > 1 {
+    series.positions.with_noun("empty record", "empty records")
+  } else {
+    preview(bytes)
+  }
+
+  [stack.name, occurrence(series), bytes.size.with_noun("byte", "bytes"), "-", "-", "-", contents]
+}
+
+fn occurrence(series: Series) -> Text {
+  if series.is_in_steps { "each step" } else { "once" }
 }
 
 const bytes_previewed = 40

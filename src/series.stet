@@ -20,11 +20,14 @@ pub data Series {
   ranges: List<Range>,  // These are the ones that hold all of its values, once widened.
 }
 
+// Its records aren't on any grid, so their bytes are copied, and aren't read as numbers.
+pub fn Series.is_unexplained(self) -> Bool { @grid is none }
+
 pub fn Series.record_size(self) -> Size { @records[0].size() }
 
 // A series is only named for a range if no other holds it. The number keeps names apart.
 pub fn Series.name(self) -> Text {
-  if @grid is none { return "unexplained_{@first_number}" }
+  if @is_unexplained() { return "unexplained_{@first_number}" }
   if @ranges is [range] { "{range.name}_{@first_number}" } else { "field_{@first_number}" }
 }
 

@@ -14,6 +14,13 @@ pub data Stack { name: Text, levels: List<Series>, quantity: Quantity? } where l
 
 pub fn Stack.first(self) -> read Series { @levels[0] }
 
+// A description only takes fields, so an unexplained stack has just one level.
+pub fn Stack.is_unexplained(self) -> Bool {
+  claim result == (@levels[0].grid is none)
+
+  @first().is_unexplained()
+}
+
 pub fn Stack.values(self) -> Field {
   var values = Field {}
   for level in @levels { values.include(level.values) }
@@ -59,6 +66,7 @@ pub spec fn has_true_levels(stack: Stack, interpretation: Interpretation) -> Boo
     is_series_of(series, interpretation)
       and series.records.first() is some(record)
       and series.grid == interpretation.grid_of(record)
+      and series.is_unexplained() == (interpretation.grid_of(record) is none)
   }
 }
 

@@ -20,13 +20,13 @@ proof fn no_rounding_is_uncounted(series: Series, survey: Survey, interpretation
 
   // Taking one record at a time keeps the search short.
   prove every step, record in series.records {
-    series.grid is none or is_exact_record(record, survey, interpretation)
+    series.is_unexplained() or is_exact_record(record, survey, interpretation)
   } by {
     finding = interpretation.findings[first + step * period]
     prove finding.record == record and (finding.field?.rounded else 0) == 0
-    prove series.grid is none or interpretation.grid_of(record) is not none
-    prove series.grid is none or finding.field is not none
-    if series.grid is not none {
+    prove series.is_unexplained() or interpretation.grid_of(record) is not none
+    prove series.is_unexplained() or finding.field is not none
+    if not series.is_unexplained() {
       uncounted_field_is_exact(first + step * period, survey, interpretation)
     }
   }
