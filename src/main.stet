@@ -109,7 +109,7 @@ fn examine(file: cli.File, inquiry: Inquiry, outputs: Outputs?) -> Outcome {
   }
 
   // If I gave a description, what's converted matches it, and has the fields from that match.
-  claim before convert(_, survey, chosen, _, _) {
+  claim before convert(survey, chosen, _, _) {
     (survey.description is none) == (inquiry.describe is none)
       and (any Inquiry.read_description(_) returned given { identical(survey.description, given) })
       and if survey.description is some(given) {
@@ -122,7 +122,7 @@ fn examine(file: cli.File, inquiry: Inquiry, outputs: Outputs?) -> Outcome {
 
   // What's converted is the file that was read, with my hints, under an interpretation that fits
   // it.
-  claim before convert(_, survey, chosen, _, _) {
+  claim before convert(survey, chosen, _, _) {
     survey.supports(chosen.interpretation)
       and identical(survey.hints, inquiry.hints())
       and any io.read(path, _) returned source {
@@ -132,7 +132,7 @@ fn examine(file: cli.File, inquiry: Inquiry, outputs: Outputs?) -> Outcome {
 
   // Of all those that were listed, from a trial of every layout, it's the one that my description
   // and my choice settled on.
-  claim before convert(_, survey, chosen, _, _) {
+  claim before convert(survey, chosen, _, _) {
     any interpret(tried, known, group) returned listed {
       identical(tried, trials.try_layouts(survey.source, survey.hints)[..])
         and identical(known, survey.hints)
@@ -161,25 +161,32 @@ fn examine(file: cli.File, inquiry: Inquiry, outputs: Outputs?) -> Outcome {
     (:needs_choice, _) => :needs_choice
     (:settled(_), none) => :done
     (:settled(index), some(files)) => {
-      if inquiry.describe is some(input) { protect_description(input.path(), files) }
-      convert(file.path(), survey, fitting[index], summary, files)
+      protect_inputs(file, inquiry.describe, files)
+      convert(survey, fitting[index], summary, files)
     }
   }
 }
 
-fn protect_description(path: Path, outputs: Outputs) {
-  if io.is_same_file(path, outputs.out.path()) or io.is_same_file(path, outputs.report.path()) {
+const three_files = "the source, --out and --report have to be three different files"
+
+fn Outputs.would_replace(self, input: cli.File) -> Bool {
+  io.is_same_file(input.path(), @out.path()) or io.is_same_file(input.path(), @report.path())
+}
+
+// No output may replace an input.
+fn protect_inputs(source: cli.File, description: cli.File?, outputs: Outputs) {
+  if description is some(file) and outputs.would_replace(file) {
     fail error.other("neither --out nor --report may be the description")
   }
+
+  if outputs.would_replace(source) { fail error.other(three_files) }
 }
 
-fn require_different(first: Path, second: Path) {
-  if io.is_same_file(first, second) {
-    fail error.other("the source, --out and --report have to be three different files")
-  }
+fn Outputs.require_two_files(self) {
+  if io.is_same_file(@out.path(), @report.path()) { fail error.other(three_files) }
 }
 
-fn convert(source: Path, survey: Survey, chosen: Fit, summary: Str, outputs: Outputs) -> Outcome {
+fn convert(survey: Survey, chosen: Fit, summary: Str, outputs: Outputs) -> Outcome {
   // The NetCDF file and the report describe the same thing.
   claim before conversion.write_netcdf(of, under, _, _) { identical((of, under), (survey, chosen)) }
   claim before appendices.write_ledger(of, under, _) {
@@ -205,9 +212,7 @@ fn convert(source: Path, survey: Survey, chosen: Fit, summary: Str, outputs: Out
     }
   }
 
-  require_different(source, outputs.out.path())
-  require_different(source, outputs.report.path())
-  require_different(outputs.out.path(), outputs.report.path())
+  outputs.require_two_files()
   if outputs.fill is some(fill) and fill.find_clash(survey, chosen) is some(name) {
     fail error.other("--fill {fill.value} can't be used, since it's a real value in {name}")
   }
@@ -219,7 +224,7 @@ fn convert(source: Path, survey: Survey, chosen: Fit, summary: Str, outputs: Out
   })
 
   // Two names for a new file can only be recognized now that it exists.
-  require_different(outputs.out.path(), outputs.report.path())
+  outputs.require_two_files()
   io.save_with(
     outputs.out.path(),
     add => conversion.write_netcdf(survey, chosen, outputs.fill, add),
