@@ -110,14 +110,18 @@ pub spec fn CellReader.some_cell_is(self, bytes: [u8], value: F64) -> Bool {
   any index in 0..@count(bytes) { @cell_at(bytes, index) == :exact(value) }
 }
 
-pub fn CellReader.has_value(self, bytes: [u8], value: F64) -> Bool {
-  claim result == @some_cell_is(bytes, value)
-
-  if @is_missing(:double(value)) { return false }
-
+pub inline fn CellReader.any_cell(self, bytes: [u8], is_wanted: fn(Cell) -> Bool) -> Bool {
   for index in 0..@count(bytes) {
-    if @cell_at(bytes, index) == :exact(value) { return true }
+    if is_wanted(@cell_at(bytes, index)) { return true }
   }
 
   false
+}
+
+// This is for finding a code's stored form, so a rounded value doesn't count: it's another number,
+// which the code doesn't match. `Fill.is_in_field` does count it.
+pub fn CellReader.has_exact_value(self, bytes: [u8], value: F64) -> Bool {
+  claim result == @some_cell_is(bytes, value)
+
+  not @is_missing(:double(value)) and @any_cell(bytes, cell => cell == :exact(value))
 }

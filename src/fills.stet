@@ -34,14 +34,12 @@ pub spec fn Fill.clashes_with(self, stack: Stack, survey: Survey, layout: Layout
   }
 }
 
+// Unlike `CellReader.has_exact_value`, this counts a rounded value, since it would be written as
+// the very same double as the fill.
 fn Fill.is_in_field(self, bytes: [u8], reader: CellReader) -> Bool {
   claim result == @clashes_with_field(bytes, reader)
 
-  for index in 0..reader.count(bytes) {
-    if reader.cell_at(bytes, index).value() == @value { return true }
-  }
-
-  false
+  reader.any_cell(bytes, cell => cell.value() == @value)
 }
 
 fn Fill.is_in_series(self, series: Series, source: [u8], reader: CellReader) -> Bool {

@@ -18,7 +18,7 @@ fn is_in_fields(value: F64, findings: [Finding], source: [u8], reader: CellReade
   claim result == occurs(value, findings, source, reader)
 
   findings.any(finding => {
-    finding.field is not none and reader.has_value(finding.record.bytes_in(source), value)
+    finding.field is not none and reader.has_exact_value(finding.record.bytes_in(source), value)
   })
 }
 
