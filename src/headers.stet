@@ -14,13 +14,13 @@ pub fn find_likely_step(interpretation: Interpretation) -> Int? {
   })
 
   header = interpretation.findings[..pattern.header]
-  Search { header, step, ranges: interpretation.ranges }.earliest()
+  HeaderSearch { header, step, ranges: interpretation.ranges }.earliest()
 }
 
-type Search { header: [Finding], step: [Series], ranges: [WideRange] }
+type HeaderSearch { header: [Finding], step: [Series], ranges: [WideRange] }
 
 // Compares one record of the stretch that begins at `start` with the step's variable there.
-fn Search.is_alike(self, start: Int, position: Int) -> Bool {
+fn HeaderSearch.is_alike(self, start: Int, position: Int) -> Bool {
   finding = @header[start + position]
   series = @step[position]
   if finding.record.size() != series.record_size() { return false }
@@ -29,12 +29,12 @@ fn Search.is_alike(self, start: Int, position: Int) -> Bool {
   @ranges.all(range => range.holds(values) == range.holds(series.values.extent))
 }
 
-spec fn Search.has_step_at(self, start: Int) -> Bool {
+spec fn HeaderSearch.has_step_at(self, start: Int) -> Bool {
   0 <= start <= @header.size - @step.size
     and every position in 0..@step.size { @is_alike(start, position) }
 }
 
-fn Search.first_unlike(self, start: Int) -> Int? {
+fn HeaderSearch.first_unlike(self, start: Int) -> Int? {
   for position in 0..@step.size {
     if not @is_alike(start, position) { return position }
   }
@@ -45,14 +45,17 @@ fn Search.first_unlike(self, start: Int) -> Int? {
 // A record of the header, and the position in the step that it was unlike.
 type Obstacle { index: Int, position: Int }
 
-fn Search.is_stopped_by(self, obstacle: Obstacle, start: Int) -> Bool {
+fn HeaderSearch.is_stopped_by(self, obstacle: Obstacle, start: Int) -> Bool {
   not @is_alike(start, obstacle.position)
     or (obstacle.index >= start and not @is_alike(start, obstacle.index - start))
 }
 
+// Any number gives the same answer, so this only affects speed. Each stretch is tried against all
+// the obstacles that are kept, so without a limit the list could itself make the search quadratic.
+// 32 is a round number that leaves room for many odd records.
 const obstacles_tried = 32
 
-fn Search.earliest(self) -> Int? {
+fn HeaderSearch.earliest(self) -> Int? {
   claim if result is some(start) { @has_step_at(start) }
   claim every start in 0..(result else @header.size) { not @has_step_at(start) }
 

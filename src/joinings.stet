@@ -30,16 +30,16 @@ fn first_joining(grouping: Grouping, findings: [Finding], range: WideRange) -> L
   if most < 2 { return [] }
 
   Pattern { header, period } = grouping.pattern
-  var variables = List<Variable>()
+  var by_variable = List<HeldSteps>()
   for first in header..header + period {
-    variable = Variable(findings[first..grouping.end()], period, range)
-    if variable.held.is_empty() { continue }
-    if variable.has_held_part(1) { return [] }
-    variables.push(variable)
+    steps = HeldSteps(findings[first..grouping.end()], period, range)
+    if steps.held.is_empty() { continue }
+    if steps.has_held_part(1) { return [] }
+    by_variable.push(steps)
   }
 
   for count in 2..=most {
-    if variables.any(variable => variable.has_held_part(count)) {
+    if by_variable.any(steps => steps.has_held_part(count)) {
       headers = [header, header + grouping.steps % count * period]
       return headers.map(before => Pattern { header: before, period: count * period })
     }
@@ -49,15 +49,15 @@ fn first_joining(grouping: Grouping, findings: [Finding], range: WideRange) -> L
 }
 
 // The steps at which one range holds a variable's field.
-type Variable {
-  steps: Size,
+type HeldSteps {
+  total: Size,               // This is how many steps the variable has.
   held: BitSet,              // These fields have values.
   allowed: BitSet,           // This also has those that are all missing.
   next_allowed: List<Size>,  // For every 64th step, this is the first allowed one from there on.
 }
 
 // The variable has the first of the findings, and then one in each period.
-fn Variable.new(findings: [Finding], period: Size, range: WideRange) -> Variable {
+fn HeldSteps.new(findings: [Finding], period: Size, range: WideRange) -> HeldSteps {
   steps = findings.size.ceil_div(period)
   var held = BitSet.new(), allowed = BitSet.new(), next_allowed = List<Size>()
   for step in 0..steps {
@@ -70,13 +70,13 @@ fn Variable.new(findings: [Finding], period: Size, range: WideRange) -> Variable
   }
 
   next_allowed.grow_to(steps / 64 + 1, steps)
-  Variable { steps, held, allowed, next_allowed }
+  HeldSteps { total: steps, held, allowed, next_allowed }
 }
 
 // Joining steps `count` at a time splits the variable into that many parts. A long file has
 // billions of parts to try, over all counts, so they're tried 64 at a time.
-fn Variable.has_held_part(self, count: Size) -> Bool {
-  end = @steps - @steps % count
+fn HeldSteps.has_held_part(self, count: Size) -> Bool {
+  end = @total - @total % count
   var part = 0
   while part < count {
     // Each bit stands for a part, from this one on.
@@ -98,7 +98,9 @@ fn Variable.has_held_part(self, count: Size) -> Bool {
   false
 }
 
-// Bit n of the result says whether the set has `first + n`.
+// Bit n of the result says whether the set has `first + n`. A BitSet has no call that tests 64
+// numbers at once, but its `key()` is the words that hold them, lowest first. The library doesn't
+// promise that layout, so a test checks it.
 fn bits_from(set: BitSet, first: Size) -> u64 {
   words = set.key()
   low = words.get(first / 64) else 0

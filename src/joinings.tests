@@ -101,3 +101,9 @@ test "joinings agree with plain ones on longer files" (seed: u64) {
     expect_plain_joinings(letters, chained)
   }
 }
+
+test "a set's bits are read 64 at a time, from any number on" (members: List<u8>, first: u8) {
+  set = BitSet.of(members.map(member => Size(member)))
+  bits = bits_from(set, first)
+  for n in 0..64 { expect ((bits >> n) % 2 == 1) == set.has(Int(first) + n) }
+}

@@ -172,6 +172,10 @@ const fraction_bits = 56
 const exponent_bias = 64
 const sign_bit: u64 = 1 << 63
 
+// An IBM number is fraction * 2^(4 * (exponent - 64) - 56), and `double_of` makes significand *
+// 2^(power - 1074). The significand is an eighth of the fraction, which adds 3.
+const power_offset = 1074 - 4 * exponent_bias - fraction_bits + 3
+
 // Every IBM exponent is well within a double's range, so only the fraction can lose anything: it
 // has up to 56 significant bits, where a double has 53. This uses no floating-point arithmetic,
 // since the prover can't tell when that's exact.
@@ -190,7 +194,7 @@ fn decode_ibm64(word: u64) -> Decoded {
   if fraction == 0 { return Decoded { value: F64.from_bits(sign) } }
 
   (full, shift) = normalized(fraction)
-  power = 4 * Int((word >> fraction_bits) % 128) + 765 - shift
+  power = 4 * Int((word >> fraction_bits) % 128) + power_offset - shift
   significand = rounded_eighth(full)
   proof rescaled(fraction, shift, power)
   prove ibm_magnitude(word) == full << (power - 3)

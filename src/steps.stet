@@ -88,11 +88,11 @@ type Run { start: Int, end: Int, period: Int }
 fn Run.size(self) -> Int { @end - @start }
 fn Run.repeated_records(self) -> Int { @size() - @period }
 
-type Search { findings: [Finding], ranges: [WideRange], likeness: Likeness }
+type RunSearch { findings: [Finding], ranges: [WideRange], likeness: Likeness }
 
 // Returns each run that contains the step that begins at `anchor`, and can't be made longer. There
 // can be several, since a field that's all missing, or in two ranges, may be like two unlike ones.
-fn Search.runs_from(self, anchor: Int, period: Int) -> List<Run> {
+fn RunSearch.runs_from(self, anchor: Int, period: Int) -> List<Run> {
   // Most periods fail at once, so a slot is only made when it's needed.
   var slots = Map<Int, Slot>(), start = anchor, runs = List<Run>()
   while start > 0 and @admit(edit slots, anchor, period, start - 1) { start -= 1 }
@@ -115,14 +115,14 @@ fn Search.runs_from(self, anchor: Int, period: Int) -> List<Run> {
   runs + [Run { start, end: @findings.size, period }]
 }
 
-fn Search.admit(self, edit slots: Map<Int, Slot>, anchor: Int, period: Int, index: Int) -> Bool {
+fn RunSearch.admit(self, edit slots: Map<Int, Slot>, anchor: Int, period: Int, index: Int) -> Bool {
   first = anchor + (index - anchor).floor_mod(period)
   slots.get_or_insert(first, Slot(@findings[first])).admit(@findings[index], @ranges, @likeness)
 }
 
 // Returns a stretch that contains each contender from `runs_from`, or none if there can't be one.
 // It looks only at the obstacles' slots.
-fn Search.outer_bound(
+fn RunSearch.outer_bound(
   self,
   anchor: Int,
   period: Int,
@@ -156,7 +156,7 @@ fn Search.outer_bound(
 
 // Strides from a record to the first that can't share a slot with all those so far. That may be
 // far off, if the fields between are missing or in several ranges.
-fn Search.first_clash(self, from: Int, stride: Int, bound: Run) -> Int? {
+fn RunSearch.first_clash(self, from: Int, stride: Int, bound: Run) -> Int? {
   if not (bound.start <= from < bound.end) { return none }
 
   var slot = Slot(@findings[from]), index = from + stride
@@ -174,6 +174,9 @@ fn Run.qualifies(self, fields: [Int]) -> Bool {
   @size() >= 2 * @period and 2 * covered > fields.size
 }
 
+// A run leaves four obstacles, so these are the latest eight runs'. Any number gives the same
+// groups. With too few, a stray record is forgotten and walked up to again, and each one more costs
+// a walk for every period. Eight runs is a round number between the two.
 const obstacles_tried = 32
 
 // The runs that are tied for the lead.
@@ -193,7 +196,7 @@ fn Standings.enter(edit self, run: Run, fields: [Int]) {
 }
 
 // Returns the runs in which the most records repeat an earlier one.
-fn Search.best_runs(self) -> List<Run> {
+fn RunSearch.best_runs(self) -> List<Run> {
   var fields = List<Int>()
   for index, finding in @findings {
     if finding.field is not none { fields.push(index) }
@@ -215,9 +218,9 @@ fn Search.best_runs(self) -> List<Run> {
   standings.best
 }
 
-fn Search.is_field(self, index: Int) -> Bool { @findings.get(index)?.field is not none }
+fn RunSearch.is_field(self, index: Int) -> Bool { @findings.get(index)?.field is not none }
 
-fn Search.try_periods(
+fn RunSearch.try_periods(
   self,
   middle: Int,
   anchor_for: fn(Int) -> Int,
@@ -269,7 +272,7 @@ pub fn find_groupings(findings: [Finding], ranges: [WideRange]) -> List<Grouping
 
   var patterns = List<Pattern>()
   for likeness in Likeness.all {
-    runs = Search { findings, ranges, likeness }.best_runs()
+    runs = RunSearch { findings, ranges, likeness }.best_runs()
     for pattern in runs.flat_map(run => run.patterns(findings)) {
       if patterns.has(pattern) { continue }
 

@@ -183,7 +183,7 @@ test "no reading of a run is lost or moved when the lists are joined" {
     findings = findings_of(letters)
     listed = find_groupings(findings, weather).map(grouping => grouping.pattern)
     for likeness in Likeness.all {
-      for run in Search { findings, ranges: weather, likeness }.best_runs() {
+      for run in RunSearch { findings, ranges: weather, likeness }.best_runs() {
         readings = run.patterns(findings).sorted_by(pattern => pattern.header)
         expect (letters, listed.filter(pattern => readings.has(pattern))) == (letters, readings)
       }
@@ -215,7 +215,7 @@ test "nor does a long stretch of fields that are in two ranges" {
 
 test "the bound never cuts a run short" (letters: List<Letter>, likeness: Likeness, position: u8) {
   findings = findings_of("t" + letters.map(letter => letter.name).join(""))
-  search = Search { findings, ranges: weather, likeness }
+  search = RunSearch { findings, ranges: weather, likeness }
   anchor = Int(position) % findings.size
   for period in 1..=findings.size - anchor {
     obstacles = List.filled_by(findings.size, index => Int(index))
