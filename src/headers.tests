@@ -16,7 +16,7 @@ const weather = hints_of("1", "t=180..330 wind=-90..90 cloud=0..1 p=5e4..11e4", 
 
 fn file_of(kinds: [Kind]) -> List<u8> { kinds.flat_map(kind => field_of(ibm32, kind.values)) }
 
-// The rule as README.md words it, by trying each stretch of the header in full.
+// The rule as NOTES.md words it, by trying each stretch of the header in full.
 fn plain_likely_step(kinds: [Kind], header: Int, period: Int, steps: Int) -> Int? {
   wanted = List.filled_by(period, position => {
     var holders: u8 = 0b1111

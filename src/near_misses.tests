@@ -25,7 +25,7 @@ fn Stored.word(self, format: NumberFormat) -> u64 {
   if @is_twin { word | 1 } else { word }
 }
 
-// The rule as README.md words it, by trying each number in the file.
+// The rule as NOTES.md words it, by trying each number in the file.
 fn plain_near_miss(fields: [List<u64>], format: NumberFormat, hints: Hints) -> F64? {
   if plain_fit(fields, format, hints, none) { return none }
 
