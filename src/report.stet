@@ -198,13 +198,14 @@ fn preview(bytes: [u8]) -> Text {
 }
 
 fn conclusion(survey: Survey, fitting: [Fit], decision: Decision) -> Text {
-  options = fitting.map(fit => "  --choose {fit.interpretation.name()}\n").join("")
+  names = fitting.map(fit => fit.interpretation.name())
+  options = names.map(name => "  --choose {name}\n").join("")
   match decision {
     :nothing_fits => "No interpretation fits, so all {survey.source.size} bytes are unexplained.\n"
     :choice_does_not_fit => "The choice isn't among the interpretations that fit:\n{options}"
     :needs_choice =>
-      "{fitting.size} interpretations fit, so conversion waits for a choice of one:\n{options}"
-    :settled(index) if fitting.size == 1 => "Only {fitting[index].interpretation.name()} fits.\n"
-    :settled(index) => "{fitting.size} interpretations fit, and the user chose {fitting[index].interpretation.name()}.\n"
+      "{names.size} interpretations fit, so conversion waits for a choice of one:\n{options}"
+    :settled(index) if names.size == 1 => "Only {names[index]} fits.\n"
+    :settled(index) => "{names.size} interpretations fit, and the user chose {names[index]}.\n"
   }
 }
