@@ -96,6 +96,11 @@ pub fn list_series(interpretation: Interpretation) -> List<Series> {
   var series = List<Series>()
   for first in 0..interpretation.findings.size {
     invariant every one in series { one.first_number <= first }
+    invariant every done in 0..first {
+      second_step <= done < grouping.end()
+        or interpretation.findings[done].record.size() == 0
+        or any one in series { one.first_number == done + 1 }
+    }
 
     if second_step <= first < grouping.end() { continue }
 
