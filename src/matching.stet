@@ -131,8 +131,6 @@ fn assign_all(description: Description, interpretation: Interpretation) -> List<
     check_ranges(each_step, step * pattern.period, interpretation)
   }
 
-  prove identical((once + each_step)[..once.size], once[..])
-  prove identical((once + each_step)[once.size..], each_step[..])
   once + each_step
 }
 

@@ -14,7 +14,6 @@ proof fn no_rounding_is_uncounted(series: Series, survey: Survey, interpretation
     if series.is_in_steps {
       offset = first - interpretation.grouping.pattern.header
       prove (offset + step * period) % period == offset
-      prove offset + step * period < interpretation.grouping.steps * period
     }
   }
 
@@ -22,10 +21,6 @@ proof fn no_rounding_is_uncounted(series: Series, survey: Survey, interpretation
   prove every step, record in series.records {
     series.is_unexplained() or is_exact_record(record, survey, interpretation)
   } by {
-    finding = interpretation.findings[first + step * period]
-    prove finding.record == record and (finding.field?.rounded else 0) == 0
-    prove series.is_unexplained() or interpretation.grid_of(record) is not none
-    prove series.is_unexplained() or finding.field is not none
     if not series.is_unexplained() {
       uncounted_field_is_exact(first + step * period, survey, interpretation)
     }
